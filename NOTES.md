@@ -1,0 +1,17 @@
+# Notes
+
+## Open questions about the spec
+- **What does the table budget count?** The spec names a wire budget in one place and a table budget in another, so the caller gives both. The table budget is in bytes, and counts the codebook's lookup table, which grows with the largest group. It doesn't count the wiring (where each group lies, and which wires each check covers), which grows with the cable and is gates, not memory, in hardware.
+- **Which groupings are supported?** Any split of the data bits into groups of 1 to 16 whole bits, in any mix. The spec asks for small codebooks, and larger ones would save under 2% of the wires.
+- **What if two or more wires are wrong?** The spec promises nothing. A frame is refused unless it's within one wire of a frame that could have been sent. Several wrong wires can land that near to another frame, and then the wrong word comes out unnoticed.
+
+## Rules that must always hold
+1. No two neighboring wires ever switch in opposite directions from one word to the next, whatever the words are. That includes the check wires and the edges of groups.
+2. I get back the words that I sent, even if any one wire of each frame was wrong, and I'm told which wire it was.
+3. A frame that no single wrong wire explains is never passed off as a word.
+4. No supported grouping that fits my table budget needs fewer wires than the one I'm given.
+5. A layout never goes over my wire budget or my table budget, and I'm only refused when no layout fits both.
+6. The switching counts are what someone watching each wire would count.
+
+## Other rules
+- Of the layouts with the fewest wires, one with the smallest table is chosen.
