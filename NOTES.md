@@ -2,7 +2,7 @@
 
 ## Open questions about the spec
 - **What does the table budget count?** The spec names a wire budget in one place and a table budget in another, so the caller gives both. The table budget is in bytes, and counts the codebook's lookup table, which grows with the largest group. It doesn't count the wiring (where each group lies, and which wires each check covers), which grows with the cable and is gates, not memory, in hardware.
-- **Which groupings are supported?** Any split of the data bits into groups of 1 to 16 whole bits, in any mix. The spec asks for small codebooks, and larger ones would save under 2% of the wires.
+- **Which groupings are supported?** Any split of the data bits into groups of 1 to 16 whole bits, in any mix. The spec asks for small codebooks, and each further bit would double the table.
 - **What if two or more wires are wrong?** The spec promises nothing. A frame is refused unless it's within one wire of a frame that could have been sent. Several wrong wires can land that near to another frame, and then the wrong word comes out unnoticed.
 
 ## Rules that must always hold

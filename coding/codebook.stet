@@ -1,0 +1,101 @@
+// The codebook for one group of wires.
+//
+// A value's pattern is its Zeckendorf form: a mark for each Fibonacci number in the greedy sum that
+// makes the value. No two marks are ever side by side, which is what keeps the cable quiet. A
+// value has the same pattern in a group of any size, so one table serves all of a layout's groups.
+
+pub const max_group_bits = 16
+pub const max_group_wires = 23
+
+pub type GroupBits = Int where 1 <= it <= max_group_bits
+pub type GroupWires = Int where 1 <= it <= max_group_wires
+
+// What a mark on each of a group's wires is worth.
+pub const weights: [u32; max_group_wires] = [
+  1, 2, 3, 5, 8, 13, 21, 34, 55, 89, 144, 233, 377, 610, 987, 1597, 2584, 4181, 6765, 10_946,
+  17_711, 28_657, 46_368,
+]
+
+// The fewest wires that have a pattern for every value of this many bits.
+pub table group_wires(bits: GroupBits) -> GroupWires {
+  1  => 1
+  2  => 3
+  3  => 4
+  4  => 6
+  5  => 7
+  6  => 9
+  7  => 10
+  8  => 12
+  9  => 13
+  10 => 15
+  11 => 16
+  12 => 17
+  13 => 19
+  14 => 20
+  15 => 22
+  16 => 23
+}
+
+// The bytes of lookup table that groups of up to this many bits need.
+pub fn table_bytes(bits: GroupBits) -> Size { entry_bytes(bits) * (1 << bits) }
+
+fn entry_bytes(bits: GroupBits) -> Size { group_wires(bits).ceil_div(8) }
+
+// The table has the pattern of each value in turn, in entry_bytes bytes with the lowest first.
+pub type Codebook {
+  pub readonly bits: GroupBits,
+  pub readonly entry_bytes: Size,
+  pub readonly table: List<u8>,
+}
+
+pub fn Codebook.new(bits: GroupBits) -> Codebook {
+  size = entry_bytes(bits)
+  var table = List<u8>()
+  for value in 0..1 << bits { table.extend(pattern_of(u16(value)).le_bytes()[..size]) }
+  Codebook { bits, entry_bytes: size, table }
+}
+
+// Looks up the marks for a value, with the group's first wire in the lowest bit.
+pub inline fn Codebook.pattern(self, value: u32) -> u32 {
+  at = Int(value)
+  match @entry_bytes {
+    1 => @table[at]
+    2 => @table.load_le16(2 * at)
+    else => u32(@table.load_le16(3 * at)) | u32(@table[3 * at + 2]) << 16
+  }
+}
+
+fn pattern_of(value: u16) -> u32 {
+  var pattern = u32(0), rest = u32(value)
+  for wire in reverse 0..max_group_wires {
+    if rest >= weights[wire] {
+      rest -= weights[wire]
+      pattern |= u32(1) << wire
+    }
+  }
+
+  pattern
+}
+
+// Adds up the weights of a pattern's marks. It takes no table, so it can run in vector lanes.
+//
+// Each nibble is added up as if it were the first, and then each byte. A part that really starts n
+// wires up is worth F(n + 1) times that sum, plus F(n) times the sum that it has with each weight
+// moved back a place (1, 1, 2, 3…), where F(n) is the nth Fibonacci number. No field overflows into
+// the next, and the wrapping operators only spare the lanes their guards.
+pub inline fn value_of(pattern: u32) -> u32 {
+  second = (pattern >> 1) & 0x11_1111
+  third = (pattern >> 2) & 0x11_1111
+  fourth = (pattern >> 3) & 0x11_1111
+  nibbles = pattern -% third -% fourth *% 3
+  nibbles_back = nibbles -% second -% third -% fourth *% 2
+
+  high = (nibbles >> 4) & 0x0f_0f0f
+  high_back = (nibbles_back >> 4) & 0x0f_0f0f
+  bytes = (nibbles & 0x0f_0f0f) +% high *% 5 +% high_back *% 3
+  bytes_back = (nibbles_back & 0x0f_0f0f) +% high *% 3 +% high_back *% 2
+
+  middle = ((bytes >> 8) & 0xff) *% 34 +% ((bytes_back >> 8) & 0xff) *% 21
+  top = (bytes >> 16) *% 1597 +% (bytes_back >> 16) *% 987
+  (bytes & 0xff) +% middle +% top
+}
