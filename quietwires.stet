@@ -2,3 +2,54 @@
 // and any one wrong wire can be corrected.
 
 pub module
+
+import ./coding/codebook
+import ./coding/grouping
+import ./coding/wiring
+
+pub type Codebook = codebook.Codebook
+pub type GroupBits = codebook.GroupBits
+pub type GroupWires = codebook.GroupWires
+pub type Wiring = wiring.Wiring
+pub type Group = wiring.Group
+pub type Check = wiring.Check
+pub type Role = wiring.Role
+
+// Why there's no layout. The last two cases hold the least that would have been enough.
+pub type NoLayout =
+  | no_data_bits
+  | more_bits_than_wires
+  | needs_table_bytes(Size)
+  | needs_wires(Size)
+
+NoLayout is Shown {
+  fn text(self) -> Text {
+    match self {
+      :no_data_bits => "a word needs at least one bit"
+      :more_bits_than_wires => "the wire budget is too small even for an uncoded cable"
+      :needs_table_bytes(bytes) => "the smallest table needs a budget of {bytes} bytes"
+      :needs_wires(wires) => "with this table budget, the best layout needs {wires} wires"
+    }
+  }
+}
+
+// A layout and its table. It keeps no state between calls, and each end of a cable can plan its
+// own, since the same width and table budget always give the same one.
+pub type Bus { pub readonly wiring: Wiring, pub readonly codebook: Codebook }
+
+// Returns the layout with the fewest wires among those whose lookup table takes no more than
+// table_budget bytes.
+pub fn plan(data_bits: Int, wire_budget: Int, table_budget: Int) -> Bus fails NoLayout {
+  if data_bits < 1 { fail :no_data_bits }
+
+  // The search takes memory for each bit, so it isn't started for a width that's hopeless.
+  if data_bits > wire_budget { fail :more_bits_than_wires }
+
+  sizes =
+    grouping.choose(data_bits, table_budget) else fail :needs_table_bytes(codebook.table_bytes(1))
+  wires = grouping.cable_wires(sizes)
+  if wires > wire_budget { fail :needs_wires(wires) }
+
+  largest = sizes.max() else panic("a word has at least one group")
+  Bus { wiring: wiring.lay_out(sizes), codebook: Codebook.new(largest) }
+}

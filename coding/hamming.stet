@@ -10,3 +10,10 @@ pub fn check_count(code_wires: Size) -> Size {
   while (1 << checks) - 1 < code_wires + checks { checks += 1 }
   checks
 }
+
+// The column of the code wire that follows the one with this column. Start from 1.
+pub fn next_column(column: u64) -> u64 {
+  require column >= 1
+
+  if (column + 1).is_power_of_two() { column + 2 } else { column + 1 }
+}

@@ -1,0 +1,27 @@
+test "a plan for 32 bits, with a kilobyte of table" {
+  bus = plan(32, wire_budget: 64, table_budget: 1024)
+  expect bus.wiring.diagram() == "ddddddd|ddddddddddddd|ddddddddddddd|ddddddddddddd|C|C|C|C|C|C"
+  expect bus.wiring.wires == 61 and bus.codebook.table.size == 1024
+}
+
+test "a larger table buys a narrower cable" {
+  (table_budget, wires) = each((2, 141), (8, 120), (32, 116), (256, 114), (12_288, 110))
+  expect plan(64, wire_budget: 200, table_budget).wiring.wires == wires
+}
+
+test "a refusal says what would have been enough" {
+  expect plan(each(0, -1, Int.min_value()), 64, 1024) fails :no_data_bits
+  expect plan(each(65, Int.max_value()), 64, 1024) fails :more_bits_than_wires
+  expect plan(32, 64, each(1, 0, -1)) fails :needs_table_bytes(2)
+  expect plan(32, 60, 1024) fails :needs_wires(61)
+}
+
+test "a plan keeps to both budgets, and needs every wire that it takes" (bits: u8, bytes: u16) {
+  data_bits = Int(bits) + 1
+  table_budget = Int(bytes) + 2
+  bus = plan(data_bits, Int.max_value(), table_budget)
+  wires = bus.wiring.wires
+  expect bus.wiring.data_bits == data_bits and bus.codebook.table.size <= table_budget
+  expect plan(data_bits, wires, bus.codebook.table.size) == bus
+  expect plan(data_bits, wires - 1, table_budget) fails :needs_wires(needed) and needed == wires
+}
