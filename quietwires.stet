@@ -1,10 +1,16 @@
 // Codes words for a parallel cable, so that neighboring wires never switch in opposite directions
 // and any one wrong wire can be corrected.
+//
+// A frame is the level of every wire while one word is sent, with wire 0 in the lowest bit. A
+// stream is a flat list of u64s, in which each word or frame takes as many as its bits need, lowest
+// first. So a word of up to 64 bits is just one u64.
 
 pub module
 
 import ./coding/codebook
+import ./coding/encoder
 import ./coding/grouping
+import ./coding/limbs
 import ./coding/wiring
 
 pub type Codebook = codebook.Codebook
@@ -14,6 +20,7 @@ pub type Wiring = wiring.Wiring
 pub type Group = wiring.Group
 pub type Check = wiring.Check
 pub type Role = wiring.Role
+pub type BadStream = limbs.BadStream
 
 // Why there's no layout. The last two cases hold the least that would have been enough.
 pub type NoLayout =
@@ -52,4 +59,10 @@ pub fn plan(data_bits: Int, wire_budget: Int, table_budget: Int) -> Bus fails No
 
   largest = sizes.max() else panic("a word has at least one group")
   Bus { wiring: wiring.lay_out(sizes), codebook: Codebook.new(largest) }
+}
+
+// Returns a frame for each word. A frame depends only on its own word, and any frame may follow any
+// other, so a long stream can be encoded in pieces.
+pub fn Bus.encode(self, words: [u64]) -> List<u64> fails BadStream {
+  encoder.encode(@wiring, @codebook, words)
 }

@@ -12,3 +12,34 @@ pub fn mask(width: Size, limb: Size) -> u64 {
 pub fn get_bit(row: [u64], bit: Size) -> Bool { (row[bit / 64] >> (bit % 64)) & 1 == 1 }
 
 pub fn flip_bit(edit row: [u64], bit: Size) { row[bit / 64] ^= u64(1) << (bit % 64) }
+
+// Why some limbs aren't a stream of words or frames.
+pub type BadStream =
+  | incomplete      // The limbs run out partway through the last word or frame.
+  | too_wide(Size)  // The word or frame at this index has a bit set beyond its width.
+
+BadStream is Shown {
+  fn text(self) -> Text {
+    match self {
+      :incomplete => "the stream ends partway through a word or frame"
+      :too_wide(index) => "word or frame {index} has a bit set beyond its width"
+    }
+  }
+}
+
+// Returns how many rows of this width a stream has.
+pub fn count_rows(stream: [u64], width: Size) -> Size fails BadStream {
+  require width >= 1
+
+  step = count(width)
+  if stream.size % step != 0 { fail :incomplete }
+
+  spare = ~mask(width, step - 1)
+  rows = stream.size / step
+  if spare == 0 { return rows }
+  for row in 0..rows {
+    if stream[row * step + step - 1] & spare != 0 { fail :too_wide(row) }
+  }
+
+  rows
+}

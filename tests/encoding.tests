@@ -1,0 +1,51 @@
+import ./plain { BudgetIndex, Width, bus_for }
+
+test "frames for two bits, worked by hand" {
+  bus = bus_for(2, 0)
+  expect bus.wiring.diagram() == "d|d|C|C|C"
+
+  // Wire 0 is on the right here. The two bits have the columns 3 and 5, and each shield rests high.
+  expect bus.encode([0, 1, 2, 3]) == [0b0_1010_1010, 0b0_1111_1011, 0b1_1011_1110, 0b1_1110_1111]
+}
+
+test "frames match the plain model" (width: Width, budget: BudgetIndex, count: u8, seed: u32) {
+  bus = bus_for(width, budget)
+  words = plain.random_words(width, count, seed)
+  expect bus.encode(plain.pack(words)) == plain.pack(words.map(word => plain.frame(bus, word)))
+}
+
+test "on a narrow bus, no word can follow another with neighbors opposed" {
+  width = each(1..=6)
+  bus = bus_for(width, each(0..6))
+  frames = plain.unpack(bus.encode(List.filled_by(1 << width, n => u64(n))), bus.wiring.wires)
+  for before in frames {
+    for after in frames {
+      for wire in 0..before.size - 1 { expect not plain.opposes(before, after, wire) }
+    }
+  }
+}
+
+// Two of these frames oppose each other exactly when one has a pair of neighbors at 01, and the
+// other has that pair at 10. So this covers every order that the words could be sent in.
+test "on any bus, no pair of neighbors is seen both ways round" (
+  width: Width,
+  budget: BudgetIndex,
+  seed: u32,
+) {
+  bus = bus_for(width, budget)
+  words = plain.pack(plain.random_words(width, 100, seed))
+  frames = plain.unpack(bus.encode(words), bus.wiring.wires)
+  for wire in 0..bus.wiring.wires - 1 {
+    steps_up = frames.any(frame => not frame[wire] and frame[wire + 1])
+    steps_down = frames.any(frame => frame[wire] and not frame[wire + 1])
+    expect not (steps_up and steps_down)
+  }
+}
+
+test "a word that doesn't fit is refused" {
+  expect bus_for(8, 4).encode([255, 256]) fails :too_wide(1)
+  expect bus_for(65, 4).encode([u64.max_value(), 1, 0, 2]) fails :too_wide(1)
+  expect bus_for(65, 4).encode([0, 0, 0]) fails :incomplete
+  expect bus_for(64, 4).encode([u64.max_value()]).size == 2
+  expect bus_for(8, 4).encode([]) == []
+}

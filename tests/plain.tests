@@ -1,0 +1,96 @@
+// A slow model of the cable that works a wire at a time, and helpers for the tests that use it. It
+// takes only the groups' sizes from the package.
+
+import quietwires { Bus }
+import random
+
+// Between them, these budgets allow each size of group as the largest.
+pub const table_budgets = [
+  2, 4, 8, 16, 32, 128, 256, 512, 1024, 2048, 4096, 12_288, 24_576, 49_152, 98_304, 196_608,
+]
+
+pub type Width = Int where 1 <= it <= 300
+pub type BudgetIndex = Int where 0 <= it < 16
+
+pub fn bus_for(data_bits: Int, budget: BudgetIndex) -> Bus {
+  quietwires.plan(data_bits, Int.max_value(), table_budgets[budget])
+}
+
+pub fn pack(rows: [List<Bool>]) -> List<u64> {
+  var stream = List<u64>()
+  for row in rows {
+    for at, bit in row {
+      if at % 64 == 0 { stream.push(0) }
+      if bit { stream[stream.size - 1] += u64(1) << (at % 64) }
+    }
+  }
+
+  stream
+}
+
+pub fn unpack(stream: [u64], width: Size) -> List<List<Bool>> {
+  stream.chunks(width.ceil_div(64)).map(limbs => {
+    List.filled_by(width, at => (limbs[at / 64] >> (at % 64)) % 2 == 1)
+  })
+}
+
+// Some of these words are nearly all zeros and some nearly all ones.
+pub fn random_words(width: Size, count: Size, seed: u32) -> List<List<Bool>> {
+  var rng = random.new(seed)
+  List.filled_by(count, _ => {
+    density = rng.below(9)
+    List.filled_by(width, _ => rng.below(8) < density)
+  })
+}
+
+pub fn frame(bus: Bus, word: [Bool]) -> List<Bool> {
+  var marks = List<Bool>(), code_marks = List<Bool>(), at = 0
+  for group in bus.wiring.groups {
+    pattern = zeckendorf(word[at..at + group.bits])
+    at += group.bits
+    code_marks.extend(pattern)
+    marks.extend(pattern)
+    marks.push(false)
+  }
+
+  for check in hamming_checks(code_marks) { marks.extend([check, false]) }
+  List.filled_by(marks.size - 1, wire => marks[wire] != (wire % 2 == 1))
+}
+
+fn zeckendorf(bits: [Bool]) -> List<Bool> {
+  var value = 0
+  for bit in reverse bits { value = 2 * value + Int(bit) }
+
+  var weights = List<Int>(), weight = 1, next = 2
+  while weight < 2.pow(bits.size) {
+    weights.push(weight)
+    (weight, next) = (next, weight + next)
+  }
+
+  var marks = List.filled(weights.size, false)
+  for wire in reverse 0..weights.size {
+    marks[wire] = value >= weights[wire]
+    if marks[wire] { value -= weights[wire] }
+  }
+
+  marks
+}
+
+// The textbook code: positions count from 1, and those that are powers of two hold the checks.
+fn hamming_checks(marks: [Bool]) -> List<Bool> {
+  var position = 0, checks = 0, sum = 0
+  for mark in marks {
+    position += 1
+    while position == 2.pow(checks) { (position, checks) = (position + 1, checks + 1) }
+    if mark { sum ^= position }
+  }
+
+  List.filled_by(checks, check => (sum >> check) % 2 == 1)
+}
+
+// Whether a wire and the next one switch in opposite directions.
+pub fn opposes(before: [Bool], after: [Bool], wire: Size) -> Bool {
+  moves = Int(after[wire]) - Int(before[wire])
+  next_moves = Int(after[wire + 1]) - Int(before[wire + 1])
+  moves * next_moves == -1
+}
