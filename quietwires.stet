@@ -11,6 +11,7 @@ import ./coding/codebook
 import ./coding/encoder
 import ./coding/grouping
 import ./coding/limbs
+import ./coding/mender
 import ./coding/wiring
 
 pub type Codebook = codebook.Codebook
@@ -21,6 +22,8 @@ pub type Group = wiring.Group
 pub type Check = wiring.Check
 pub type Role = wiring.Role
 pub type BadStream = limbs.BadStream
+pub type Repair = mender.Repair
+pub type Salvaged = mender.Salvaged
 
 // Why there's no layout. The last two cases hold the least that would have been enough.
 pub type NoLayout =
@@ -65,4 +68,34 @@ pub fn plan(data_bits: Int, wire_budget: Int, table_budget: Int) -> Bus fails No
 // other, so a long stream can be encoded in pieces.
 pub fn Bus.encode(self, words: [u64]) -> List<u64> fails BadStream {
   encoder.encode(@wiring, @codebook, words)
+}
+
+// The words that were sent, and the wire that was wrong in each frame that needed a repair.
+pub data Mended { words: List<u64>, repairs: List<Repair> }
+
+// No single wrong wire explains the frame at this index.
+pub data BeyondRepair { frame: Size }
+
+BeyondRepair is Shown {
+  fn text(self) -> Text { "frame {@frame} has more than one wrong wire" }
+}
+
+// Returns the word for each frame, correcting up to one wrong wire in each. A frame with more is
+// either refused or, if it's within one wire of another word's frame, taken for that word.
+pub fn Bus.mend(self, frames: [u64]) -> Mended fails BadStream | BeyondRepair {
+  Salvaged { words, repairs, lost } = @mend_lossy(frames)
+  if lost.first() is some(frame) { fail BeyondRepair { frame } }
+  Mended { words, repairs }
+}
+
+// Like mend, but lists the frames that are beyond repair, and carries on past them.
+pub fn Bus.mend_lossy(self, frames: [u64]) -> Salvaged fails BadStream {
+  mender.mend(@wiring, frames)
+}
+
+// Makes one wire of one frame in a stream wrong, as a fault in the cable would.
+pub fn Bus.flip(self, edit frames: [u64], frame: Size, wire: Size) {
+  require wire < @wiring.wires, frame < frames.size / @wiring.frame_limbs()
+
+  limbs.flip_bit(edit frames[frame * @wiring.frame_limbs()..], wire)
 }

@@ -91,3 +91,15 @@ pub inline fn parity(block: [Limbs], mask: [u64], edit fields: Fields) {
     fields[lane] = (u32(0x6996) >> Int(bits & 15)) & 1  // Bit n of 0x6996 is the parity of n.
   }
 }
+
+// Returns a bit for each of the first lanes, which is set if its number isn't 0.
+pub inline fn nonzero_lanes(numbers: Limbs, used: Size) -> u64 {
+  require 1 <= used <= lanes
+
+  var found = u64(0)
+  for lane in 0..lanes {
+    found |= if numbers[lane] != 0 { u64(1) << lane } else { 0 }
+  }
+
+  found & (u64.max_value() >> (lanes - used))
+}
