@@ -12,6 +12,7 @@ import ./coding/encoder
 import ./coding/grouping
 import ./coding/limbs
 import ./coding/mender
+import ./coding/switching
 import ./coding/wiring
 
 pub type Codebook = codebook.Codebook
@@ -24,6 +25,7 @@ pub type Role = wiring.Role
 pub type BadStream = limbs.BadStream
 pub type Repair = mender.Repair
 pub type Salvaged = mender.Salvaged
+pub type Switching = switching.Switching
 
 // Why there's no layout. The last two cases hold the least that would have been enough.
 pub type NoLayout =
@@ -98,4 +100,23 @@ pub fn Bus.flip(self, edit frames: [u64], frame: Size, wire: Size) {
   require wire < @wiring.wires, frame < frames.size / @wiring.frame_limbs()
 
   limbs.flip_bit(edit frames[frame * @wiring.frame_limbs()..], wire)
+}
+
+// The uncoded cable has a wire for each bit of a word, in order, and no shields or checks.
+pub data Comparison { uncoded: Switching, coded: Switching }
+
+// Counts the switching from each word to the next, with and without the code. To count a long
+// stream in pieces, begin each piece with the last word of the one before.
+pub fn Bus.compare(self, words: [u64]) -> Comparison fails BadStream {
+  Comparison {
+    uncoded: switching.count(words, @wiring.data_bits),
+    coded: switching.count(@encode(words), @wiring.wires),
+  }
+}
+
+// Counts the switching on any cable, such as one with a code of your own.
+pub fn count_switching(stream: [u64], wires: Size) -> Switching fails BadStream {
+  require wires >= 1
+
+  switching.count(stream, wires)
 }
