@@ -103,3 +103,12 @@ pub inline fn nonzero_lanes(numbers: Limbs, used: Size) -> u64 {
 
   found & (u64.max_value() >> (lanes - used))
 }
+
+// Calls visit with each lane whose bit is set, in order.
+pub inline fn each_lane(chosen: u64, visit: fn(Size)) {
+  var rest = chosen
+  while rest != 0 {
+    visit(rest.trailing_zeros())
+    rest &= rest - 1
+  }
+}

@@ -28,32 +28,29 @@ pub simd fn mend(wiring: Wiring, frames: [u64]) -> Salvaged fails BadStream {
     block.load(edit marks, frames[first * step..(first + used) * step], used)
     levels.convert(edit marks, wiring.wires)
 
-    // These have a bit for each lane.
-    var mended = u64(0), lost = u64(0)
+    // Both lost and suspects have a bit for each lane.
+    var lost = u64(0)
     symptoms = examine(wiring, marks)
-    var suspects = block.nonzero_lanes(symptoms.syndromes, used)
+    suspects = block.nonzero_lanes(symptoms.syndromes, used)
       | block.nonzero_lanes(symptoms.marked_shields, used)
-    while suspects != 0 {
-      lane = suspects.trailing_zeros()
-      suspects &= suspects - 1
+    block.each_lane(suspects, lane => {
       if wrong_wire(wiring, marks, lane, symptoms) is some(wire) {
         marks[wire / 64][lane] ^= u64(1) << (wire % 64)
         wrong_wires[lane] = wire
-        mended |= u64(1) << lane
       } else {
         lost |= u64(1) << lane
       }
-    }
+    })
 
     lost |= block.nonzero_lanes(read_words(wiring, marks, edit data), used)
-    for lane in 0..used {
-      if (lost >> lane) & 1 == 1 {
-        for edit row in data { row[lane] = 0 }
-        out.lost.push(first + lane)
-      } else if (mended >> lane) & 1 == 1 {
-        out.repairs.push(Repair { frame: first + lane, wire: wrong_wires[lane] })
-      }
-    }
+    block.each_lane(suspects & ~lost, lane => {
+      out.repairs.push(Repair { frame: first + lane, wire: wrong_wires[lane] })
+    })
+
+    block.each_lane(lost, lane => {
+      for edit row in data { row[lane] = 0 }
+      out.lost.push(first + lane)
+    })
 
     block.store(data, used, edit out.words)
   }
