@@ -5,8 +5,10 @@
 // so few code wires that it saves a check. It can never save two, since no grouping has twice the
 // code wires of another. So for each number of bits, the search keeps just two groupings.
 
+part proofs/grouping
+
 import ./codebook { GroupBits, group_wires, max_group_bits, table_bytes }
-import ./hamming { check_count }
+import ./hamming { check_count, fewest_checks }
 
 // A grouping, as its totals, its last group, and which grouping of the other bits it extends.
 type Way { span: Size, code_wires: Size, last: GroupBits, extends_loose: Bool }
@@ -15,14 +17,45 @@ type Way { span: Size, code_wires: Size, last: GroupBits, extends_loose: Bool }
 // of that.
 type Ways { tight: Way, loose: Way }
 
+pub spec fn code_wires_of(groups: [GroupBits]) -> Int { groups.sum(bits => group_wires(bits)) }
+
+pub spec fn span_of(groups: [GroupBits]) -> Int { code_wires_of(groups) + groups.size }
+
+// The groups and the checks, with a shield between every two.
+pub spec fn wires_for(groups: [GroupBits]) -> Int {
+  checks = fewest_checks(code_wires_of(groups))
+  shields = groups.size + checks - 1
+  code_wires_of(groups) + checks + shields
+}
+
+pub spec fn is_grouping(groups: [GroupBits], data_bits: Int, largest: Int) -> Bool {
+  groups.sum() == data_bits and every bits in groups { bits <= largest }
+}
+
+pub spec fn fits(groups: [GroupBits], data_bits: Int, table_budget: Int) -> Bool {
+  groups.sum() == data_bits and every bits in groups { table_bytes(bits) <= table_budget }
+}
+
 // Returns the grouping with the fewest wires among those whose table fits, and of several such, one
 // with the smallest table. Returns none if no table fits.
 pub fn choose(data_bits: Size, table_budget: Int) -> List<GroupBits>? {
   require data_bits >= 1
+  claim (result is none) == (table_budget < 2)
+  claim if result is some(chosen) { fits(chosen, data_bits, table_budget) }
+  claim if result is some(chosen) {
+    every other: List<GroupBits> {
+      if fits(other, data_bits, table_budget) { wires_for(chosen) <= wires_for(other) }
+    }
+  }
 
   if table_bytes(1) > table_budget { return none }
   var best = fewest_wires(data_bits, 1)
-  for largest in 2..=max_group_bits {
+  for largest in 2..max_group_bits + 1 {
+    invariant fits(best, data_bits, table_budget)
+    invariant every other: List<GroupBits> {
+      if is_grouping(other, data_bits, largest - 1) { wires_for(best) <= wires_for(other) }
+    }
+
     if table_bytes(largest) > table_budget { break }
     groups = fewest_wires(data_bits, largest)
     if cable_wires(groups) < cable_wires(best) { best = groups }
@@ -33,6 +66,8 @@ pub fn choose(data_bits: Size, table_budget: Int) -> List<GroupBits>? {
 
 // The wires of the whole cable, with these groups and their shields and checks.
 pub fn cable_wires(groups: [GroupBits]) -> Int {
+  claim result == wires_for(groups)
+
   code_wires = groups.sum(bits => group_wires(bits))
   with_checks(code_wires + groups.size, code_wires)
 }
@@ -42,21 +77,48 @@ fn with_checks(span: Size, code_wires: Size) -> Int { span + 2 * check_count(cod
 
 // Returns the grouping with the fewest wires that has no group of more than `largest` bits.
 fn fewest_wires(data_bits: Size, largest: GroupBits) -> List<GroupBits> {
+  claim is_grouping(result, data_bits, largest)
+  claim every other: List<GroupBits> {
+    if is_grouping(other, data_bits, largest) { wires_for(result) <= wires_for(other) }
+  }
+
   empty = Way { span: 0, code_wires: 0, last: 1, extends_loose: false }
   var found: List<Ways> = [Ways { tight: empty, loose: empty }]
-  for _ in 0..data_bits {
+  for done in 0..data_bits {
+    invariant found.size == done + 1 and is_solved(found, largest)
+
     tight = tightest(found, largest)
-    found.push(Ways { tight, loose: loosest(found, largest, tight) })
+    ways = Ways { tight, loose: loosest(found, largest, tight) }
+    proof stays_solved(found, ways, largest)
+    found.push(ways)
   }
 
   ways = found[data_bits]
-  trace_back(found, is_loose: ways.loose.cable_wires() < ways.tight.cable_wires())
+  is_loose = ways.loose.cable_wires() < ways.tight.cable_wires()
+  prove every other: List<GroupBits> {
+    if is_grouping(other, data_bits, largest) {
+      min(ways.tight.wires(), ways.loose.wires()) <= wires_for(other)
+    }
+  } by {
+    two_ways_are_enough(found, largest, other)
+  }
+
+  trace_back(found, is_loose, largest)
 }
 
 // In this and loosest, found[n] has the ways to group n bits, and the result is for the next n.
 fn tightest(found: [Ways], largest: GroupBits) -> Way {
+  require found.size >= 1
+  claim is_extension(found, found.size, largest, result)
+  claim every last in 1..min(largest, found.size) + 1 {
+    is_as_tight(result, found[found.size - last].tight, last)
+  }
+
   var best = extended(found, 1, false)
   for last in 2..min(largest, found.size) + 1 {
+    invariant is_extension(found, found.size, largest, best)
+    invariant every tried in 1..last { is_as_tight(best, found[found.size - tried].tight, tried) }
+
     way = extended(found, last, false)
     if (way.span, way.code_wires) < (best.span, best.code_wires) { best = way }
   }
@@ -65,8 +127,19 @@ fn tightest(found: [Ways], largest: GroupBits) -> Way {
 }
 
 fn loosest(found: [Ways], largest: GroupBits, tight: Way) -> Way {
+  proved require is_extension(found, found.size, largest, tight)
+  claim is_extension(found, found.size, largest, result) and result.span <= tight.span + 1
+  claim every last in 1..min(largest, found.size) + 1 {
+    is_as_lean(result, tight.span + 1, found[found.size - last], last)
+  }
+
   var best = tight
   for last in 1..min(largest, found.size) + 1 {
+    invariant is_extension(found, found.size, largest, best) and best.span <= tight.span + 1
+    invariant every tried in 1..last {
+      is_as_lean(best, tight.span + 1, found[found.size - tried], tried)
+    }
+
     for way in [extended(found, last, false), extended(found, last, true)] {
       if way.span <= tight.span + 1 and way.code_wires < best.code_wires { best = way }
     }
@@ -82,9 +155,18 @@ fn extended(found: [Ways], last: GroupBits, extends_loose: Bool) -> Way {
 }
 
 // Lists the groups of one of the last two ways that were found.
-fn trace_back(found: [Ways], is_loose: Bool) -> List<GroupBits> {
+fn trace_back(found: [Ways], is_loose: Bool, largest: GroupBits) -> List<GroupBits> {
+  proved require is_solved(found, largest)
+  spec whole = found[found.size - 1].pick(is_loose)
+  claim is_grouping(result, found.size - 1, largest)
+  claim code_wires_of(result) == whole.code_wires and span_of(result) == whole.span
+
   var groups = List<GroupBits>(), bits = found.size - 1, follows_loose = is_loose
   while bits > 0 {
+    invariant 0 <= bits < found.size and is_grouping(groups, found.size - 1 - bits, largest)
+    invariant code_wires_of(groups) + found[bits].pick(follows_loose).code_wires == whole.code_wires
+    invariant span_of(groups) + found[bits].pick(follows_loose).span == whole.span
+
     way = found[bits].pick(follows_loose)
     groups.push(way.last)
     bits -= way.last

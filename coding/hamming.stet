@@ -4,10 +4,40 @@
 // one wire is wrong, the checks that disagree spell out its column. A check's own wire has the
 // column with just its bit, and the groups' wires have the other numbers in order: 3, 5, 6, 7, 9…
 
-// The fewest checks that have a column for each of these wires, and for each check.
+// Whether the checks have an outcome for each code wire, for each check, and for "nothing is
+// wrong".
+pub spec fn are_enough(checks: Int, code_wires: Int) -> Bool {
+  checks >= 0 and 1 << checks >= code_wires + checks + 1
+}
+
+// Takes the wires one at a time, and adds a check whenever there are too few.
+pub spec fn fewest_checks(code_wires: Int) -> Int {
+  claim are_enough(result, code_wires)
+
+  if code_wires <= 0 { return 0 }
+  if code_wires == 1 { return 2 }
+  before = fewest_checks(code_wires - 1)
+  if are_enough(before, code_wires) { before } else { before + 1 }
+}
+
+pub proof fn no_fewer_are_enough(checks: Int, code_wires: Int) {
+  require are_enough(checks, code_wires)
+  claim fewest_checks(code_wires) <= checks
+
+  if code_wires > 0 { no_fewer_are_enough(checks, code_wires - 1) }
+}
+
 pub fn check_count(code_wires: Size) -> Size {
+  claim result == fewest_checks(code_wires)
+
   var checks = 0
-  while (1 << checks) - 1 < code_wires + checks { checks += 1 }
+  while (1 << checks) - 1 < code_wires + checks {
+    invariant 0 <= checks <= fewest_checks(code_wires)
+
+    checks += 1
+  }
+
+  proof no_fewer_are_enough(checks, code_wires)
   checks
 }
 
