@@ -9,7 +9,7 @@ pub module
 
 import ./coding/codebook
 import ./coding/encoder
-import ./coding/grouping
+import ./coding/grouping { fits, wires_for }
 import ./coding/limbs
 import ./coding/mender
 import ./coding/switching
@@ -52,6 +52,24 @@ pub type Bus { pub readonly wiring: Wiring, pub readonly codebook: Codebook }
 // Returns the layout with the fewest wires among those whose lookup table takes no more than
 // table_budget bytes.
 pub fn plan(data_bits: Int, wire_budget: Int, table_budget: Int) -> Bus fails NoLayout {
+  // The bus carries the whole word, within both budgets.
+  claim if succeeds {
+    sizes = result.wiring.groups.map(group => group.bits)
+    result.wiring.data_bits == data_bits
+      and fits(sizes, data_bits, table_budget)
+      and result.wiring.wires == wires_for(sizes)
+      and result.wiring.wires <= wire_budget
+      and result.codebook.table.size <= table_budget
+      and every bits in sizes { bits <= result.codebook.bits }
+  }
+
+  // No other grouping would do with fewer wires, and a refusal means that none would do at all.
+  claim every other: List<GroupBits> {
+    if data_bits >= 1 and fits(other, data_bits, table_budget) {
+      wires_for(other) >= if succeeds { result.wiring.wires } else { wire_budget + 1 }
+    }
+  }
+
   if data_bits < 1 { fail :no_data_bits }
 
   // The search takes memory for each bit, so it isn't started for a width that's hopeless.

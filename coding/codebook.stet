@@ -49,9 +49,16 @@ pub type Codebook {
 }
 
 pub fn Codebook.new(bits: GroupBits) -> Codebook {
+  claim result.bits == bits and result.table.size == table_bytes(bits)
+
   size = entry_bytes(bits)
   var table = List<u8>()
-  for value in 0..1 << bits { table.extend(pattern_of(u16(value)).le_bytes()[..size]) }
+  for value in 0..1 << bits {
+    invariant table.size == value * size
+
+    table.extend(pattern_of(u16(value)).le_bytes()[..size])
+  }
+
   Codebook { bits, entry_bytes: size, table }
 }
 

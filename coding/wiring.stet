@@ -7,6 +7,7 @@
 // checks leave the shields out, since a wrong one gives itself away. That can save a check.
 
 import ./codebook { GroupBits, GroupWires, group_wires }
+import ./grouping
 import ./hamming
 import ./limbs
 
@@ -29,9 +30,14 @@ pub type Wiring {
 
 pub fn lay_out(sizes: [GroupBits]) -> Wiring {
   require not sizes.is_empty()
+  claim result.groups.map(group => group.bits) == sizes and result.data_bits == sizes.sum()
+  claim result.wires == grouping.wires_for(sizes)
 
   var groups = List<Group>(), data_bits: Size = 0, span: Size = 0
-  for bits in sizes {
+  for at, bits in sizes {
+    invariant groups.map(group => group.bits) == sizes[..at] and data_bits == sizes[..at].sum()
+    invariant span == grouping.span_of(sizes[..at])
+
     groups.push(Group { first_bit: data_bits, bits, first_wire: span, wires: group_wires(bits) })
     data_bits += bits
     span += group_wires(bits) + 1

@@ -1,5 +1,3 @@
-import ./grouping
-
 // The checks that cover a wire, as the bits of a number.
 fn Wiring.column(self, wire: Size) -> Int {
   var column = 0
