@@ -73,6 +73,13 @@ pub inline fn Codebook.pattern(self, value: u32) -> u32 {
 }
 
 fn pattern_of(value: u16) -> u32 {
+  claim result & (result >> 1) == 0 by bits
+  claim every bits in 1..17 {
+    if value < 1 << bits { result >> group_wires(bits) == 0 }
+  } by bits
+
+  claim value_of(result) == value by bits
+
   var pattern = u32(0), rest = u32(value)
   for wire in reverse 0..max_group_wires {
     if rest >= weights[wire] {

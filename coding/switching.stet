@@ -42,8 +42,20 @@ pub simd fn count(stream: [u64], wires: Size) -> Switching fails BadStream {
   Switching { wires, switches, opposed, aligned: pairs - opposed }
 }
 
-// Bit n of the result is set if wires n and n + 1 both switch, and end up at different levels.
-pub fn opposed_pairs(before: u64, after: u64) -> u64 {
+// This is 1 if the wire rises, -1 if it falls, and otherwise 0.
+pub spec fn movement(before: u64, after: u64, wire: Int) -> Int {
+  Int(has_bit(after, wire)) - Int(has_bit(before, wire))
+}
+
+pub spec fn opposes_next(before: u64, after: u64, wire: Int) -> Bool {
+  (movement(before, after, wire), movement(before, after, wire + 1)) is (1, -1) | (-1, 1)
+}
+
+// Returns a bit for each wire that switches against the next one.
+fn opposed_pairs(before: u64, after: u64) -> u64 {
+  claim every wire in 0..63 { has_bit(result, wire) == opposes_next(before, after, wire) }
+  claim not has_bit(result, 63)
+
   switched = before ^ after
   switched & (switched >> 1) & (after ^ (after >> 1))
 }
