@@ -51,7 +51,6 @@ pub fn choose(data_bits: Size, table_budget: Int) -> List<GroupBits>? {
   if table_bytes(1) > table_budget { return none }
   var best = fewest_wires(data_bits, 1)
   for largest in 2..max_group_bits + 1 {
-    invariant fits(best, data_bits, table_budget)
     invariant every other: List<GroupBits> {
       if is_grouping(other, data_bits, largest - 1) { wires_for(best) <= wires_for(other) }
     }
@@ -116,9 +115,6 @@ fn tightest(found: [Ways], largest: GroupBits) -> Way {
 
   var best = extended(found, 1, false)
   for last in 2..min(largest, found.size) + 1 {
-    invariant is_extension(found, found.size, largest, best)
-    invariant every tried in 1..last { is_as_tight(best, found[found.size - tried].tight, tried) }
-
     way = extended(found, last, false)
     if (way.span, way.code_wires) < (best.span, best.code_wires) { best = way }
   }
@@ -136,9 +132,6 @@ fn loosest(found: [Ways], largest: GroupBits, tight: Way) -> Way {
   var best = tight
   for last in 1..min(largest, found.size) + 1 {
     invariant is_extension(found, found.size, largest, best) and best.span <= tight.span + 1
-    invariant every tried in 1..last {
-      is_as_lean(best, tight.span + 1, found[found.size - tried], tried)
-    }
 
     for way in [extended(found, last, false), extended(found, last, true)] {
       if way.span <= tight.span + 1 and way.code_wires < best.code_wires { best = way }

@@ -31,13 +31,8 @@ pub fn check_count(code_wires: Size) -> Size {
   claim result == fewest_checks(code_wires)
 
   var checks = 0
-  while (1 << checks) - 1 < code_wires + checks {
-    invariant 0 <= checks <= fewest_checks(code_wires)
+  while (1 << checks) - 1 < code_wires + checks { checks += 1 }
 
-    checks += 1
-  }
-
-  proof no_fewer_are_enough(checks, code_wires)
   checks
 }
 

@@ -35,7 +35,6 @@ pub fn lay_out(sizes: [GroupBits]) -> Wiring {
 
   var groups = List<Group>(), data_bits: Size = 0, span: Size = 0
   for at, bits in sizes {
-    invariant groups.map(group => group.bits) == sizes[..at] and data_bits == sizes[..at].sum()
     invariant span == grouping.span_of(sizes[..at])
 
     groups.push(Group { first_bit: data_bits, bits, first_wire: span, wires: group_wires(bits) })

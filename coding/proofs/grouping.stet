@@ -64,15 +64,8 @@ proof fn nothing_is_missed(found: [Ways], largest: GroupBits, bits: Int, other: 
 
   if other.last() is some(last) {
     rest = other[..other.size - 1]
-    prove rest.sum() == bits - last and rest.sum() >= 0
     prove code_wires_of(other) == code_wires_of(rest) + group_wires(last)
     nothing_is_missed(found, largest, bits - last, rest)
-    prove are_best(found, bits, largest, ways)
-    prove is_as_tight(ways.tight, found[bits - last].tight, last)
-    prove is_as_lean(ways.loose, ways.tight.span + 1, found[bits - last], last)
-    if bits > last {
-      prove are_best(found, bits - last, largest, found[bits - last])
-    }
   }
 }
 
@@ -82,7 +75,6 @@ proof fn at_most_two_wires_a_bit(found: [Ways], largest: GroupBits, bits: Int) {
   decreases bits
 
   if bits > 0 {
-    prove are_best(found, bits, largest, found[bits])
     at_most_two_wires_a_bit(found, largest, bits - found[bits].tight.last)
     at_most_two_wires_a_bit(found, largest, bits - found[bits].loose.last)
   }
@@ -104,7 +96,6 @@ proof fn two_ways_are_enough(found: [Ways], largest: GroupBits, other: [GroupBit
     hamming.no_fewer_are_enough(checks, ways.loose.code_wires)
   } else {
     at_most_two_wires_a_bit(found, largest, found.size - 1)
-    prove code_wires_of(other) >= other.sum()
     hamming.no_fewer_are_enough(checks + 1, ways.tight.code_wires)
   }
 }
