@@ -15,3 +15,6 @@
 
 ## Other rules
 - Of the layouts with the fewest wires, one with the smallest table is chosen.
+- A wrong shield counts as a wrong wire. One is reported as a repair. One with any other wrong wire makes the frame beyond repair, even if the data is intact, since that's how a burst across neighbors shows up.
+- A word or frame with a bit set beyond its width is refused, and never trimmed. So is a stream that ends partway through one.
+- A plan with more data bits than wires is refused without a search, so that refusal doesn't say how many wires would do.
