@@ -12,9 +12,10 @@
 4. No supported grouping that fits my table budget needs fewer wires than the one I'm given.
 5. A layout never goes over my wire budget or my table budget, and I'm only refused when no layout fits both.
 6. The switching counts are what someone watching each wire would count.
+7. The same width and table budget always give the same layout and the same frames, in every version, so the two ends of a cable can plan apart.
 
 ## Other rules
-- Of the layouts with the fewest wires, one with the smallest table is chosen.
+- Of the layouts with the fewest wires, one with the smallest table is chosen. Further ties go to the fewest wires before the checks, then the fewest code wires, and then the smallest groups first. So groups lie in rising order of size.
 - A wrong shield counts as a wrong wire. One is reported as a repair. One with any other wrong wire makes the frame beyond repair, even if the data is intact, since that's how a burst across neighbors shows up.
 - A word or frame with a bit set beyond its width is refused, and never trimmed. So is a stream that ends partway through one.
 - A plan with more data bits than wires is refused without a search, so that refusal doesn't say how many wires would do.

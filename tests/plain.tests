@@ -1,5 +1,5 @@
 // A slow model of the cable that works a wire at a time, and helpers for the tests that use it. It
-// takes only the groups' sizes from the package.
+// takes only the groups' sizes from the package, and layout.tests works those out for itself.
 
 import quietwires { Bus }
 import random
@@ -57,20 +57,26 @@ pub fn frame(bus: Bus, word: [Bool]) -> List<Bool> {
   List.filled_by(marks.size - 1, wire => marks[wire] != (wire % 2 == 1))
 }
 
+// What each wire is worth, in a group of this many bits.
+pub fn weights(bits: Int) -> List<Int> {
+  var found = List<Int>(), weight = 1, next = 2
+  while weight < 2.pow(bits) {
+    found.push(weight)
+    (weight, next) = (next, weight + next)
+  }
+
+  found
+}
+
 fn zeckendorf(bits: [Bool]) -> List<Bool> {
   var value = 0
   for bit in reverse bits { value = 2 * value + Int(bit) }
 
-  var weights = List<Int>(), weight = 1, next = 2
-  while weight < 2.pow(bits.size) {
-    weights.push(weight)
-    (weight, next) = (next, weight + next)
-  }
-
-  var marks = List.filled(weights.size, false)
-  for wire in reverse 0..weights.size {
-    marks[wire] = value >= weights[wire]
-    if marks[wire] { value -= weights[wire] }
+  worth = weights(bits.size)
+  var marks = List.filled(worth.size, false)
+  for wire in reverse 0..worth.size {
+    marks[wire] = value >= worth[wire]
+    if marks[wire] { value -= worth[wire] }
   }
 
   marks
