@@ -16,6 +16,25 @@ test "a refusal says what would have been enough" {
   expect plan(32, 60, 1024) fails :needs_wires(61)
 }
 
+fn refusal(data_bits: Int, wire_budget: Int, table_budget: Int) -> Text {
+  _ = plan(data_bits, wire_budget, table_budget) catch e { return "{e}" }
+  "planned"
+}
+
+test refusal {
+  0, 64, 1024  => "a word needs at least one bit"
+  65, 64, 1024 => "the wire budget is too small even for an uncoded cable"
+  64, 64, 1024 => "with this table budget, the best layout needs 113 wires"
+  32, 70, 1    => "the smallest table needs a budget of 2 bytes"
+  1, 5, 2      => "planned"
+}
+
+test "a failure's text says what's wrong with a stream, and where" {
+  expect "{BadStream.incomplete}" == "the stream ends partway through a word or frame"
+  expect "{BadStream.too_wide(3)}" == "word or frame 3 has a bit set beyond its width"
+  expect "{BeyondRepair { frame: 70 }}" == "frame 70 has more than one wrong wire"
+}
+
 test "a plan keeps to both budgets, and needs every wire that it takes" (bits: u8, bytes: u16) {
   data_bits = Int(bits) + 1
   table_budget = Int(bytes) + 2

@@ -97,6 +97,19 @@ test "two wrong shields are refused, even at the same place in two limbs" {
   expect bus.mend_lossy(frames) == Salvaged { words: [7, 0, 9], repairs: [], lost: [1] }
 }
 
+test "of several frames that are beyond repair, mend names the first" {
+  bus = bus_for(64, 0)
+  var frames = bus.encode(List.filled(200, u64(7)))
+  bus.flip(edit frames, 0, 0)
+  lost: List<Size> = each([1, 2], [63, 64], [70, 71, 199])
+  for frame in lost {
+    for wire in [1, 3] { bus.flip(edit frames, frame, wire) }
+  }
+
+  expect bus.mend(frames) fails BeyondRepair { frame } and frame == lost[0]
+  expect bus.mend_lossy(frames).lost == lost
+}
+
 test "limbs that aren't frames are refused" {
   expect bus_for(8, 4).mend([0, 1 << 20]) fails :too_wide(1)
   expect bus_for(64, 4).mend([0, 0, 0]) fails :incomplete
