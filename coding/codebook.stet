@@ -4,6 +4,8 @@
 // makes the value. No two marks are ever side by side, which is what keeps the cable quiet. A
 // value has the same pattern in a group of any size, so one table serves all of a layout's groups.
 
+part proofs/codebook
+
 pub const max_group_bits = 16
 pub const max_group_wires = 23
 
@@ -41,12 +43,47 @@ pub fn table_bytes(bits: GroupBits) -> Size { entry_bytes(bits) * (1 << bits) }
 
 fn entry_bytes(bits: GroupBits) -> Size { group_wires(bits).ceil_div(8) }
 
+pub spec fn is_spaced(pattern: u32) -> Bool { pattern & (pattern >> 1) == 0 }
+
+// The weights of a pattern's marks, added up.
+spec fn worth(pattern: u32) -> Int {
+  var sum = 0
+  for wire in 0..max_group_wires {
+    if has_bit(pattern, wire) { sum += weights[wire] }
+  }
+
+  sum
+}
+
+// The pattern has no marks side by side, and its marks add up to the value.
+pub spec fn spells(pattern: u32, value: u32) -> Bool {
+  opaque
+
+  is_spaced(pattern) and pattern < 1 << max_group_wires and worth(pattern) == value
+}
+
 // The table has the pattern of each value in turn, in entry_bytes bytes with the lowest first.
 pub type Codebook {
   pub readonly bits: GroupBits,
   pub readonly entry_bytes: Size,
   pub readonly table: List<u8>,
 }
+  claim 1 <= @entry_bytes <= 3 and @table.size == @entry_bytes * (1 << @bits)
+  claim every value in 0..1 << @bits { spells(entry(@table, @entry_bytes, value), u32(value)) }
+
+spec fn entry(table: [u8], size: Int, value: Int) -> u32 {
+  opaque
+
+  match size {
+    1 => byte_at(table, value)
+    2 => byte_at(table, 2 * value) + 256 * byte_at(table, 2 * value + 1)
+    else => byte_at(table, 3 * value)
+      + 256 * byte_at(table, 3 * value + 1)
+      + 65_536 * byte_at(table, 3 * value + 2)
+  }
+}
+
+spec fn byte_at(table: [u8], at: Int) -> u32 { table.get(at) else 0 }
 
 pub fn Codebook.new(bits: GroupBits) -> Codebook {
   claim result.bits == bits and result.table.size == table_bytes(bits)
@@ -55,8 +92,12 @@ pub fn Codebook.new(bits: GroupBits) -> Codebook {
   var table = List<u8>()
   for value in 0..1 << bits {
     invariant table.size == value * size
+    invariant every done in 0..value { spells(entry(table, size, done), u32(done)) }
 
-    table.extend(pattern_of(u16(value)).le_bytes()[..size])
+    pattern = pattern_of(u16(value))
+    proof fits_its_group(pattern, u32(value), bits)
+    proof appends_entry(table, size, value, pattern)
+    table.extend(pattern.le_bytes()[..size])
   }
 
   Codebook { bits, entry_bytes: size, table }
@@ -64,7 +105,10 @@ pub fn Codebook.new(bits: GroupBits) -> Codebook {
 
 // Looks up the marks for a value, with the group's first wire in the lowest bit.
 pub inline fn Codebook.pattern(self, value: u32) -> u32 {
+  claim if value < 1 << @bits { spells(result, value) }
+
   at = Int(value)
+  prove if value < 1 << @bits { spells(entry(@table, @entry_bytes, at), value) }
   match @entry_bytes {
     1 => @table[at]
     2 => @table.load_le16(2 * at)
@@ -73,6 +117,7 @@ pub inline fn Codebook.pattern(self, value: u32) -> u32 {
 }
 
 fn pattern_of(value: u16) -> u32 {
+  claim spells(result, value) by bits
   claim result & (result >> 1) == 0 by bits
   claim every bits in 1..17 {
     if value < 1 << bits { result >> group_wires(bits) == 0 }
