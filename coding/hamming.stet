@@ -4,6 +4,8 @@
 // one wire is wrong, the checks that disagree spell out its column. A check's own wire has the
 // column with just its bit, and the groups' wires have the other numbers in order: 3, 5, 6, 7, 9…
 
+part proofs/hamming
+
 // Whether the checks have an outcome for each code wire, for each check, and for "nothing is
 // wrong".
 pub spec fn are_enough(checks: Int, code_wires: Int) -> Bool {
@@ -36,9 +38,21 @@ pub fn check_count(code_wires: Size) -> Size {
   checks
 }
 
+// The column of the nth code wire, counting from 1. It skips a power of two for each check so far.
+pub spec fn column_of(n: Int) -> Int {
+  opaque
+
+  if n <= 0 { 1 } else { n + fewest_checks(n) }
+}
+
 // The column of the code wire that follows the one with this column. Start from 1.
 pub fn next_column(column: u64) -> u64 {
   require column >= 1
+  claim every n: Size {
+    if column == column_of(n) { result == column_of(n + 1) }
+  } by {
+    column_steps(n, column)
+  }
 
   if (column + 1).is_power_of_two() { column + 2 } else { column + 1 }
 }

@@ -1,6 +1,17 @@
 // A word or a frame is a row of bits in one or more u64s, its limbs. The lowest limb comes first.
 
+part proofs/limbs
+
 pub fn count(bits: Size) -> Size { bits.ceil_div(64) }
+
+// Whether a bit of a row is set. There are none outside the row.
+pub spec fn is_set(row: [u64], bit: Int) -> Bool {
+  opaque
+
+  claim if result { 0 <= bit < 64 * row.size }
+
+  0 <= bit < 64 * row.size and has_bit(row[bit / 64], bit % 64)
+}
 
 // The bits of a limb that lie within a row of this width.
 pub fn mask(width: Size, limb: Size) -> u64 {
@@ -11,7 +22,14 @@ pub fn mask(width: Size, limb: Size) -> u64 {
 
 pub fn get_bit(row: [u64], bit: Size) -> Bool { (row[bit / 64] >> (bit % 64)) & 1 == 1 }
 
-pub fn flip_bit(edit row: [u64], bit: Size) { row[bit / 64] ^= u64(1) << (bit % 64) }
+pub fn flip_bit(edit row: [u64], bit: Size) {
+  claim every other: Int {
+    is_set(row, other) == (is_set(old row, other) != (other == bit))
+  }
+
+  row[bit / 64] ^= u64(1) << (bit % 64)
+  proof flips_one_bit((old row)[bit / 64], bit % 64)
+}
 
 // Why some limbs aren't a stream of words or frames.
 pub type BadStream =

@@ -6,10 +6,12 @@
 // A shield is never marked, so the marks of a whole frame are as spaced as those of one group. The
 // checks leave the shields out, since a wrong one gives itself away. That can save a check.
 
+part proofs/wiring
+
 import ./codebook { GroupBits, GroupWires, group_wires }
 import ./grouping
 import ./hamming
-import ./limbs
+import ./limbs { is_set }
 
 // The bits of a word that a group carries, and the wires that it carries them on.
 pub data Group { first_bit: Size, bits: GroupBits, first_wire: Size, wires: GroupWires }
@@ -27,6 +29,99 @@ pub type Wiring {
   pub readonly checks: List<Check>,
   pub readonly shields: List<u64>,  // This is a mask of a frame.
 }
+  claim @data_bits >= 1 and @wires >= 1 and 1 <= @checks.size < 64
+  claim @shields.size == limbs.count(@wires)
+  claim every check in @checks { check.covers.size == @shields.size }
+  claim share_out_bits(@groups, @data_bits)
+  claim lie_apart(@groups, @checks, @wires)
+  claim are_the_other_wires(@shields, @groups, @checks, @wires)
+  claim cover_no_others(@checks, @groups)
+  claim tell_wires_apart(@checks, @shields, @wires)
+
+pub spec fn Group.has_data_bit(self, bit: Int) -> Bool { @first_bit <= bit < @first_bit + @bits }
+
+pub spec fn Group.has_wire(self, wire: Int) -> Bool { @first_wire <= wire < @first_wire + @wires }
+
+pub spec fn is_code(groups: [Group], wire: Int) -> Bool {
+  any group in groups { group.has_wire(wire) }
+}
+
+pub spec fn is_check(checks: [Check], wire: Int) -> Bool {
+  any check in checks { check.wire == wire }
+}
+
+// Each bit of a word is in just one group, which has the wires for that many bits.
+pub spec fn share_out_bits(groups: [Group], data_bits: Int) -> Bool {
+  opaque
+
+  (every group in groups {
+    group.first_bit + group.bits <= data_bits and group.wires == group_wires(group.bits)
+  })
+    and (every j in 0..groups.size {
+      every i in 0..j { groups[i].first_bit + groups[i].bits <= groups[j].first_bit }
+    })
+    and every bit in 0..data_bits {
+      any group in groups { group.has_data_bit(bit) }
+    }
+}
+
+// The groups and then the checks lie along the cable, and no two of them touch.
+pub spec fn lie_apart(groups: [Group], checks: [Check], wires: Int) -> Bool {
+  opaque
+
+  (every j in 0..groups.size {
+    every i in 0..j {
+      groups[i].first_wire + groups[i].wires < groups[j].first_wire
+    }
+  })
+    and (every group in groups {
+      group.first_wire + group.wires < wires
+        and every check in checks { group.first_wire + group.wires < check.wire }
+    })
+    and every j in 0..checks.size {
+      checks[j].wire < wires and every i in 0..j { checks[i].wire + 1 < checks[j].wire }
+    }
+}
+
+// The shields are just the wires that belong to no group or check.
+pub spec fn are_the_other_wires(
+  shields: [u64],
+  groups: [Group],
+  checks: [Check],
+  wires: Int,
+) -> Bool {
+  opaque
+
+  every wire: Int {
+    is_set(shields, wire)
+      == (0 <= wire < wires and not is_code(groups, wire) and not is_check(checks, wire))
+  }
+}
+
+// A check covers its own wire, and otherwise only the groups' wires.
+pub spec fn cover_no_others(checks: [Check], groups: [Group]) -> Bool {
+  opaque
+
+  every check in checks {
+    is_set(check.covers, check.wire) and every wire: Int {
+      if is_set(check.covers, wire) { wire == check.wire or is_code(groups, wire) }
+    }
+  }
+}
+
+// Each wire but a shield has a column of its own. The other number may be off the cable, where no
+// check covers it, so this also says that the column isn't empty.
+pub spec fn tell_wires_apart(checks: [Check], shields: [u64], wires: Int) -> Bool {
+  opaque
+
+  every wire in 0..wires {
+    every other: Int {
+      if other != wire and not is_set(shields, wire) {
+        any check in checks { is_set(check.covers, wire) != is_set(check.covers, other) }
+      }
+    }
+  }
+}
 
 pub fn lay_out(sizes: [GroupBits]) -> Wiring {
   require not sizes.is_empty()
@@ -36,6 +131,10 @@ pub fn lay_out(sizes: [GroupBits]) -> Wiring {
   var groups = List<Group>(), data_bits: Size = 0, span: Size = 0
   for at, bits in sizes {
     invariant span == grouping.span_of(sizes[..at])
+    invariant groups.map(group => group.bits) == sizes[..at] and data_bits == sizes[..at].sum()
+    invariant are_in_a_row(groups)
+      and data_bits == bits_before(groups, at)
+      and span == wires_before(groups, at)
 
     groups.push(Group { first_bit: data_bits, bits, first_wire: span, wires: group_wires(bits) })
     data_bits += bits
@@ -45,17 +144,49 @@ pub fn lay_out(sizes: [GroupBits]) -> Wiring {
   check_count = hamming.check_count(span - sizes.size)
   wires = span + 2 * check_count - 1
   checks = List.filled_by(check_count, index => new_check(index, span + 2 * index, groups, wires))
-  Wiring { data_bits, wires, groups, checks, shields: shield_mask(groups, checks, wires) }
+  prove are_checks_for(checks, groups, wires)
+  shields = shield_mask(groups, checks, wires)
+  proof {
+    bits_are_shared_out(groups)
+    parts_lie_apart(groups, checks, wires)
+    checks_cover_no_others(groups, checks, wires)
+    columns_tell_wires_apart(groups, checks, shields, wires)
+  }
+
+  Wiring { data_bits, wires, groups, checks, shields }
 }
 
 fn new_check(index: Size, own_wire: Size, groups: [Group], wires: Size) -> Check {
+  proved require are_in_a_row(groups), own_wire >= wires_before(groups, groups.size)
+  claim result.wire == own_wire and result.covers.size == limbs.count(wires)
+  claim follows_columns(result, index, groups)
+
   var covers = List.filled(limbs.count(wires), u64(0)), column = u64(1)
+  proof limbs.zeros_have_no_bits(covers)
+  proof groups_are_in_order(groups)
   limbs.flip_bit(edit covers, own_wire)
-  for group in groups {
+  for at, group in groups {
+    invariant column == hamming.column_of(wires_before(groups, at) - at)
+    invariant every other: Int {
+      is_set(covers, other)
+        == (other == own_wire
+          or (other < wires_before(groups, at) and has_bit(code_column(groups, other), index)))
+    }
+
     for wire in group.first_wire..group.first_wire + group.wires {
+      invariant column == hamming.column_of(wire - at)
+      invariant every other: Int {
+        is_set(covers, other)
+          == (other == own_wire or (other < wire and has_bit(code_column(groups, other), index)))
+      }
+
       column = hamming.next_column(column)
+      proof column_in_group(groups, at, wire)
+      prove code_column(groups, wire) == column
       if (column >> index) & 1 == 1 { limbs.flip_bit(edit covers, wire) }
     }
+
+    prove not is_code(groups, group.first_wire + group.wires)
   }
 
   Check { wire: own_wire, covers }
@@ -63,9 +194,35 @@ fn new_check(index: Size, own_wire: Size, groups: [Group], wires: Size) -> Check
 
 // There's a shield just before every group and check but the first group.
 fn shield_mask(groups: [Group], checks: [Check], wires: Size) -> List<u64> {
+  proved require are_checks_for(checks, groups, wires)
+  claim result.size == limbs.count(wires) and are_the_other_wires(result, groups, checks, wires)
+
   var shields = List.filled(limbs.count(wires), u64(0))
-  for group in groups[1..] { limbs.flip_bit(edit shields, group.first_wire - 1) }
-  for check in checks { limbs.flip_bit(edit shields, check.wire - 1) }
+  proof limbs.zeros_have_no_bits(shields)
+  proof groups_are_in_order(groups)
+  for at, group in groups[1..] {
+    invariant every wire: Int {
+      is_set(shields, wire)
+        == (0 <= wire < wires_before(groups, at + 1) - 1 and not is_code(groups, wire))
+    }
+
+    prove not is_code(groups, group.first_wire - 1)
+    limbs.flip_bit(edit shields, group.first_wire - 1)
+  }
+
+  spec span = wires_before(groups, groups.size)
+  for at, check in checks {
+    invariant every wire: Int {
+      is_set(shields, wire)
+        == (0 <= wire < span + 2 * at - 1
+          and not is_code(groups, wire)
+          and not is_check(checks, wire))
+    }
+
+    prove not is_code(groups, check.wire - 1) and not is_check(checks, check.wire - 1)
+    limbs.flip_bit(edit shields, check.wire - 1)
+  }
+
   shields
 }
 

@@ -1,0 +1,65 @@
+// Why no two wires have the same column.
+
+part of hamming
+
+proof fn lies_between_powers(n: Int) {
+  require n >= 1
+  claim fewest_checks(n) >= 2
+  claim 1 << (fewest_checks(n) - 1) < column_of(n) < 1 << fewest_checks(n)
+
+  if n > 1 { lies_between_powers(n - 1) }
+}
+
+proof fn powers_rise(low: Int, high: Int) {
+  require 0 <= low <= high
+  claim 1 << low <= 1 << high
+}
+
+// No code wire has the column of a check's own wire.
+pub proof fn is_no_power(n: Int, check: Int) {
+  require n >= 1, check >= 0
+  claim column_of(n) != 1 << check
+
+  lies_between_powers(n)
+  if check < fewest_checks(n) {
+    powers_rise(check, fewest_checks(n) - 1)
+  } else {
+    powers_rise(fewest_checks(n), check)
+  }
+}
+
+proof fn column_steps(n: Int, column: u64) {
+  require n >= 0
+  claim if column == column_of(n) and column < u64.max_value() {
+    column_of(n + 1) == column + if (column + 1).is_power_of_two() { 2 } else { 1 }
+  }
+
+  if n >= 1 and column == column_of(n) and column < u64.max_value() {
+    lies_between_powers(n)
+    if are_enough(fewest_checks(n), n + 1) {
+      prove column_of(n + 1) == column + 1
+      is_no_power(n + 1, (column + 1).trailing_zeros())
+    } else {
+      prove column + 1 == 1 << fewest_checks(n)
+      prove fewest_checks(n) < 64
+      prove (column + 1).is_power_of_two()
+    }
+  }
+}
+
+pub proof fn columns_rise(low: Int, high: Int) {
+  require 0 <= low < high
+  claim 1 <= column_of(low) < column_of(high) < 1 << fewest_checks(high)
+
+  lies_between_powers(high)
+  if low + 1 < high { columns_rise(low, high - 1) }
+}
+
+// Some check covers one of two different columns and not the other.
+pub proof fn some_check_differs(a: u64, b: u64, checks: Int) {
+  require a != b, 0 <= checks < 64, a < 1 << checks, b < 1 << checks
+  claim any check in 0..checks { has_bit(a, check) != has_bit(b, check) }
+
+  first = (a ^ b).trailing_zeros()
+  prove first < checks and has_bit(a, first) != has_bit(b, first)
+}

@@ -1,0 +1,227 @@
+// Why laying the parts out one after another gives a sound wiring.
+
+part of wiring
+
+spec fn bits_before(groups: [Group], count: Int) -> Int {
+  if 1 <= count <= groups.size { groups[count - 1].first_bit + groups[count - 1].bits } else { 0 }
+}
+
+// This counts the shield after each group too.
+spec fn wires_before(groups: [Group], count: Int) -> Int {
+  if 1 <= count <= groups.size {
+    groups[count - 1].first_wire + groups[count - 1].wires + 1
+  } else {
+    0
+  }
+}
+
+spec fn are_in_a_row(groups: [Group]) -> Bool {
+  every at, group in groups {
+    group.first_bit == bits_before(groups, at)
+      and group.first_wire == wires_before(groups, at)
+      and group.wires == group_wires(group.bits)
+      and group.first_wire >= at
+  }
+}
+
+// The column of a group's wire, or 0 for any other wire. The group at i has i shields before it.
+spec fn code_column(groups: [Group], wire: Int) -> u64 {
+  opaque
+
+  claim is_code(groups, wire) or result == 0
+
+  at = groups.find_where(group => group.has_wire(wire)) else return 0
+  column = hamming.column_of(wire - at + 1)
+  if 0 <= column <= u64.max_value() { u64(column) } else { 0 }
+}
+
+spec fn follows_columns(check: Check, index: Int, groups: [Group]) -> Bool {
+  every wire: Int {
+    is_set(check.covers, wire) == (wire == check.wire or has_bit(code_column(groups, wire), index))
+  }
+}
+
+spec fn are_checks_for(checks: [Check], groups: [Group], wires: Int) -> Bool {
+  span = wires_before(groups, groups.size)
+  groups.size >= 1
+    and are_in_a_row(groups)
+    and checks.size == hamming.fewest_checks(span - groups.size)
+    and 1 <= checks.size < 64
+    and wires == span + 2 * checks.size - 1
+    and every index, check in checks {
+      check.wire == span + 2 * index and follows_columns(check, index, groups)
+    }
+}
+
+proof fn comes_before(groups: [Group], i: Int, j: Int) {
+  require are_in_a_row(groups), 0 <= i < j <= groups.size
+  claim groups[i].first_bit + groups[i].bits <= bits_before(groups, j)
+  claim groups[i].first_wire + groups[i].wires + (j - i) <= wires_before(groups, j)
+
+  if i + 1 < j { comes_before(groups, i, j - 1) }
+}
+
+proof fn groups_are_in_order(groups: [Group]) {
+  require are_in_a_row(groups)
+  claim every j in 0..groups.size {
+    every i in 0..j {
+      groups[i].first_wire + groups[i].wires < groups[j].first_wire
+    }
+  } by {
+    comes_before(groups, i, j)
+  }
+
+  claim every i, group in groups {
+    group.first_wire + group.wires < wires_before(groups, groups.size)
+  } by {
+    comes_before(groups, i, groups.size)
+  }
+}
+
+proof fn leave_no_gap(groups: [Group], count: Int, bit: Int) {
+  require are_in_a_row(groups), 0 <= count <= groups.size, 0 <= bit < bits_before(groups, count)
+  claim any group in groups { group.has_data_bit(bit) }
+
+  if bit < bits_before(groups, count - 1) { leave_no_gap(groups, count - 1, bit) }
+}
+
+proof fn bits_are_shared_out(groups: [Group]) {
+  require are_in_a_row(groups)
+
+  spec data_bits = bits_before(groups, groups.size)
+  claim share_out_bits(groups, data_bits)
+
+  prove every i, group in groups { group.first_bit + group.bits <= data_bits } by {
+    comes_before(groups, i, groups.size)
+  }
+
+  prove every j in 0..groups.size {
+    every i in 0..j { groups[i].first_bit + groups[i].bits <= groups[j].first_bit }
+  } by {
+    comes_before(groups, i, j)
+  }
+
+  prove every bit in 0..data_bits {
+    any group in groups { group.has_data_bit(bit) }
+  } by {
+    leave_no_gap(groups, groups.size, bit)
+  }
+}
+
+proof fn parts_lie_apart(groups: [Group], checks: [Check], wires: Int) {
+  require are_checks_for(checks, groups, wires)
+  claim lie_apart(groups, checks, wires)
+
+  groups_are_in_order(groups)
+}
+
+proof fn checks_cover_no_others(groups: [Group], checks: [Check], wires: Int) {
+  require are_checks_for(checks, groups, wires)
+  claim cover_no_others(checks, groups)
+
+  zero_has_no_bits()
+}
+
+proof fn column_in_group(groups: [Group], at: Int, wire: Int) {
+  require are_in_a_row(groups), 0 <= at < groups.size, groups[at].has_wire(wire)
+
+  spec column = hamming.column_of(wire - at + 1)
+  claim if 0 <= column <= u64.max_value() { code_column(groups, wire) == column }
+
+  groups_are_in_order(groups)
+  prove groups.find_where(group => group.has_wire(wire)) == some(at)
+}
+
+// The column of any wire.
+spec fn column(groups: [Group], checks: [Check], wire: Int) -> u64 {
+  opaque
+
+  if checks.find_where(check => check.wire == wire) is some(index) and index < 64 {
+    u64(1) << index
+  } else {
+    code_column(groups, wire)
+  }
+}
+
+proof fn code_column_fits(groups: [Group], checks: [Check], wires: Int, at: Int, wire: Int) {
+  require are_checks_for(checks, groups, wires), 0 <= at < groups.size, groups[at].has_wire(wire)
+  claim wire - at + 1 >= 1 and column(groups, checks, wire) == hamming.column_of(wire - at + 1)
+  claim 1 <= column(groups, checks, wire) < 1 << checks.size
+  claim column(groups, checks, wire) == code_column(groups, wire) and not is_check(checks, wire)
+
+  comes_before(groups, at, groups.size)
+  code_wires = wires_before(groups, groups.size) - groups.size
+  hamming.columns_rise(0, code_wires)
+  hamming.columns_rise(0, wire - at + 1)
+  if wire - at + 1 < code_wires { hamming.columns_rise(wire - at + 1, code_wires) }
+  column_in_group(groups, at, wire)
+}
+
+proof fn checks_spell_column(groups: [Group], checks: [Check], wires: Int, wire: Int) {
+  require are_checks_for(checks, groups, wires)
+  claim column(groups, checks, wire) < 1 << checks.size
+  claim (column(groups, checks, wire) != 0) == (is_code(groups, wire) or is_check(checks, wire))
+  claim every index, check in checks {
+    is_set(check.covers, wire) == has_bit(column(groups, checks, wire), index)
+  }
+
+  zero_has_no_bits()
+  if groups.find_where(group => group.has_wire(wire)) is some(at) {
+    code_column_fits(groups, checks, wires, at, wire)
+  } else if checks.find_where(check => check.wire == wire) is some(index) {
+    prove column(groups, checks, wire) == u64(1) << index
+    limbs.flips_one_bit(0, index)
+  }
+}
+
+proof fn columns_differ(groups: [Group], checks: [Check], wires: Int, low: Int, high: Int) {
+  require are_checks_for(checks, groups, wires), low < high
+  require is_code(groups, low) or is_check(checks, low),
+    is_code(groups, high) or is_check(checks, high)
+  claim column(groups, checks, low) != column(groups, checks, high)
+
+  groups_are_in_order(groups)
+  if groups.find_where(group => group.has_wire(low)) is some(i) {
+    code_column_fits(groups, checks, wires, i, low)
+    if groups.find_where(group => group.has_wire(high)) is some(j) {
+      code_column_fits(groups, checks, wires, j, high)
+      if i < j { comes_before(groups, i, j) }
+      hamming.columns_rise(low - i + 1, high - j + 1)
+    } else if checks.find_where(check => check.wire == high) is some(index) {
+      hamming.is_no_power(low - i + 1, index)
+    }
+  }
+}
+
+proof fn some_check_tells(groups: [Group], checks: [Check], wires: Int, wire: Int, other: Int) {
+  require are_checks_for(checks, groups, wires), other != wire
+  require is_code(groups, wire) or is_check(checks, wire)
+  claim any check in checks { is_set(check.covers, wire) != is_set(check.covers, other) }
+
+  checks_spell_column(groups, checks, wires, wire)
+  checks_spell_column(groups, checks, wires, other)
+  if is_code(groups, other) or is_check(checks, other) {
+    columns_differ(groups, checks, wires, min(wire, other), max(wire, other))
+  }
+
+  hamming.some_check_differs(
+    column(groups, checks, wire),
+    column(groups, checks, other),
+    checks.size,
+  )
+}
+
+proof fn columns_tell_wires_apart(groups: [Group], checks: [Check], shields: [u64], wires: Size) {
+  require are_checks_for(checks, groups, wires), are_the_other_wires(shields, groups, checks, wires)
+  claim tell_wires_apart(checks, shields, wires)
+
+  prove every wire in 0..wires {
+    every other: Int {
+      if other != wire and not is_set(shields, wire) {
+        any check in checks { is_set(check.covers, wire) != is_set(check.covers, other) }
+      }
+    }
+  } by {
+    some_check_tells(groups, checks, wires, wire, other)
+  }
+}
