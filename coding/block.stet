@@ -3,22 +3,40 @@
 //
 // A block is a list of Limbs, in which block[i][lane] is limb i of that lane's word or frame.
 
+part proofs/block
+
+import ./limbs { field, is_odd, is_set, row_at }
+
 pub const lanes = 64
 
 pub type Limbs = [u64; lanes]
 pub type Fields = [u32; lanes]
+
+// One lane's word or frame.
+pub spec fn in_lane(block: [Limbs], lane: Int) -> [u64] {
+  opaque
+
+  claim result.size == block.size
+
+  block.map(row => row.get(lane) else 0)
+}
 
 pub fn new(limb_count: Size) -> List<Limbs> { List.filled(limb_count, [u64(0); lanes]) }
 
 // Fills the first lanes from a piece of a stream. The other lanes keep what they had.
 pub inline fn load(edit block: [Limbs], piece: [u64], used: Size) {
   require used <= lanes, piece.size == used * block.size
+  claim every lane in 0..used { in_lane(block, lane) == row_at(piece, block.size, lane) }
 
   step = block.size
   if step == 1 {
     block[0][..used].copy_from(piece)
   } else {
     for limb in 0..step {
+      invariant every done in 0..limb {
+        every lane in 0..used { block[done][lane] == (piece.get(lane * step + done) else 0) }
+      }
+
       edit row = block[limb]
       for lane in 0..used { row[lane] = piece[lane * step + limb] }
     }
@@ -28,6 +46,11 @@ pub inline fn load(edit block: [Limbs], piece: [u64], used: Size) {
 // Appends the first lanes to a stream.
 pub inline fn store(block: [Limbs], used: Size, edit stream: List<u64>) {
   require used <= lanes
+  claim stream.size == old stream.size + used * block.size
+    and stream[..old stream.size] == old stream
+  claim every lane in 0..used {
+    row_at(stream[old stream.size..], block.size, lane) == in_lane(block, lane)
+  }
 
   step = block.size
   if step == 1 {
@@ -37,8 +60,15 @@ pub inline fn store(block: [Limbs], used: Size, edit stream: List<u64>) {
     stream.grow_by(used * step, 0)
     edit piece = stream[start..]
     for limb in 0..step {
+      invariant is_stored(piece, block, used, limb, 0)
+
       row = block[limb]
-      for lane in 0..used { piece[lane * step + limb] = row[lane] }
+      for lane in 0..used {
+        invariant is_stored(piece, block, used, limb, lane)
+
+        proof stores_one_more(piece, block, used, limb, lane)
+        piece[lane * step + limb] = row[lane]
+      }
     }
   }
 }
@@ -46,6 +76,9 @@ pub inline fn store(block: [Limbs], used: Size, edit stream: List<u64>) {
 // Reads the same run of bits from each lane.
 pub inline fn read_field(block: [Limbs], first: Size, width: Size, edit fields: Fields) {
   require width < 32
+  claim every lane in 0..lanes { fields[lane] == field(in_lane(block, lane), first, width) } by {
+    reads_field(block, lane, first, width, fields[lane])
+  }
 
   shift = first % 64
   mask = (u32(1) << width) - 1
@@ -60,9 +93,26 @@ pub inline fn read_field(block: [Limbs], first: Size, width: Size, edit fields: 
   }
 }
 
+// The row gains the value's bits in this run, and is otherwise as it was.
+pub spec fn adds_field(before: [u64], after: [u64], first: Size, width: Size, value: u32) -> Bool {
+  opaque
+
+  every bit: Int {
+    is_set(after, bit)
+      == (is_set(before, bit) or (first <= bit < first + width and has_bit(value, bit - first)))
+  }
+}
+
 // Sets the same run of bits in each lane. The run has to be clear.
 pub inline fn write_field(edit block: [Limbs], first: Size, width: Size, fields: Fields) {
   require width < 32
+  claim every lane in 0..lanes {
+    if fields[lane] < 1 << width {
+      adds_field(in_lane(old block, lane), in_lane(block, lane), first, width, fields[lane])
+    }
+  } by {
+    writes_field(old block, block, lane, first, width, fields[lane])
+  }
 
   shift = first % 64
   edit low = block[first / 64]
@@ -76,20 +126,27 @@ pub inline fn write_field(edit block: [Limbs], first: Size, width: Size, fields:
 // Sets each lane's field to 1 if it has an odd number of bits under the mask, and otherwise to 0.
 pub inline fn parity(block: [Limbs], mask: [u64], edit fields: Fields) {
   require mask.size == block.size
+  claim every lane in 0..lanes { fields[lane] == Int(is_odd(in_lane(block, lane), mask)) } by {
+    folding_keeps_parity(block, mask, lane, block.size)
+  }
 
   var folded = [u64(0); lanes]
   for limb, row in block {
+    invariant every lane in 0..lanes { folded[lane] == folded_limbs(block, mask, lane, limb) }
+
     covered = mask[limb]
     for lane in 0..lanes { folded[lane] ^= row[lane] & covered }
   }
 
-  for lane in 0..lanes {
-    var bits = u32.wrap(folded[lane] ^ (folded[lane] >> 32))
-    bits ^= bits >> 16
-    bits ^= bits >> 8
-    bits ^= bits >> 4
-    fields[lane] = (u32(0x6996) >> Int(bits & 15)) & 1  // Bit n of 0x6996 is the parity of n.
-  }
+  for lane in 0..lanes { fields[lane] = limb_parity(folded[lane]) }
+}
+
+inline fn limb_parity(limb: u64) -> u32 {
+  var bits = u32.wrap(limb ^ (limb >> 32))
+  bits ^= bits >> 16
+  bits ^= bits >> 8
+  bits ^= bits >> 4
+  (u32(0x6996) >> Int(bits & 15)) & 1  // Bit n of 0x6996 is the parity of n.
 }
 
 // Returns a bit for each of the first lanes, which is set if its number isn't 0.

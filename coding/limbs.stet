@@ -13,9 +13,59 @@ pub spec fn is_set(row: [u64], bit: Int) -> Bool {
   0 <= bit < 64 * row.size and has_bit(row[bit / 64], bit % 64)
 }
 
+// The row has the limbs for this width, and no bit set beyond it.
+pub spec fn is_row(row: [u64], width: Size) -> Bool {
+  opaque
+
+  claim if result { row.size == count(width) }
+
+  row.size == count(width) and every bit in width..64 * row.size { not is_set(row, bit) }
+}
+
+// A run of a row's bits, as a number.
+pub spec fn field(row: [u64], first: Size, width: Int) -> u32 {
+  opaque
+
+  claim every k in 0..32 { has_bit(result, k) == (k < width and is_set(row, first + k)) }
+
+  var value = u32(0)
+  for at in 0..32 {
+    invariant every k in 0..32 {
+      has_bit(value, k) == (k < at and k < width and is_set(row, first + k))
+    }
+
+    if at < width and is_set(row, first + at) { value |= u32(1) << at }
+  }
+
+  value
+}
+
+// Whether a row has an odd number of bits set under a mask.
+pub spec fn is_odd(row: [u64], mask: [u64]) -> Bool {
+  opaque
+
+  range_list(0, 64 * mask.size).count(bit => is_set(row, bit) and is_set(mask, bit)) % 2 == 1
+}
+
+// One word or frame of a stream, in which each takes `step` limbs.
+pub spec fn row_at(stream: [u64], step: Size, index: Int) -> [u64] {
+  opaque
+
+  claim result.size == step
+
+  range_list(0, step).map(limb => stream.get(index * step + limb) else 0)
+}
+
+// The stream is just this many rows of this width.
+pub spec fn has_rows(stream: [u64], width: Size, rows: Int) -> Bool {
+  stream.size == rows * count(width)
+    and every index in 0..rows { is_row(row_at(stream, count(width), index), width) }
+}
+
 // The bits of a limb that lie within a row of this width.
 pub fn mask(width: Size, limb: Size) -> u64 {
   require limb < count(width)
+  claim every k in 0..64 { has_bit(result, k) == (64 * limb + k < width) }
 
   u64.max_value() >> max(64 * (limb + 1) - width, 0)
 }
@@ -48,14 +98,25 @@ BadStream is Shown {
 // Returns how many rows of this width a stream has.
 pub fn count_rows(stream: [u64], width: Size) -> Size fails BadStream {
   require width >= 1
+  claim succeeds == has_rows(stream, width, stream.size / count(width))
+  claim if succeeds { result == stream.size / count(width) }
 
   step = count(width)
   if stream.size % step != 0 { fail :incomplete }
 
   spare = ~mask(width, step - 1)
   rows = stream.size / step
+  prove every row in 0..rows {
+    is_row(row_at(stream, step, row), width) == (row_at(stream, step, row)[step - 1] & spare == 0)
+  } by {
+    top_limb_decides(row_at(stream, step, row), width, spare)
+  }
+
   if spare == 0 { return rows }
   for row in 0..rows {
+    invariant every done in 0..row { is_row(row_at(stream, step, done), width) }
+
+    prove row_at(stream, step, row)[step - 1] == (stream.get(row * step + step - 1) else 0)
     if stream[row * step + step - 1] & spare != 0 { fail :too_wide(row) }
   }
 
