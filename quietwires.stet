@@ -10,7 +10,7 @@ pub module
 import ./coding/codebook
 import ./coding/encoder
 import ./coding/grouping { fits, wires_for }
-import ./coding/limbs
+import ./coding/limbs { has_rows }
 import ./coding/mender
 import ./coding/switching
 import ./coding/wiring
@@ -48,6 +48,7 @@ NoLayout is Shown {
 // A layout and its table. It keeps no state between calls, and each end of a cable can plan its
 // own, since the same width and table budget always give the same one.
 pub type Bus { pub readonly wiring: Wiring, pub readonly codebook: Codebook }
+  claim encoder.serves(@codebook, @wiring)
 
 // Returns the layout with the fewest wires among those whose lookup table takes no more than
 // table_budget bytes.
@@ -87,6 +88,14 @@ pub fn plan(data_bits: Int, wire_budget: Int, table_budget: Int) -> Bus fails No
 // Returns a frame for each word. A frame depends only on its own word, and any frame may follow any
 // other, so a long stream can be encoded in pieces.
 pub fn Bus.encode(self, words: [u64]) -> List<u64> fails BadStream {
+  spec count = words.size / @wiring.word_limbs()
+
+  // Every stream of whole words that fit is encoded, and each word gets its own frame.
+  claim succeeds == has_rows(words, @wiring.data_bits, count)
+  claim if succeeds {
+    has_rows(result, @wiring.wires, count) and encoder.are_frames_for(@wiring, result, words, count)
+  }
+
   encoder.encode(@wiring, @codebook, words)
 }
 

@@ -36,3 +36,75 @@ proof fn top_limb_decides(row: [u64], width: Size, spare: u64) {
   zero_has_no_bits()
   if is_row(row, width) { same_bits_are_equal(top & spare, 0) }
 }
+
+pub proof fn field_fits(row: [u64], first: Size, width: Size) {
+  require width < 32
+  claim field(row, first, width) < 1 << width
+
+  value = field(row, first, width)
+  low = value & ((u32(1) << width) - 1)
+  prove every k in 0..64 { has_bit(low, k) == (k < width and has_bit(value, k)) }
+  prove every k in 32..64 { not has_bit(value, k) }
+  same_bits_are_equal(value, low)
+}
+
+pub proof fn field_is(row: [u64], first: Size, width: Size, value: u32) {
+  require width < 32, value < 1 << width
+  require every bit in first..first + width { is_set(row, bit) == has_bit(value, bit - first) }
+  claim field(row, first, width) == value
+
+  prove every k in width..64 { not has_bit(value, k) }
+  prove every k in 32..64 { not has_bit(field(row, first, width), k) }
+
+  same_bits_are_equal(field(row, first, width), value)
+}
+
+pub proof fn same_field(a: [u64], b: [u64], first: Size, width: Size) {
+  require width < 32, every bit in first..first + width { is_set(a, bit) == is_set(b, bit) }
+  claim field(a, first, width) == field(b, first, width)
+
+  field_fits(b, first, width)
+  field_is(a, first, width, field(b, first, width))
+}
+
+// If two rows differ in at most one bit under a mask, their parities show whether they do.
+pub proof fn parity_follows_bit(a: [u64], b: [u64], mask: [u64], bit: Int) {
+  require every other in 0..64 * mask.size {
+    if other != bit and is_set(mask, other) { is_set(a, other) == is_set(b, other) }
+  }
+
+  claim (is_odd(a, mask) != is_odd(b, mask))
+    == (is_set(mask, bit) and is_set(a, bit) != is_set(b, bit))
+
+  bits = range_list(0, 64 * mask.size)
+  if is_set(mask, bit) {
+    count_differs_at(
+      bits,
+      bit,
+      k => is_set(a, k) and is_set(mask, k),
+      k => is_set(b, k) and is_set(mask, k),
+    )
+  } else {
+    count_same(bits, k => is_set(a, k) and is_set(mask, k), k => is_set(b, k) and is_set(mask, k))
+  }
+}
+
+pub proof fn rows_of_piece(stream: [u64], step: Size, first: Size, rows: Size) {
+  require (first + rows) * step <= stream.size
+
+  spec piece = stream[first * step..(first + rows) * step]
+  claim every row in 0..rows {
+    row_at(piece, step, row) == row_at(stream, step, first + row)
+  }
+}
+
+// Adding rows to a stream leaves its earlier ones alone.
+pub proof fn rows_of_longer(before: [u64], after: [u64], step: Size, first: Size, rows: Size) {
+  require before.size == first * step,
+    after.size == before.size + rows * step,
+    after[..before.size] == before
+  claim every row in 0..first { row_at(after, step, row) == row_at(before, step, row) }
+  claim every row in first..first + rows {
+    row_at(after, step, row) == row_at(after[before.size..], step, row - first)
+  }
+}
