@@ -10,9 +10,9 @@ pub module
 import ./coding/codebook
 import ./coding/encoder
 import ./coding/grouping { fits, wires_for }
-import ./coding/limbs { has_rows }
+import ./coding/limbs { has_rows, row_at }
 import ./coding/mender
-import ./coding/switching
+import ./coding/switching { is_quiet }
 import ./coding/wiring
 
 pub type Codebook = codebook.Codebook
@@ -85,6 +85,14 @@ pub fn plan(data_bits: Int, wire_budget: Int, table_budget: Int) -> Bus fails No
   Bus { wiring: wiring.lay_out(sizes), codebook: Codebook.new(largest) }
 }
 
+pub spec fn Bus.word_at(self, words: [u64], index: Int) -> [u64] {
+  row_at(words, @wiring.word_limbs(), index)
+}
+
+pub spec fn Bus.frame_at(self, frames: [u64], index: Int) -> [u64] {
+  row_at(frames, @wiring.frame_limbs(), index)
+}
+
 // Returns a frame for each word. A frame depends only on its own word, and any frame may follow any
 // other, so a long stream can be encoded in pieces.
 pub fn Bus.encode(self, words: [u64]) -> List<u64> fails BadStream {
@@ -94,6 +102,15 @@ pub fn Bus.encode(self, words: [u64]) -> List<u64> fails BadStream {
   claim succeeds == has_rows(words, @wiring.data_bits, count)
   claim if succeeds {
     has_rows(result, @wiring.wires, count) and encoder.are_frames_for(@wiring, result, words, count)
+  }
+
+  // No two neighbors switch in opposite directions, in whatever order the frames are sent.
+  claim if succeeds {
+    every i in 0..count {
+      every j in 0..count {
+        is_quiet(@frame_at(result, i), @frame_at(result, j), @wiring.wires)
+      }
+    }
   }
 
   encoder.encode(@wiring, @codebook, words)

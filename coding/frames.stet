@@ -1,10 +1,13 @@
 // What it means for a frame to be a word's. The encoder and the mender are both proved against
 // this.
 
+part proofs/frames
+
 import ./codebook { spells }
 import ./levels { converted }
 import ./limbs { field, is_odd, is_row, is_set }
-import ./wiring { Wiring }
+import ./switching { is_quiet }
+import ./wiring { Wiring, is_check, is_code }
 
 // The levels in the frame are those that send the word.
 pub spec fn is_frame_for(wiring: Wiring, frame: [u64], word: [u64]) -> Bool {

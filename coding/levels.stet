@@ -6,7 +6,6 @@
 
 import ./block { Limbs, in_lane, lanes }
 import ./limbs { is_row, is_set }
-import ./switching { opposes_next }
 
 const odd_wires: u64 = 0xaaaa_aaaa_aaaa_aaaa
 
@@ -62,11 +61,4 @@ pub inline fn convert(edit frames: [Limbs], wires: Size) {
     edit row = frames[limb]
     for lane in 0..lanes { row[lane] ^= resting }
   }
-}
-
-// Any 64 wires in a row rest at one of these two patterns, so this covers pairs that cross limbs.
-pub proof fn spaced_marks_are_quiet(before: u64, after: u64, resting: u64) {
-  require before & (before >> 1) == 0, after & (after >> 1) == 0
-  require resting == odd_wires or resting == ~odd_wires
-  claim every wire in 0..63 { not opposes_next(before ^ resting, after ^ resting, wire) }
 }

@@ -1,6 +1,6 @@
 // Counts what a cable's wires do as it goes from each word or frame to the next.
 
-import ./limbs { BadStream }
+import ./limbs { BadStream, is_set }
 
 pub data Switching {
   wires: Size,
@@ -49,6 +49,21 @@ pub spec fn movement(before: u64, after: u64, wire: Int) -> Int {
 
 pub spec fn opposes_next(before: u64, after: u64, wire: Int) -> Bool {
   (movement(before, after, wire), movement(before, after, wire + 1)) is (1, -1) | (-1, 1)
+}
+
+// No two neighbors switch in opposite directions as the cable goes from one row to the other.
+pub spec fn is_quiet(before: [u64], after: [u64], wires: Size) -> Bool {
+  opaque
+
+  every wire in 0..wires - 1 {
+    (row_movement(before, after, wire), row_movement(before, after, wire + 1)) is not (1, -1)
+      | (-1, 1)
+  }
+}
+
+// This is `movement`, for rows of any width.
+spec fn row_movement(before: [u64], after: [u64], wire: Int) -> Int {
+  Int(is_set(after, wire)) - Int(is_set(before, wire))
 }
 
 // Returns a bit for each wire that switches against the next one.
