@@ -5,7 +5,7 @@ part proofs/frames
 
 import ./codebook { spells }
 import ./levels { converted }
-import ./limbs { field, is_odd, is_row, is_set }
+import ./limbs { field, flipped, is_odd, is_row, is_set }
 import ./switching { is_quiet }
 import ./wiring { Wiring, is_check, is_code }
 
@@ -39,4 +39,34 @@ pub spec fn spells_word(wiring: Wiring, marks: [u64], word: [u64]) -> Bool {
   every group in wiring.groups {
     spells(field(marks, group.first_wire, group.wires), field(word, group.first_bit, group.bits))
   }
+}
+
+// This stands where a wrong wire would, when none is wrong.
+pub const no_wire = -1
+
+// What was received is the word's frame, with just this wire wrong.
+pub spec fn explains(wiring: Wiring, received: [u64], wire: Int, word: [u64]) -> Bool {
+  opaque
+
+  no_wire <= wire < wiring.wires and is_frame_for(wiring, flipped(received, wire), word)
+}
+
+// What was received isn't within one wire of any word's frame.
+pub spec fn is_beyond_repair(wiring: Wiring, received: [u64]) -> Bool {
+  opaque
+
+  every wire in no_wire..wiring.wires {
+    every word: List<u64> { not explains(wiring, received, wire, word) }
+  }
+}
+
+// The checks and shields show just what this wrong wire would cause.
+pub spec fn points_to(wiring: Wiring, marks: [u64], wire: Int) -> Bool {
+  opaque
+
+  no_wire <= wire < wiring.wires
+    and (every shield in 0..wiring.wires {
+      if is_set(wiring.shields, shield) { is_set(marks, shield) == (shield == wire) }
+    })
+    and every check in wiring.checks { is_odd(marks, check.covers) == is_set(check.covers, wire) }
 }

@@ -22,6 +22,16 @@ pub spec fn is_row(row: [u64], width: Size) -> Bool {
   row.size == count(width) and every bit in width..64 * row.size { not is_set(row, bit) }
 }
 
+// The row with one bit inverted, or as it was if it has no such bit.
+pub spec fn flipped(row: [u64], bit: Int) -> [u64] {
+  opaque
+
+  claim result.size == row.size
+
+  if not (0 <= bit < 64 * row.size) { return row }
+  row.with_item_at(bit / 64, row[bit / 64] ^ (u64(1) << (bit % 64)))
+}
+
 // A run of a row's bits, as a number.
 pub spec fn field(row: [u64], first: Size, width: Int) -> u32 {
   opaque

@@ -51,3 +51,123 @@ pub proof fn any_frames_are_quiet(
     marks_are_spaced(wiring, new_marks, second, wire)
   }
 }
+
+// Inverting a wire clears the symptoms just if they point to it.
+pub proof fn clears_symptoms(wiring: Wiring, marks: [u64], wire: Int) {
+  require marks.size == wiring.frame_limbs(), no_wire <= wire < wiring.wires
+  claim is_clean(wiring, flipped(marks, wire)) == points_to(wiring, marks, wire)
+
+  limbs.flips_that_bit(marks, wire)
+  prove every check in wiring.checks {
+    is_odd(flipped(marks, wire), check.covers)
+      == (is_odd(marks, check.covers) != is_set(check.covers, wire))
+  } by {
+    limbs.parity_follows_bit(marks, flipped(marks, wire), check.covers, wire)
+  }
+}
+
+pub proof fn points_to_one_wire(wiring: Wiring, marks: [u64], a: Int, b: Int) {
+  require points_to(wiring, marks, a), points_to(wiring, marks, b)
+  claim a == b
+
+  high = max(a, b)
+  low = min(a, b)
+  if low != high and not is_set(wiring.shields, high) {
+    prove any check in wiring.checks { is_set(check.covers, high) != is_set(check.covers, low) }
+  }
+}
+
+// This is `explains`, in terms of the marks.
+pub proof fn explains_marks(wiring: Wiring, received: [u64], wire: Int, word: [u64]) {
+  require is_row(received, wiring.wires)
+
+  spec marks = converted(received, wiring.wires)
+  claim explains(wiring, received, wire, word)
+    == (points_to(wiring, marks, wire)
+      and is_row(word, wiring.data_bits)
+      and spells_word(wiring, flipped(marks, wire), word))
+
+  if no_wire <= wire < wiring.wires {
+    clears_symptoms(wiring, marks, wire)
+    limbs.flips_that_bit(received, wire)
+    limbs.flips_that_bit(marks, wire)
+    levels.inverts_odd_wires(received, wiring.wires)
+    levels.inverts_odd_wires(flipped(received, wire), wiring.wires)
+    limbs.same_rows_are_equal(
+      converted(flipped(received, wire), wiring.wires),
+      flipped(marks, wire),
+    )
+    prove is_row(flipped(received, wire), wiring.wires)
+  }
+}
+
+proof fn spells_one_word(wiring: Wiring, marks: [u64], a: [u64], b: [u64]) {
+  require is_row(a, wiring.data_bits), is_row(b, wiring.data_bits)
+  require spells_word(wiring, marks, a), spells_word(wiring, marks, b)
+  claim a == b
+
+  prove every bit in 0..wiring.data_bits { is_set(a, bit) == is_set(b, bit) } by {
+    if wiring.groups.first_where(group => group.has_data_bit(bit)) is some(group) {
+      prove field(a, group.first_bit, group.bits) == field(b, group.first_bit, group.bits)
+      prove has_bit(field(a, group.first_bit, group.bits), bit - group.first_bit) == is_set(a, bit)
+    }
+  }
+
+  limbs.same_rows_are_equal(a, b)
+}
+
+// Nothing that can be received is within one wire of two words' frames.
+pub proof fn has_one_explanation(
+  wiring: Wiring,
+  received: [u64],
+  wire: Int,
+  word: [u64],
+  other_wire: Int,
+  other_word: [u64],
+) {
+  require is_row(received, wiring.wires)
+  require explains(wiring, received, wire, word), explains(wiring, received, other_wire, other_word)
+  claim wire == other_wire and word == other_word
+
+  marks = converted(received, wiring.wires)
+  explains_marks(wiring, received, wire, word)
+  explains_marks(wiring, received, other_wire, other_word)
+  points_to_one_wire(wiring, marks, wire, other_wire)
+  spells_one_word(wiring, flipped(marks, wire), word, other_word)
+}
+
+proof fn marks_follow_word(wiring: Wiring, a: [u64], b: [u64], word: [u64]) {
+  require is_row(a, wiring.wires), is_clean(wiring, a), spells_word(wiring, a, word)
+  require is_row(b, wiring.wires), is_clean(wiring, b), spells_word(wiring, b, word)
+  claim a == b
+
+  prove every wire in 0..wiring.wires {
+    if is_code(wiring.groups, wire) { is_set(a, wire) == is_set(b, wire) }
+  } by {
+    if wiring.groups.first_where(group => group.has_wire(wire)) is some(group) {
+      pattern = field(a, group.first_wire, group.wires)
+      codebook.has_one_spelling(
+        pattern,
+        field(b, group.first_wire, group.wires),
+        field(word, group.first_bit, group.bits),
+      )
+      prove has_bit(pattern, wire - group.first_wire) == is_set(a, wire)
+    }
+  }
+
+  prove every check in wiring.checks { is_set(a, check.wire) == is_set(b, check.wire) } by {
+    limbs.parity_follows_bit(a, b, check.covers, check.wire)
+  }
+
+  limbs.same_rows_are_equal(a, b)
+}
+
+// So a word's frame is the one that the encoder gives it, and no other.
+pub proof fn has_one_frame(wiring: Wiring, a: [u64], b: [u64], word: [u64]) {
+  require is_frame_for(wiring, a, word), is_frame_for(wiring, b, word)
+  claim a == b
+
+  levels.inverts_odd_wires(a, wiring.wires)
+  levels.inverts_odd_wires(b, wiring.wires)
+  marks_follow_word(wiring, converted(a, wiring.wires), converted(b, wiring.wires), word)
+}

@@ -108,3 +108,35 @@ pub proof fn rows_of_longer(before: [u64], after: [u64], step: Size, first: Size
     row_at(after, step, row) == row_at(after[before.size..], step, row - first)
   }
 }
+
+pub proof fn same_rows_are_equal(a: [u64], b: [u64]) {
+  require a.size == b.size, every bit in 0..64 * a.size { is_set(a, bit) == is_set(b, bit) }
+  claim a == b
+
+  prove every limb in 0..a.size { a[limb] == b[limb] } by {
+    prove every k in 0..64 {
+      has_bit(a[limb], k) == is_set(a, 64 * limb + k)
+        and has_bit(b[limb], k) == is_set(b, 64 * limb + k)
+    }
+
+    same_bits_are_equal(a[limb], b[limb])
+  }
+}
+
+pub proof fn flips_that_bit(row: [u64], bit: Int) {
+  require bit < 64 * row.size
+  claim every other in 0..64 * row.size {
+    is_set(flipped(row, bit), other) == (is_set(row, other) != (other == bit))
+  }
+
+  if bit >= 0 { flips_one_bit(row[bit / 64], bit % 64) }
+}
+
+pub proof fn flips_back(row: [u64], bit: Int) {
+  require bit < 64 * row.size
+  claim flipped(flipped(row, bit), bit) == row
+
+  flips_that_bit(row, bit)
+  flips_that_bit(flipped(row, bit), bit)
+  same_rows_are_equal(flipped(flipped(row, bit), bit), row)
+}
