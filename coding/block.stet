@@ -5,7 +5,7 @@
 
 part proofs/block
 
-import ./limbs { field, is_odd, is_set, row_at }
+import ./limbs { field, flipped, is_odd, is_set, row_at }
 
 pub const lanes = 64
 
@@ -123,6 +123,15 @@ pub inline fn write_field(edit block: [Limbs], first: Size, width: Size, fields:
   }
 }
 
+pub inline fn flip_bit(edit block: [Limbs], lane: Size, bit: Size) {
+  claim every k in 0..lanes {
+    in_lane(block, k)
+      == if k == lane { flipped(in_lane(old block, k), bit) } else { in_lane(old block, k) }
+  }
+
+  block[bit / 64][lane] ^= u64(1) << (bit % 64)
+}
+
 // Sets each lane's field to 1 if it has an odd number of bits under the mask, and otherwise to 0.
 pub inline fn parity(block: [Limbs], mask: [u64], edit fields: Fields) {
   require mask.size == block.size
@@ -152,9 +161,14 @@ inline fn limb_parity(limb: u64) -> u32 {
 // Returns a bit for each of the first lanes, which is set if its number isn't 0.
 pub inline fn nonzero_lanes(numbers: Limbs, used: Size) -> u64 {
   require 1 <= used <= lanes
+  claim every lane in 0..lanes {
+    has_bit(result, lane) == (lane < used and numbers[lane] != 0)
+  }
 
   var found = u64(0)
   for lane in 0..lanes {
+    invariant every k in 0..lanes { has_bit(found, k) == (k < lane and numbers[k] != 0) }
+
     found |= if numbers[lane] != 0 { u64(1) << lane } else { 0 }
   }
 
@@ -162,9 +176,13 @@ pub inline fn nonzero_lanes(numbers: Limbs, used: Size) -> u64 {
 }
 
 // Calls visit with each lane whose bit is set, in order.
-pub inline fn each_lane(chosen: u64, visit: fn(Size)) {
+pub inline fn each_lane(chosen: u64, visit: fn(Int)) {
   var rest = chosen
   while rest != 0 {
+    invariant every k in 0..lanes {
+      has_bit(rest, k) == (has_bit(chosen, k) and k >= rest.trailing_zeros())
+    }
+
     visit(rest.trailing_zeros())
     rest &= rest - 1
   }

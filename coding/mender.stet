@@ -1,9 +1,14 @@
 // Turns frames back into words, and corrects one wrong wire in each.
 
-import ./block { Fields, Limbs, lanes }
-import ./codebook
-import ./levels
-import ./limbs { BadStream }
+part proofs/mender
+
+import ./block { Fields, Limbs, adds_field, in_lane, lanes }
+import ./codebook { is_spaced, spells, value_of }
+import ./frames {
+  explains, explains_marks, is_beyond_repair, no_wire, points_to, points_to_one_wire, spells_word,
+}
+import ./levels { converted }
+import ./limbs { BadStream, field, flipped, has_rows, is_odd, is_row, is_set, row_at }
 import ./wiring { Wiring }
 
 pub data Repair { frame: Size, wire: Size }
@@ -15,6 +20,10 @@ pub data Salvaged { words: List<u64>, repairs: List<Repair>, lost: List<Size> }
 // What one block's checks and shields show. A lane is clean if both of its numbers are 0.
 type Symptoms { syndromes: Limbs, marked_shields: Limbs }
 
+// Each has a bit for each lane. A suspect has symptoms, and may have no one wire that explains
+// them.
+type Findings { suspects: u64, unexplained: u64 }
+
 pub simd fn mend(wiring: Wiring, frames: [u64]) -> Salvaged fails BadStream {
   count = limbs.count_rows(frames, wiring.wires)
   step = wiring.frame_limbs()
@@ -24,25 +33,14 @@ pub simd fn mend(wiring: Wiring, frames: [u64]) -> Salvaged fails BadStream {
   var marks = block.new(step), data = block.new(wiring.word_limbs())
   var wrong_wires: [Size; lanes] = [0; lanes]
   for first in 0..count by lanes {
+    invariant marks.size == step and data.size == wiring.word_limbs()
+
     used = min(lanes, count - first)
     block.load(edit marks, frames[first * step..(first + used) * step], used)
     levels.convert(edit marks, wiring.wires)
 
-    // Both lost and suspects have a bit for each lane.
-    var lost = u64(0)
-    symptoms = examine(wiring, marks)
-    suspects = block.nonzero_lanes(symptoms.syndromes, used)
-      | block.nonzero_lanes(symptoms.marked_shields, used)
-    block.each_lane(suspects, lane => {
-      if wrong_wire(wiring, marks, lane, symptoms) is some(wire) {
-        marks[wire / 64][lane] ^= u64(1) << (wire % 64)
-        wrong_wires[lane] = wire
-      } else {
-        lost |= u64(1) << lane
-      }
-    })
-
-    lost |= block.nonzero_lanes(read_words(wiring, marks, edit data), used)
+    Findings { suspects, unexplained } = repair(wiring, edit marks, used, edit wrong_wires)
+    lost = unexplained | block.nonzero_lanes(read_words(wiring, marks, edit data), used)
     block.each_lane(suspects & ~lost, lane => {
       out.repairs.push(Repair { frame: first + lane, wire: wrong_wires[lane] })
     })
@@ -58,15 +56,98 @@ pub simd fn mend(wiring: Wiring, frames: [u64]) -> Salvaged fails BadStream {
   out
 }
 
+// Inverts the wire that each lane's symptoms point to, and notes which it was.
+inline fn repair(
+  wiring: Wiring,
+  edit marks: [Limbs],
+  used: Size,
+  edit wrong_wires: [Size; lanes],
+) -> Findings {
+  require 1 <= used <= lanes
+  proved require marks.size == wiring.frame_limbs()
+  claim every lane in used..lanes {
+    not has_bit(result.suspects, lane) and not has_bit(result.unexplained, lane)
+  }
+
+  claim every lane in 0..used {
+    is_repaired(
+      wiring,
+      in_lane(old marks, lane),
+      in_lane(marks, lane),
+      has_bit(result.unexplained, lane),
+      named_wire(result.suspects, wrong_wires, lane),
+    )
+  }
+
+  symptoms = examine(wiring, marks)
+  suspects = block.nonzero_lanes(symptoms.syndromes, used)
+    | block.nonzero_lanes(symptoms.marked_shields, used)
+  spec received = marks
+  prove every lane in 0..lanes {
+    has_bit(suspects, lane)
+      == (lane < used and not points_to(wiring, in_lane(received, lane), no_wire))
+  } by {
+    reads_symptoms(wiring, in_lane(received, lane), symptoms.syndromes[lane], no_wire)
+  }
+
+  var unexplained = u64(0)
+  block.each_lane(suspects, lane => {
+    invariant marks.size == received.size
+    invariant every k in 0..lanes {
+      if k < lane and has_bit(suspects, k) {
+        is_repaired(
+          wiring,
+          in_lane(received, k),
+          in_lane(marks, k),
+          has_bit(unexplained, k),
+          wrong_wires[k],
+        )
+      } else {
+        in_lane(marks, k) == in_lane(received, k) and not has_bit(unexplained, k)
+      }
+    }
+
+    prove lane < lanes
+      and has_bit(suspects, lane)
+      and in_lane(marks, lane) == in_lane(received, lane)
+    if wrong_wire(wiring, marks, lane, symptoms) is some(wire) {
+      block.flip_bit(edit marks, lane, wire)
+      wrong_wires[lane] = wire
+    } else {
+      proof set_bit_if(unexplained, lane, true)
+      unexplained |= u64(1) << lane
+    }
+  })
+
+  Findings { suspects, unexplained }
+}
+
 inline fn examine(wiring: Wiring, marks: [Limbs]) -> Symptoms {
+  proved require marks.size == wiring.frame_limbs()
+  claim every lane in 0..lanes { result.describe(wiring, in_lane(marks, lane), lane) }
+
   var syndromes: Limbs = [0; lanes], marked_shields: Limbs = [0; lanes]
   var parities: Fields = [0; lanes]
   for index, check in wiring.checks {
+    invariant every lane in 0..lanes {
+      is_syndrome(wiring, in_lane(marks, lane), syndromes[lane], index)
+    }
+
     block.parity(marks, check.covers, edit parities)
+    spec before = syndromes
     for lane in 0..lanes { syndromes[lane] |= u64(parities[lane]) <<% index }
+    prove every lane in 0..lanes {
+      is_syndrome(wiring, in_lane(marks, lane), syndromes[lane], index + 1)
+    } by {
+      adds_parity(wiring, in_lane(marks, lane), before[lane], index, parities[lane])
+    }
   }
 
   for limb, row in marks {
+    invariant every lane in 0..lanes {
+      (marked_shields[lane] == 0) == has_clear_shields(wiring, in_lane(marks, lane), limb)
+    }
+
     shields = wiring.shields[limb]
     for lane in 0..lanes { marked_shields[lane] |= row[lane] & shields }
   }
@@ -76,17 +157,47 @@ inline fn examine(wiring: Wiring, marks: [Limbs]) -> Symptoms {
 
 // Returns the one wire that would explain a lane's symptoms, if there is one.
 inline fn wrong_wire(wiring: Wiring, marks: [Limbs], lane: Size, symptoms: Symptoms) -> Size? {
+  spec row = in_lane(marks, lane)
+  proved require lane < lanes,
+    marks.size == wiring.frame_limbs(),
+    symptoms.describe(wiring, row, lane)
+  claim if result is some(wire) {
+    points_to(wiring, row, wire)
+  } else {
+    every wire in 0..wiring.wires { not points_to(wiring, row, wire) }
+  }
+
   syndrome = symptoms.syndromes[lane]
+  prove every wire in 0..wiring.wires {
+    points_to(wiring, row, wire)
+      == if syndrome == 0 {
+        is_only_marked_shield(wiring, row, wire)
+      } else {
+        symptoms.marked_shields[lane] == 0
+          and has_column(wiring, wire, syndrome, wiring.checks.size)
+      }
+  } by {
+    reads_symptoms(wiring, row, syndrome, wire)
+  }
+
   if syndrome == 0 { return only_marked_shield(wiring, marks, lane) }
   if symptoms.marked_shields[lane] != 0 { return none }
 
   // The wire is under each check that disagrees, and under none of the others.
   for limb in 0..marks.size {
+    invariant every wire in 0..64 * limb {
+      not has_column(wiring, wire, syndrome, wiring.checks.size)
+    }
+
     var matching = u64.max_value()
     for index, check in wiring.checks {
+      invariant are_matches(wiring, limb, syndrome, index, matching)
+
+      proof narrows_matches(wiring, limb, syndrome, index, matching)
       matching &= check.covers[limb] ^ (((syndrome >> index) & 1) -% 1)
     }
 
+    proof finds_match(wiring, row, limb, syndrome, matching)
     if matching != 0 { return 64 * limb + matching.trailing_zeros() }
   }
 
@@ -94,9 +205,23 @@ inline fn wrong_wire(wiring: Wiring, marks: [Limbs], lane: Size, symptoms: Sympt
 }
 
 inline fn only_marked_shield(wiring: Wiring, marks: [Limbs], lane: Size) -> Size? {
+  spec own = in_lane(marks, lane)
+  proved require lane < lanes, marks.size == wiring.frame_limbs()
+  claim if result is some(wire) {
+    is_only_marked_shield(wiring, own, wire)
+  } else {
+    every wire in 0..wiring.wires { not is_only_marked_shield(wiring, own, wire) }
+  }
+
   var found: Size? = none
   for limb, row in marks {
+    invariant if found is some(wire) { wire < 64 * limb and is_marked_shield(wiring, own, wire) }
+    invariant every wire in 0..64 * limb {
+      if is_marked_shield(wiring, own, wire) { found == some(wire) }
+    }
+
     marked = row[lane] & wiring.shields[limb]
+    proof counts_marked_shields(wiring, own, limb, marked)
     if marked == 0 { continue }
     if found is not none or not marked.is_power_of_two() { return none }
     found = 64 * limb + marked.trailing_zeros()
@@ -116,7 +241,7 @@ inline fn read_words(wiring: Wiring, marks: [Limbs], edit data: [Limbs]) -> Limb
     bits = group.bits
     for lane in 0..lanes {
       pattern = fields[lane]
-      value = codebook.value_of(pattern)
+      value = value_of(pattern)
       faults[lane] |= (pattern & (pattern >> 1)) | (value >> bits)
       fields[lane] = value
     }

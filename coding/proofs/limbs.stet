@@ -140,3 +140,15 @@ pub proof fn flips_back(row: [u64], bit: Int) {
   flips_that_bit(flipped(row, bit), bit)
   same_rows_are_equal(flipped(flipped(row, bit), bit), row)
 }
+
+// Where a limb's lowest two bits are, if it has them.
+pub proof fn lowest_bits(limb: u64) {
+  spec first = limb.trailing_zeros()
+  spec second = (limb & (limb -% 1)).trailing_zeros()
+  claim has_bit(limb, first) == (limb != 0)
+  claim if limb == 0 or limb.is_power_of_two() {
+    every k in 0..64 { k == first or not has_bit(limb, k) }
+  } else {
+    second != first and has_bit(limb, second)
+  }
+}
