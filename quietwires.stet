@@ -9,9 +9,10 @@ pub module
 
 import ./coding/codebook
 import ./coding/encoder
+import ./coding/frames { explains, is_beyond_repair }
 import ./coding/grouping { fits, wires_for }
 import ./coding/limbs { has_rows, row_at }
-import ./coding/mender
+import ./coding/mender { rise_below, wire_for }
 import ./coding/switching { is_quiet }
 import ./coding/wiring
 
@@ -129,6 +130,30 @@ BeyondRepair is Shown {
 // Returns the word for each frame, correcting up to one wrong wire in each. A frame with more is
 // either refused or, if it's within one wire of another word's frame, taken for that word.
 pub fn Bus.mend(self, frames: [u64]) -> Mended fails BadStream | BeyondRepair {
+  spec count = frames.size / @wiring.frame_limbs()
+  claim (fails BadStream) == not has_rows(frames, @wiring.wires, count)
+
+  // Each frame is its word's, but for the wire that a repair names.
+  claim if succeeds {
+    has_rows(result.words, @wiring.data_bits, count)
+      and rise_below(result.repairs.map(repair => repair.frame), count)
+      and every i in 0..count {
+        explains(
+          @wiring,
+          @frame_at(frames, i),
+          wire_for(result.repairs, i),
+          @word_at(result.words, i),
+        )
+      }
+  }
+
+  // A refusal names the first frame that no single wrong wire explains.
+  claim if fails BeyondRepair { frame } {
+    frame < count and every i in 0..frame + 1 {
+      is_beyond_repair(@wiring, @frame_at(frames, i)) == (i == frame)
+    }
+  }
+
   Salvaged { words, repairs, lost } = @mend_lossy(frames)
   if lost.first() is some(frame) { fail BeyondRepair { frame } }
   Mended { words, repairs }
@@ -136,6 +161,10 @@ pub fn Bus.mend(self, frames: [u64]) -> Mended fails BadStream | BeyondRepair {
 
 // Like mend, but lists the frames that are beyond repair, and carries on past them.
 pub fn Bus.mend_lossy(self, frames: [u64]) -> Salvaged fails BadStream {
+  spec count = frames.size / @wiring.frame_limbs()
+  claim succeeds == has_rows(frames, @wiring.wires, count)
+  claim if succeeds { result.accounts_for(@wiring, frames, count) }
+
   mender.mend(@wiring, frames)
 }
 

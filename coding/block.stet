@@ -187,3 +187,25 @@ pub inline fn each_lane(chosen: u64, visit: fn(Int)) {
     rest &= rest - 1
   }
 }
+
+// Sets every limb of the chosen lanes to 0.
+pub inline fn clear_lanes(edit block: [Limbs], chosen: u64) {
+  claim every k in 0..lanes {
+    if has_bit(chosen, k) {
+      every limb in in_lane(block, k) { limb == 0 }
+    } else {
+      in_lane(block, k) == in_lane(old block, k)
+    }
+  }
+
+  each_lane(chosen, lane => {
+    invariant block.size == old block.size
+    invariant every limb in 0..block.size {
+      every k in 0..lanes {
+        block[limb][k] == if k < lane and has_bit(chosen, k) { 0 } else { (old block)[limb][k] }
+      }
+    }
+
+    for edit row in block { row[lane] = 0 }
+  })
+}

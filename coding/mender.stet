@@ -3,7 +3,7 @@
 part proofs/mender
 
 import ./block { Fields, Limbs, adds_field, in_lane, lanes }
-import ./codebook { is_spaced, spells, value_of }
+import ./codebook { GroupBits, is_spaced, spells, value_of }
 import ./frames {
   explains, explains_marks, is_beyond_repair, no_wire, points_to, points_to_one_wire, spells_word,
 }
@@ -24,7 +24,73 @@ type Symptoms { syndromes: Limbs, marked_shields: Limbs }
 // them.
 type Findings { suspects: u64, unexplained: u64 }
 
+// Each has a bit for each lane.
+type Verdicts { repaired: u64, lost: u64 }
+
+// The wire that the repairs name for a frame.
+pub spec fn wire_for(repairs: [Repair], frame: Int) -> Int {
+  opaque
+
+  if repairs.first_where(repair => repair.frame == frame) is some(repair) {
+    repair.wire
+  } else {
+    no_wire
+  }
+}
+
+pub spec fn is_listed(frames: [Size], frame: Int) -> Bool {
+  any listed in frames { listed == frame }
+}
+
+// The frames are listed once each and in order, and all come before the limit.
+pub spec fn rise_below(frames: [Size], limit: Int) -> Bool {
+  opaque
+
+  every j in 0..frames.size {
+    frames[j] < limit and every i in 0..j { frames[i] < frames[j] }
+  }
+}
+
+// A frame is lost only if it's beyond repair. Otherwise it's the word's, but for the named wire.
+pub spec fn is_verdict(
+  wiring: Wiring,
+  received: [u64],
+  word: [u64],
+  wire: Int,
+  is_lost: Bool,
+) -> Bool {
+  opaque
+
+  if is_lost {
+    is_beyond_repair(wiring, received) and wire == no_wire and every limb in word { limb == 0 }
+  } else {
+    explains(wiring, received, wire, word)
+  }
+}
+
+// There's a true verdict on each of the stream's first frames, and on no others.
+pub spec fn Salvaged.accounts_for(self, wiring: Wiring, frames: [u64], count: Int) -> Bool {
+  opaque
+
+  @words.size == count * wiring.word_limbs()
+    and rise_below(@lost, count)
+    and rise_below(@repairs.map(repair => repair.frame), count)
+    and every index in 0..count {
+      is_verdict(
+        wiring,
+        row_at(frames, wiring.frame_limbs(), index),
+        row_at(@words, wiring.word_limbs(), index),
+        wire_for(@repairs, index),
+        is_listed(@lost, index),
+      )
+    }
+}
+
 pub simd fn mend(wiring: Wiring, frames: [u64]) -> Salvaged fails BadStream {
+  spec rows = frames.size / wiring.frame_limbs()
+  claim succeeds == has_rows(frames, wiring.wires, rows)
+  claim if succeeds { result.accounts_for(wiring, frames, rows) }
+
   count = limbs.count_rows(frames, wiring.wires)
   step = wiring.frame_limbs()
   var out = Salvaged { words: [], repairs: [], lost: [] }
@@ -34,26 +100,129 @@ pub simd fn mend(wiring: Wiring, frames: [u64]) -> Salvaged fails BadStream {
   var wrong_wires: [Size; lanes] = [0; lanes]
   for first in 0..count by lanes {
     invariant marks.size == step and data.size == wiring.word_limbs()
+    invariant out.accounts_for(wiring, frames, first)
 
     used = min(lanes, count - first)
     block.load(edit marks, frames[first * step..(first + used) * step], used)
-    levels.convert(edit marks, wiring.wires)
+    proof limbs.rows_of_piece(frames, step, first, used)
+    prove every lane in 0..used {
+      in_lane(marks, lane) == row_at(frames, step, first + lane)
+        and is_row(in_lane(marks, lane), wiring.wires)
+    }
 
-    Findings { suspects, unexplained } = repair(wiring, edit marks, used, edit wrong_wires)
-    lost = unexplained | block.nonzero_lanes(read_words(wiring, marks, edit data), used)
-    block.each_lane(suspects & ~lost, lane => {
-      out.repairs.push(Repair { frame: first + lane, wire: wrong_wires[lane] })
-    })
+    Verdicts { repaired, lost } = mend_block(wiring, edit marks, used, edit data, edit wrong_wires)
 
-    block.each_lane(lost, lane => {
-      for edit row in data { row[lane] = 0 }
-      out.lost.push(first + lane)
-    })
-
+    spec before = out
+    list_repairs(repaired, wrong_wires, first, edit out.repairs)
+    list_lost(lost, first, edit out.lost)
     block.store(data, used, edit out.words)
+    proof adds_verdicts(
+      wiring,
+      frames,
+      before,
+      out,
+      data,
+      Verdicts { repaired, lost },
+      wrong_wires,
+      first,
+      used,
+    )
   }
 
   out
+}
+
+// Works out each lane's word from its levels. That leaves its marks in place of them.
+inline fn mend_block(
+  wiring: Wiring,
+  edit marks: [Limbs],
+  used: Size,
+  edit data: [Limbs],
+  edit wrong_wires: [Size; lanes],
+) -> Verdicts {
+  require 1 <= used <= lanes
+  proved require marks.size == wiring.frame_limbs(), data.size == wiring.word_limbs()
+  proved require every lane in 0..used { is_row(in_lane(marks, lane), wiring.wires) }
+  claim every lane in used..lanes {
+    not has_bit(result.repaired, lane) and not has_bit(result.lost, lane)
+  }
+
+  claim every lane in 0..used {
+    is_verdict(
+      wiring,
+      in_lane(old marks, lane),
+      in_lane(data, lane),
+      named_wire(result.repaired, wrong_wires, lane),
+      has_bit(result.lost, lane),
+    )
+  }
+
+  levels.convert(edit marks, wiring.wires)
+  Findings { suspects, unexplained } = repair(wiring, edit marks, used, edit wrong_wires)
+  faults = read_words(wiring, marks, edit data)
+  misspelled = block.nonzero_lanes(faults, used)
+  lost = unexplained | misspelled
+  repaired = suspects & ~lost
+  prove every lane in 0..lanes {
+    has_bit(lost, lane) == (has_bit(unexplained, lane) or has_bit(misspelled, lane))
+  }
+
+  prove every lane in 0..lanes {
+    has_bit(repaired, lane) == (has_bit(suspects, lane) and not has_bit(lost, lane))
+  }
+
+  prove every lane in 0..used {
+    if has_bit(lost, lane) {
+      is_beyond_repair(wiring, in_lane(old marks, lane))
+    } else {
+      explains(
+        wiring,
+        in_lane(old marks, lane),
+        named_wire(suspects, wrong_wires, lane),
+        in_lane(data, lane),
+      )
+    }
+  } by {
+    reaches_verdict(
+      wiring,
+      in_lane(old marks, lane),
+      in_lane(marks, lane),
+      in_lane(data, lane),
+      has_bit(unexplained, lane),
+      faults[lane] != 0,
+      named_wire(suspects, wrong_wires, lane),
+    )
+  }
+
+  block.clear_lanes(edit data, lost)
+  Verdicts { repaired, lost }
+}
+
+inline fn list_repairs(
+  repaired: u64,
+  wrong_wires: [Size; lanes],
+  first: Size,
+  edit repairs: List<Repair>,
+) {
+  proved require rise_below(repairs.map(repair => repair.frame), first)
+  claim adds_repairs(old repairs, repairs, repaired, wrong_wires, first, lanes)
+
+  block.each_lane(repaired, lane => {
+    invariant adds_repairs(old repairs, repairs, repaired, wrong_wires, first, lane)
+
+    repairs.push(Repair { frame: first + lane, wire: wrong_wires[lane] })
+  })
+}
+
+inline fn list_lost(lost: u64, first: Size, edit frames: List<Size>) {
+  proved require rise_below(frames, first)
+  claim adds_frames(old frames, frames, lost, first, lanes)
+
+  block.each_lane(lost, lane => {
+    invariant adds_frames(old frames, frames, lost, first, lane)
+
+    frames.push(first + lane)
+  })
 }
 
 // Inverts the wire that each lane's symptoms point to, and notes which it was.
@@ -233,23 +402,77 @@ inline fn only_marked_shield(wiring: Wiring, marks: [Limbs], lane: Size) -> Size
 // Decodes each lane's groups. The result is nonzero for a lane with a pattern that isn't in the
 // codebook, which is how many frames with two wrong wires show up after a false repair.
 inline fn read_words(wiring: Wiring, marks: [Limbs], edit data: [Limbs]) -> Limbs {
+  claim every lane in 0..lanes {
+    is_read(
+      wiring,
+      in_lane(marks, lane),
+      in_lane(data, lane),
+      result[lane] != 0,
+      wiring.groups.size,
+    )
+  }
+
   data.fill([0; lanes])
+  prove every lane in 0..lanes {
+    is_read(wiring, in_lane(marks, lane), in_lane(data, lane), false, 0)
+  } by {
+    limbs.zeros_have_no_bits(in_lane(data, lane))
+  }
 
   var fields: Fields = [0; lanes], faults: Fields = [0; lanes]
-  for group in wiring.groups {
-    block.read_field(marks, group.first_wire, group.wires, edit fields)
-    bits = group.bits
-    for lane in 0..lanes {
-      pattern = fields[lane]
-      value = value_of(pattern)
-      faults[lane] |= (pattern & (pattern >> 1)) | (value >> bits)
-      fields[lane] = value
+  for at, group in wiring.groups {
+    invariant every lane in 0..lanes {
+      is_read(wiring, in_lane(marks, lane), in_lane(data, lane), faults[lane] != 0, at)
     }
 
+    block.read_field(marks, group.first_wire, group.wires, edit fields)
+    spec earlier = faults
+    decode(edit fields, group.bits, edit faults)
+    spec before = data
     block.write_field(edit data, group.first_bit, group.bits, fields)
+    prove every lane in 0..lanes {
+      is_read(wiring, in_lane(marks, lane), in_lane(data, lane), faults[lane] != 0, at + 1)
+    } by {
+      reads_group(
+        wiring,
+        in_lane(marks, lane),
+        in_lane(before, lane),
+        in_lane(data, lane),
+        earlier[lane] != 0,
+        faults[lane] != 0,
+        at,
+        fields[lane],
+      )
+    }
   }
 
   var wide: Limbs = [0; lanes]
   for lane in 0..lanes { wide[lane] = faults[lane] }
   wide
+}
+
+// Replaces each lane's pattern with its value, and notes a fault if the group has no such pattern.
+inline fn decode(edit fields: Fields, bits: GroupBits, edit faults: Fields) {
+  claim every lane in 0..lanes {
+    fields[lane] == value_of((old fields)[lane])
+      and (faults[lane] == 0)
+        == ((old faults)[lane] == 0 and is_in_codebook((old fields)[lane], bits))
+  }
+
+  for lane in 0..lanes {
+    invariant every k in 0..lanes {
+      if k < lane {
+        fields[k] == value_of((old fields)[k])
+          and (faults[k] == 0) == ((old faults)[k] == 0 and is_in_codebook((old fields)[k], bits))
+      } else {
+        fields[k] == (old fields)[k] and faults[k] == (old faults)[k]
+      }
+    }
+
+    pattern = fields[lane]
+    value = value_of(pattern)
+    proof notes_fault(faults[lane], pattern, value, bits)
+    faults[lane] |= (pattern & (pattern >> 1)) | (value >> bits)
+    fields[lane] = value
+  }
 }

@@ -190,3 +190,210 @@ proof fn finds_match(wiring: Wiring, marks: [u64], limb: Size, syndrome: u64, ma
     prove is_set(wiring.checks[syndrome.trailing_zeros()].covers, first)
   }
 }
+
+spec fn is_in_codebook(pattern: u32, bits: GroupBits) -> Bool {
+  opaque
+
+  is_spaced(pattern) and value_of(pattern) < 1 << bits
+}
+
+proof fn notes_fault(faults: u32, pattern: u32, value: u32, bits: GroupBits) {
+  require value == value_of(pattern)
+  claim (faults | ((pattern & (pattern >> 1)) | (value >> bits)) == 0)
+    == (faults == 0 and is_in_codebook(pattern, bits))
+}
+
+// Either one of the first groups has no value's pattern, or the word has just their values.
+spec fn is_read(wiring: Wiring, marks: [u64], word: [u64], is_faulty: Bool, count: Int) -> Bool {
+  opaque
+
+  if not (0 <= count <= wiring.groups.size) { return false }
+  if is_faulty {
+    return any at in 0..count {
+      group = wiring.groups[at]
+      not is_in_codebook(field(marks, group.first_wire, group.wires), group.bits)
+    }
+  }
+
+  (every bit: Int {
+    if is_set(word, bit) {
+      any at in 0..count { wiring.groups[at].has_data_bit(bit) }
+    }
+  })
+    and every at in 0..count {
+      group = wiring.groups[at]
+      spells(field(marks, group.first_wire, group.wires), field(word, group.first_bit, group.bits))
+    }
+}
+
+proof fn reads_group(
+  wiring: Wiring,
+  marks: [u64],
+  before: [u64],
+  after: [u64],
+  was_faulty: Bool,
+  is_faulty: Bool,
+  at: Size,
+  value: u32,
+) {
+  require at < wiring.groups.size, is_read(wiring, marks, before, was_faulty, at)
+
+  spec group = wiring.groups[at]
+  spec pattern = field(marks, group.first_wire, group.wires)
+
+  require value == value_of(pattern),
+    is_faulty == (was_faulty or not is_in_codebook(pattern, group.bits))
+  require if value < 1 << group.bits {
+    adds_field(before, after, group.first_bit, group.bits, value)
+  }
+
+  claim is_read(wiring, marks, after, is_faulty, at + 1)
+
+  if not is_faulty {
+    limbs.field_fits(marks, group.first_wire, group.wires)
+    codebook.spelling_is_read_back(pattern, value)
+    prove spells(pattern, value) and value < 1 << group.bits
+    prove every earlier in 0..at {
+      wiring.groups[earlier].first_bit + wiring.groups[earlier].bits <= group.first_bit
+    }
+
+    prove every bit in group.first_bit..group.first_bit + group.bits { not is_set(before, bit) }
+    limbs.field_is(after, group.first_bit, group.bits, value)
+    prove every earlier in 0..at {
+      field(after, wiring.groups[earlier].first_bit, wiring.groups[earlier].bits)
+        == field(before, wiring.groups[earlier].first_bit, wiring.groups[earlier].bits)
+    } by {
+      limbs.same_field(after, before, wiring.groups[earlier].first_bit, wiring.groups[earlier].bits)
+    }
+  }
+}
+
+proof fn faulty_marks_spell_nothing(wiring: Wiring, marks: [u64], read: [u64], word: [u64]) {
+  require is_read(wiring, marks, read, true, wiring.groups.size)
+  claim not spells_word(wiring, marks, word)
+
+  if wiring.groups.first_where(
+    group => not is_in_codebook(field(marks, group.first_wire, group.wires), group.bits)
+  ) is some(group) {
+    limbs.field_fits(word, group.first_bit, group.bits)
+    codebook.spelling_is_read_back(
+      field(marks, group.first_wire, group.wires),
+      field(word, group.first_bit, group.bits),
+    )
+  }
+}
+
+// Only the wire that the symptoms point to could explain a frame, so if it doesn't, none does.
+proof fn reaches_verdict(
+  wiring: Wiring,
+  received: [u64],
+  marks: [u64],
+  word: [u64],
+  is_unexplained: Bool,
+  is_faulty: Bool,
+  wire: Int,
+) {
+  require is_row(received, wiring.wires), word.size == wiring.word_limbs()
+  require is_repaired(wiring, converted(received, wiring.wires), marks, is_unexplained, wire)
+  require is_read(wiring, marks, word, is_faulty, wiring.groups.size)
+  claim if is_unexplained or is_faulty {
+    is_beyond_repair(wiring, received)
+  } else {
+    explains(wiring, received, wire, word)
+  }
+
+  if is_unexplained or is_faulty {
+    prove every other in no_wire..wiring.wires {
+      every rival: List<u64> { not explains(wiring, received, other, rival) }
+    } by {
+      explains_marks(wiring, received, other, rival)
+      if not is_unexplained {
+        points_to_one_wire(wiring, converted(received, wiring.wires), wire, other)
+        faulty_marks_spell_nothing(wiring, marks, word, rival)
+      }
+    }
+  } else {
+    prove is_row(word, wiring.data_bits)
+    prove spells_word(wiring, marks, word)
+    explains_marks(wiring, received, wire, word)
+  }
+}
+
+// The list has gained a frame for each chosen lane before the next one.
+spec fn adds_frames(before: [Size], after: [Size], chosen: u64, first: Size, next: Int) -> Bool {
+  rise_below(after, first + next) and every frame in 0..first + lanes {
+    is_listed(after, frame)
+      == if frame < first {
+        is_listed(before, frame)
+      } else {
+        frame < first + next and has_bit(chosen, frame - first)
+      }
+  }
+}
+
+// The list has gained a repair for each chosen lane before the next one.
+spec fn adds_repairs(
+  before: [Repair],
+  after: [Repair],
+  chosen: u64,
+  wrong_wires: [Size; lanes],
+  first: Size,
+  next: Int,
+) -> Bool {
+  rise_below(after.map(repair => repair.frame), first + next) and every frame in 0..first + lanes {
+    wire_for(after, frame)
+      == if frame < first {
+        wire_for(before, frame)
+      } else if frame < first + next {
+        named_wire(chosen, wrong_wires, frame - first)
+      } else {
+        no_wire
+      }
+  }
+}
+
+proof fn adds_verdicts(
+  wiring: Wiring,
+  frames: [u64],
+  before: Salvaged,
+  after: Salvaged,
+  data: [Limbs],
+  verdicts: Verdicts,
+  wrong_wires: [Size; lanes],
+  first: Size,
+  used: Size,
+) {
+  spec step = wiring.word_limbs()
+
+  require before.accounts_for(wiring, frames, first), used <= lanes
+  require after.words.size == before.words.size + used * step,
+    after.words[..before.words.size] == before.words
+  require every lane in 0..used {
+    row_at(after.words[before.words.size..], step, lane) == in_lane(data, lane)
+  }
+
+  require adds_frames(before.lost, after.lost, verdicts.lost, first, lanes)
+  require adds_repairs(before.repairs, after.repairs, verdicts.repaired, wrong_wires, first, lanes)
+  require every lane in 0..used {
+    is_verdict(
+      wiring,
+      row_at(frames, wiring.frame_limbs(), first + lane),
+      in_lane(data, lane),
+      named_wire(verdicts.repaired, wrong_wires, lane),
+      has_bit(verdicts.lost, lane),
+    )
+  }
+
+  require every lane in used..lanes {
+    not has_bit(verdicts.repaired, lane) and not has_bit(verdicts.lost, lane)
+  }
+
+  claim after.accounts_for(wiring, frames, first + used)
+
+  limbs.rows_of_longer(before.words, after.words, step, first, used)
+  prove every frame in after.lost { is_listed(after.lost, frame) and frame < first + used }
+  prove rise_below(after.lost, first + used)
+  prove every repair in after.repairs { wire_for(after.repairs, repair.frame) != no_wire }
+  prove every repair in after.repairs { repair.frame < first + used }
+  prove rise_below(after.repairs.map(repair => repair.frame), first + used)
+}
