@@ -11,7 +11,7 @@ import ./coding/codebook
 import ./coding/encoder
 import ./coding/frames { explains, is_beyond_repair }
 import ./coding/grouping { fits, wires_for }
-import ./coding/limbs { has_rows, row_at }
+import ./coding/limbs { flipped, has_rows, row_at }
 import ./coding/mender { rise_below, wire_for }
 import ./coding/switching { is_quiet }
 import ./coding/wiring
@@ -114,6 +114,9 @@ pub fn Bus.encode(self, words: [u64]) -> List<u64> fails BadStream {
     }
   }
 
+  claim terminates
+  claim never panics except [limbs.empty_stream]
+
   encoder.encode(@wiring, @codebook, words)
 }
 
@@ -154,6 +157,9 @@ pub fn Bus.mend(self, frames: [u64]) -> Mended fails BadStream | BeyondRepair {
     }
   }
 
+  claim terminates
+  claim never panics
+
   Salvaged { words, repairs, lost } = @mend_lossy(frames)
   if lost.first() is some(frame) { fail BeyondRepair { frame } }
   Mended { words, repairs }
@@ -163,7 +169,12 @@ pub fn Bus.mend(self, frames: [u64]) -> Mended fails BadStream | BeyondRepair {
 pub fn Bus.mend_lossy(self, frames: [u64]) -> Salvaged fails BadStream {
   spec count = frames.size / @wiring.frame_limbs()
   claim succeeds == has_rows(frames, @wiring.wires, count)
-  claim if succeeds { result.accounts_for(@wiring, frames, count) }
+  claim if succeeds {
+    has_rows(result.words, @wiring.data_bits, count) and result.accounts_for(@wiring, frames, count)
+  }
+
+  claim terminates
+  claim never panics
 
   mender.mend(@wiring, frames)
 }
@@ -171,6 +182,10 @@ pub fn Bus.mend_lossy(self, frames: [u64]) -> Salvaged fails BadStream {
 // Makes one wire of one frame in a stream wrong, as a fault in the cable would.
 pub fn Bus.flip(self, edit frames: [u64], frame: Size, wire: Size) {
   require wire < @wiring.wires, frame < frames.size / @wiring.frame_limbs()
+  claim every i in 0..frames.size / @wiring.frame_limbs() {
+    @frame_at(frames, i)
+      == if i == frame { flipped(@frame_at(old frames, i), wire) } else { @frame_at(old frames, i) }
+  }
 
   limbs.flip_bit(edit frames[frame * @wiring.frame_limbs()..], wire)
 }

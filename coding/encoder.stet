@@ -31,6 +31,8 @@ pub simd fn encode(wiring: Wiring, codebook: Codebook, words: [u64]) -> List<u64
   proved require serves(codebook, wiring)
 
   spec rows = words.size / wiring.word_limbs()
+  claim never panics except [limbs.empty_stream]
+  claim terminates
   claim succeeds == has_rows(words, wiring.data_bits, rows)
   claim if succeeds {
     result.size == rows * wiring.frame_limbs() and are_frames_for(wiring, result, words, rows)
@@ -38,8 +40,7 @@ pub simd fn encode(wiring: Wiring, codebook: Codebook, words: [u64]) -> List<u64
 
   count = limbs.count_rows(words, wiring.data_bits)
   step = wiring.word_limbs()
-  var stream = List<u64>()
-  stream.reserve(count * wiring.frame_limbs())
+  var stream = limbs.empty_stream(count, wiring.frame_limbs())
 
   var data = block.new(step), marks = block.new(wiring.frame_limbs())
   for first in 0..count by lanes {
@@ -74,6 +75,8 @@ pub simd fn encode(wiring: Wiring, codebook: Codebook, words: [u64]) -> List<u64
 
 inline fn mark(wiring: Wiring, codebook: Codebook, data: [Limbs], edit marks: [Limbs]) {
   proved require serves(codebook, wiring)
+  proved require data.size == wiring.word_limbs(), marks.size == wiring.frame_limbs()
+  claim never panics
   claim every lane in 0..lanes {
     has_checks(wiring, in_lane(marks, lane), in_lane(data, lane), wiring.checks.size)
   }

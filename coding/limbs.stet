@@ -132,3 +132,16 @@ pub fn count_rows(stream: [u64], width: Size) -> Size fails BadStream {
 
   rows
 }
+
+// This is Stet's own limit on a list's size, and is two petabytes of limbs.
+const max_stream_limbs = 1 << 48
+
+// Returns a stream with room for this many rows. It panics if no list could hold them.
+pub fn empty_stream(rows: Size, step: Size) -> List<u64> {
+  claim result.is_empty() and rows * step <= max_stream_limbs
+
+  if rows * step > max_stream_limbs { panic("the stream is too long for a list") }
+  var stream = List<u64>()
+  stream.reserve(rows * step)
+  stream
+}

@@ -90,10 +90,13 @@ pub simd fn mend(wiring: Wiring, frames: [u64]) -> Salvaged fails BadStream {
   spec rows = frames.size / wiring.frame_limbs()
   claim succeeds == has_rows(frames, wiring.wires, rows)
   claim if succeeds { result.accounts_for(wiring, frames, rows) }
+  claim never panics
+  claim terminates
 
   count = limbs.count_rows(frames, wiring.wires)
   step = wiring.frame_limbs()
   var out = Salvaged { words: [], repairs: [], lost: [] }
+  prove count * wiring.word_limbs() <= frames.size
   out.words.reserve(count * wiring.word_limbs())
 
   var marks = block.new(step), data = block.new(wiring.word_limbs())
@@ -101,6 +104,7 @@ pub simd fn mend(wiring: Wiring, frames: [u64]) -> Salvaged fails BadStream {
   for first in 0..count by lanes {
     invariant marks.size == step and data.size == wiring.word_limbs()
     invariant out.accounts_for(wiring, frames, first)
+    invariant out.repairs.size <= first and out.lost.size <= first
 
     used = min(lanes, count - first)
     block.load(edit marks, frames[first * step..(first + used) * step], used)
@@ -205,9 +209,17 @@ inline fn list_repairs(
   edit repairs: List<Repair>,
 ) {
   proved require rise_below(repairs.map(repair => repair.frame), first)
+  proved require repairs.size <= first,
+    every lane in 0..lanes {
+      if has_bit(repaired, lane) { first + lane < 1 << 48 }
+    }
+
+  claim repairs.size <= first + lanes
+  claim never panics
   claim adds_repairs(old repairs, repairs, repaired, wrong_wires, first, lanes)
 
   block.each_lane(repaired, lane => {
+    invariant repairs.size <= first + lane
     invariant adds_repairs(old repairs, repairs, repaired, wrong_wires, first, lane)
 
     repairs.push(Repair { frame: first + lane, wire: wrong_wires[lane] })
@@ -216,9 +228,17 @@ inline fn list_repairs(
 
 inline fn list_lost(lost: u64, first: Size, edit frames: List<Size>) {
   proved require rise_below(frames, first)
+  proved require frames.size <= first,
+    every lane in 0..lanes {
+      if has_bit(lost, lane) { first + lane < 1 << 48 }
+    }
+
+  claim frames.size <= first + lanes
+  claim never panics
   claim adds_frames(old frames, frames, lost, first, lanes)
 
   block.each_lane(lost, lane => {
+    invariant frames.size <= first + lane
     invariant adds_frames(old frames, frames, lost, first, lane)
 
     frames.push(first + lane)

@@ -29,7 +29,7 @@ pub type Wiring {
   pub readonly checks: List<Check>,
   pub readonly shields: List<u64>,  // This is a mask of a frame.
 }
-  claim @data_bits >= 1 and @wires >= 1 and 1 <= @checks.size < 64
+  claim 1 <= @data_bits <= @wires and 1 <= @checks.size < 64
   claim @shields.size == limbs.count(@wires)
   claim every check in @checks { check.covers.size == @shields.size }
   claim share_out_bits(@groups, @data_bits)
@@ -130,7 +130,7 @@ pub fn lay_out(sizes: [GroupBits]) -> Wiring {
 
   var groups = List<Group>(), data_bits: Size = 0, span: Size = 0
   for at, bits in sizes {
-    invariant span == grouping.span_of(sizes[..at])
+    invariant span == grouping.span_of(sizes[..at]) and data_bits <= span
     invariant groups.map(group => group.bits) == sizes[..at] and data_bits == sizes[..at].sum()
     invariant are_in_a_row(groups)
       and data_bits == bits_before(groups, at)

@@ -152,3 +152,15 @@ pub proof fn lowest_bits(limb: u64) {
     second != first and has_bit(limb, second)
   }
 }
+
+pub proof fn same_streams_are_equal(a: [u64], b: [u64], step: Size, rows: Int) {
+  require a.size == rows * step, b.size == a.size
+  require every row in 0..rows { row_at(a, step, row) == row_at(b, step, row) }
+  claim a == b
+
+  prove every at in 0..a.size { a[at] == b[at] } by {
+    prove 0 <= at / step < rows
+    prove row_at(a, step, at / step)[at % step] == a[at]
+      and row_at(b, step, at / step)[at % step] == b[at]
+  }
+}
