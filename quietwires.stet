@@ -196,6 +196,12 @@ pub data Comparison { uncoded: Switching, coded: Switching }
 // Counts the switching from each word to the next, with and without the code. To count a long
 // stream in pieces, begin each piece with the last word of the one before.
 pub fn Bus.compare(self, words: [u64]) -> Comparison fails BadStream {
+  claim succeeds == has_rows(words, @wiring.data_bits, words.size / @wiring.word_limbs())
+  claim if succeeds and @encode(words) returns frames {
+    result.uncoded.describes(words, @wiring.data_bits)
+      and result.coded.describes(frames, @wiring.wires)
+  }
+
   Comparison {
     uncoded: switching.count(words, @wiring.data_bits),
     coded: switching.count(@encode(words), @wiring.wires),
@@ -205,6 +211,8 @@ pub fn Bus.compare(self, words: [u64]) -> Comparison fails BadStream {
 // Counts the switching on any cable, such as one with a code of your own.
 pub fn count_switching(stream: [u64], wires: Size) -> Switching fails BadStream {
   require wires >= 1
+  claim succeeds == has_rows(stream, wires, stream.size / limbs.count(wires))
+  claim if succeeds { result.describes(stream, wires) }
 
   switching.count(stream, wires)
 }
