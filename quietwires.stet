@@ -72,6 +72,21 @@ pub fn plan(data_bits: Int, wire_budget: Int, table_budget: Int) -> Bus fails No
     }
   }
 
+  // A refusal's number is the least that would have been enough.
+  claim if fails :needs_table_bytes(bytes) {
+    table_budget < bytes and bytes == codebook.table_bytes(1)
+  }
+
+  claim if fails :needs_wires(needed) {
+    needed > wire_budget
+      and (any best: List<GroupBits> {
+        fits(best, data_bits, table_budget) and wires_for(best) == needed
+      })
+      and every other: List<GroupBits> {
+        if fits(other, data_bits, table_budget) { wires_for(other) >= needed }
+      }
+  }
+
   if data_bits < 1 { fail :no_data_bits }
 
   // The search takes memory for each bit, so it isn't started for a width that's hopeless.
