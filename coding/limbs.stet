@@ -2,7 +2,11 @@
 
 part proofs/limbs
 
-pub fn count(bits: Size) -> Size { bits.ceil_div(64) }
+pub fn count(bits: Size) -> Size {
+  claim 64 * (result - 1) < bits <= 64 * result
+
+  bits.ceil_div(64)
+}
 
 // Whether a bit of a row is set. There are none outside the row.
 pub spec fn is_set(row: [u64], bit: Int) -> Bool {

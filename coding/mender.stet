@@ -218,11 +218,14 @@ inline fn list_repairs(
   claim never panics
   claim adds_repairs(old repairs, repairs, repaired, wrong_wires, first, lanes)
 
+  proof names_nothing_later(repairs, first)
   block.each_lane(repaired, lane => {
     invariant repairs.size <= first + lane
     invariant adds_repairs(old repairs, repairs, repaired, wrong_wires, first, lane)
 
+    spec before = repairs
     repairs.push(Repair { frame: first + lane, wire: wrong_wires[lane] })
+    proof names_one_more(before, repairs, first + lane, wrong_wires[lane])
   })
 }
 

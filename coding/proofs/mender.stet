@@ -352,6 +352,22 @@ spec fn adds_repairs(
   }
 }
 
+proof fn names_nothing_later(repairs: [Repair], limit: Int) {
+  require rise_below(repairs.map(repair => repair.frame), limit)
+  claim every frame: Int {
+    if frame >= limit { wire_for(repairs, frame) == no_wire }
+  }
+}
+
+proof fn names_one_more(before: [Repair], after: [Repair], frame: Size, wire: Size) {
+  require rise_below(before.map(repair => repair.frame), frame),
+    after == before + [Repair { frame, wire }]
+  claim rise_below(after.map(repair => repair.frame), frame + 1)
+  claim every other: Int {
+    wire_for(after, other) == if other == frame { wire } else { wire_for(before, other) }
+  }
+}
+
 proof fn adds_verdicts(
   wiring: Wiring,
   frames: [u64],
