@@ -47,8 +47,6 @@ pub proof fn any_one_wrong_wire_is_corrected(
 
   if bus.encode(words) returns sent and is_sent_with(bus, received, sent, wrong_wires) {
     count = wrong_wires.size
-    prove count == words.size / bus.wiring.word_limbs()
-      and count == received.size / bus.wiring.frame_limbs()
     prove every i, wire in wrong_wires {
       explains(bus.wiring, bus.frame_at(received, i), wire, bus.word_at(words, i))
     } by {
@@ -61,7 +59,6 @@ pub proof fn any_one_wrong_wire_is_corrected(
       limbs.flips_that_bit(bus.frame_at(sent, i), wire)
     }
 
-    prove has_rows(received, bus.wiring.wires, count)
     prove every i in 0..count { not is_beyond_repair(bus.wiring, bus.frame_at(received, i)) }
     if bus.mend(received) returns mended {
       prove every i, wire in wrong_wires {

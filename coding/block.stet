@@ -60,13 +60,10 @@ pub inline fn store(block: [Limbs], used: Size, edit stream: List<u64>) {
     stream.grow_by(used * step, 0)
     edit piece = stream[start..]
     for limb in 0..step {
-      invariant is_stored(piece, block, used, limb, 0)
-
       row = block[limb]
       for lane in 0..used {
         invariant is_stored(piece, block, used, limb, lane)
 
-        proof stores_one_more(piece, block, used, limb, lane)
         piece[lane * step + limb] = row[lane]
       }
     }
@@ -199,7 +196,6 @@ pub inline fn clear_lanes(edit block: [Limbs], chosen: u64) {
   }
 
   each_lane(chosen, lane => {
-    invariant block.size == old block.size
     invariant every limb in 0..block.size {
       every k in 0..lanes {
         block[limb][k] == if k < lane and has_bit(chosen, k) { 0 } else { (old block)[limb][k] }

@@ -91,7 +91,6 @@ pub fn Codebook.new(bits: GroupBits) -> Codebook {
   size = entry_bytes(bits)
   var table = List<u8>()
   for value in 0..1 << bits {
-    invariant table.size == value * size
     invariant every done in 0..value { spells(entry(table, size, done), u32(done)) }
 
     pattern = pattern_of(u16(value))

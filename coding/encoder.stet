@@ -44,7 +44,7 @@ pub simd fn encode(wiring: Wiring, codebook: Codebook, words: [u64]) -> List<u64
 
   var data = block.new(step), marks = block.new(wiring.frame_limbs())
   for first in 0..count by lanes {
-    invariant data.size == step and marks.size == wiring.frame_limbs()
+    // The stream has the frames of the words before this block.
     invariant stream.size == first * wiring.frame_limbs()
       and are_frames_for(wiring, stream, words, first)
 

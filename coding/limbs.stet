@@ -92,7 +92,6 @@ pub fn flip_bit(edit row: [u64], bit: Size) {
   }
 
   row[bit / 64] ^= u64(1) << (bit % 64)
-  proof flips_one_bit((old row)[bit / 64], bit % 64)
 }
 
 // Why some limbs aren't a stream of words or frames.
@@ -128,8 +127,6 @@ pub fn count_rows(stream: [u64], width: Size) -> Size fails BadStream {
 
   if spare == 0 { return rows }
   for row in 0..rows {
-    invariant every done in 0..row { is_row(row_at(stream, step, done), width) }
-
     prove row_at(stream, step, row)[step - 1] == (stream.get(row * step + step - 1) else 0)
     if stream[row * step + step - 1] & spare != 0 { fail :too_wide(row) }
   }

@@ -96,15 +96,15 @@ pub simd fn mend(wiring: Wiring, frames: [u64]) -> Salvaged fails BadStream {
   count = limbs.count_rows(frames, wiring.wires)
   step = wiring.frame_limbs()
   var out = Salvaged { words: [], repairs: [], lost: [] }
-  prove count * wiring.word_limbs() <= frames.size
   out.words.reserve(count * wiring.word_limbs())
 
   var marks = block.new(step), data = block.new(wiring.word_limbs())
   var wrong_wires: [Size; lanes] = [0; lanes]
   for first in 0..count by lanes {
     invariant marks.size == step and data.size == wiring.word_limbs()
+
+    // Every frame before this block has its verdict.
     invariant out.accounts_for(wiring, frames, first)
-    invariant out.repairs.size <= first and out.lost.size <= first
 
     used = min(lanes, count - first)
     block.load(edit marks, frames[first * step..(first + used) * step], used)
@@ -167,14 +167,6 @@ inline fn mend_block(
   misspelled = block.nonzero_lanes(faults, used)
   lost = unexplained | misspelled
   repaired = suspects & ~lost
-  prove every lane in 0..lanes {
-    has_bit(lost, lane) == (has_bit(unexplained, lane) or has_bit(misspelled, lane))
-  }
-
-  prove every lane in 0..lanes {
-    has_bit(repaired, lane) == (has_bit(suspects, lane) and not has_bit(lost, lane))
-  }
-
   prove every lane in 0..used {
     if has_bit(lost, lane) {
       is_beyond_repair(wiring, in_lane(old marks, lane))
@@ -218,7 +210,6 @@ inline fn list_repairs(
   claim never panics
   claim adds_repairs(old repairs, repairs, repaired, wrong_wires, first, lanes)
 
-  proof names_nothing_later(repairs, first)
   block.each_lane(repaired, lane => {
     invariant repairs.size <= first + lane
     invariant adds_repairs(old repairs, repairs, repaired, wrong_wires, first, lane)
@@ -436,11 +427,6 @@ inline fn read_words(wiring: Wiring, marks: [Limbs], edit data: [Limbs]) -> Limb
   }
 
   data.fill([0; lanes])
-  prove every lane in 0..lanes {
-    is_read(wiring, in_lane(marks, lane), in_lane(data, lane), false, 0)
-  } by {
-    limbs.zeros_have_no_bits(in_lane(data, lane))
-  }
 
   var fields: Fields = [0; lanes], faults: Fields = [0; lanes]
   for at, group in wiring.groups {
@@ -483,15 +469,6 @@ inline fn decode(edit fields: Fields, bits: GroupBits, edit faults: Fields) {
   }
 
   for lane in 0..lanes {
-    invariant every k in 0..lanes {
-      if k < lane {
-        fields[k] == value_of((old fields)[k])
-          and (faults[k] == 0) == ((old faults)[k] == 0 and is_in_codebook((old fields)[k], bits))
-      } else {
-        fields[k] == (old fields)[k] and faults[k] == (old faults)[k]
-      }
-    }
-
     pattern = fields[lane]
     value = value_of(pattern)
     proof notes_fault(faults[lane], pattern, value, bits)

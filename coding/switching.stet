@@ -103,6 +103,7 @@ pub simd fn count(stream: [u64], wires: Size) -> Switching fails BadStream {
     prove moves == rows - 1
   }
 
+  // Between them, the limbs and the seams have shown each event just once.
   proof {
     adds_up(:switched, stream, wires, rows, rows - 1)
     adds_up(:opposed, stream, wires, rows, rows - 1)

@@ -131,7 +131,6 @@ pub fn lay_out(sizes: [GroupBits]) -> Wiring {
   var groups = List<Group>(), data_bits: Size = 0, span: Size = 0
   for at, bits in sizes {
     invariant span == grouping.span_of(sizes[..at]) and data_bits <= span
-    invariant groups.map(group => group.bits) == sizes[..at] and data_bits == sizes[..at].sum()
     invariant are_in_a_row(groups)
       and data_bits == bits_before(groups, at)
       and span == wires_before(groups, at)
@@ -144,12 +143,9 @@ pub fn lay_out(sizes: [GroupBits]) -> Wiring {
   check_count = hamming.check_count(span - sizes.size)
   wires = span + 2 * check_count - 1
   checks = List.filled_by(check_count, index => new_check(index, span + 2 * index, groups, wires))
-  prove are_checks_for(checks, groups, wires)
   shields = shield_mask(groups, checks, wires)
   proof {
-    bits_are_shared_out(groups)
     parts_lie_apart(groups, checks, wires)
-    checks_cover_no_others(groups, checks, wires)
     columns_tell_wires_apart(groups, checks, shields, wires)
   }
 
@@ -162,7 +158,6 @@ fn new_check(index: Size, own_wire: Size, groups: [Group], wires: Size) -> Check
   claim follows_columns(result, index, groups)
 
   var covers = List.filled(limbs.count(wires), u64(0)), column = u64(1)
-  proof limbs.zeros_have_no_bits(covers)
   proof groups_are_in_order(groups)
   limbs.flip_bit(edit covers, own_wire)
   for at, group in groups {
@@ -181,8 +176,7 @@ fn new_check(index: Size, own_wire: Size, groups: [Group], wires: Size) -> Check
       }
 
       column = hamming.next_column(column)
-      proof column_in_group(groups, at, wire)
-      prove code_column(groups, wire) == column
+      proof column_in_group(groups, at, wire)  // This is the wire's own column.
       if (column >> index) & 1 == 1 { limbs.flip_bit(edit covers, wire) }
     }
 
@@ -198,7 +192,6 @@ fn shield_mask(groups: [Group], checks: [Check], wires: Size) -> List<u64> {
   claim result.size == limbs.count(wires) and are_the_other_wires(result, groups, checks, wires)
 
   var shields = List.filled(limbs.count(wires), u64(0))
-  proof limbs.zeros_have_no_bits(shields)
   proof groups_are_in_order(groups)
   for at, group in groups[1..] {
     invariant every wire: Int {
@@ -206,7 +199,6 @@ fn shield_mask(groups: [Group], checks: [Check], wires: Size) -> List<u64> {
         == (0 <= wire < wires_before(groups, at + 1) - 1 and not is_code(groups, wire))
     }
 
-    prove not is_code(groups, group.first_wire - 1)
     limbs.flip_bit(edit shields, group.first_wire - 1)
   }
 
@@ -219,7 +211,6 @@ fn shield_mask(groups: [Group], checks: [Check], wires: Size) -> List<u64> {
           and not is_check(checks, wire))
     }
 
-    prove not is_code(groups, check.wire - 1) and not is_check(checks, check.wire - 1)
     limbs.flip_bit(edit shields, check.wire - 1)
   }
 

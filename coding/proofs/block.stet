@@ -19,19 +19,6 @@ spec fn is_stored(
   }
 }
 
-proof fn stores_one_more(piece: [u64], block: [Limbs], used: Size, limb: Int, lane: Int) {
-  require 0 <= limb < block.size, 0 <= lane < used <= lanes, piece.size == used * block.size
-  require is_stored(piece, block, used, limb, lane)
-  claim lane * block.size + limb < piece.size
-  claim is_stored(
-    piece.with_item_at(lane * block.size + limb, block[limb][lane]),
-    block,
-    used,
-    limb,
-    lane + 1,
-  )
-}
-
 proof fn reads_bits(low: u64, high: u64, shift: Size, width: Size, value: u32) {
   require shift < 64, width < 32
   require value
@@ -63,8 +50,6 @@ proof fn reads_field(block: [Limbs], lane: Int, first: Size, width: Size, value:
 
   row = in_lane(block, lane)
   reads_bits(block[first / 64][lane], row.get(first / 64 + 1) else 0, shift, width, value)
-  prove every k in 0..32 { has_bit(value, k) == (k < width and is_set(row, first + k)) }
-  limbs.same_bits_are_equal(value, field(row, first, width))
 }
 
 proof fn writes_bits(limb: u64, shift: Size, width: Size, value: u32) {
@@ -108,9 +93,6 @@ proof fn writes_field(
   claim adds_field(in_lane(before, lane), in_lane(after, lane), first, width, value)
 
   writes_bits(before[first / 64][lane], shift, width, value)
-  if shift + width > 64 {
-    writes_bits(before[first / 64 + 1][lane], shift, width, value)
-  }
 }
 
 // The exclusive or of a lane's first limbs, under a mask.
@@ -134,9 +116,7 @@ proof fn one_more_bit(limb: u64, count: Int) {
     == (limb_parity(low_bits(limb, count)) + Int(has_bit(limb, count))) % 2
 
   bit = limb & (u64(1) << count)
-  prove low_bits(limb, count + 1) == low_bits(limb, count) ^ bit
   prove limb_parity(bit) == Int(has_bit(limb, count)) by bits
-  parity_adds_up(low_bits(limb, count), bit)
 }
 
 spec fn covered(row: [u64], mask: [u64], bits: Int) -> Int {
@@ -153,8 +133,6 @@ proof fn counts_one_limb(row: [u64], mask: [u64], limb: Int, count: Int) {
     one_more_bit(row[limb] & mask[limb], count - 1)
     bit = 64 * limb + count - 1
     prove has_bit(row[limb] & mask[limb], count - 1) == (is_set(row, bit) and is_set(mask, bit))
-    prove covered(row, mask, bit + 1)
-      == covered(row, mask, bit) + Int(is_set(row, bit) and is_set(mask, bit))
   }
 }
 

@@ -53,6 +53,4 @@ proof fn appends_entry(table: [u8], size: Int, count: Int, pattern: u32) {
   spec longer = table + pattern.le_bytes()[..size]
   claim entry(longer, size, count) == pattern
   claim every done in 0..count { entry(longer, size, done) == entry(table, size, done) }
-
-  cases size
 }

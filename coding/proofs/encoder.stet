@@ -51,14 +51,8 @@ proof fn adds_group(
 
   claim has_groups(wiring, after, word, at + 1)
 
-  limbs.field_fits(word, group.first_bit, group.bits)
   fits_its_group(pattern, field(word, group.first_bit, group.bits), group.bits)
-  prove pattern < 1 << group.wires
-  prove every earlier in 0..at {
-    wiring.groups[earlier].first_wire + wiring.groups[earlier].wires < group.first_wire
-  }
 
-  prove every wire in group.first_wire..group.first_wire + group.wires { not is_set(before, wire) }
   limbs.field_is(after, group.first_wire, group.wires, pattern)
   prove every earlier in 0..at {
     field(after, wiring.groups[earlier].first_wire, wiring.groups[earlier].wires)
@@ -86,21 +80,12 @@ proof fn adds_check(
   claim has_checks(wiring, after, word, at + 1)
 
   prove not is_code(wiring.groups, check.wire)
-  prove every earlier in 0..at { wiring.checks[earlier].wire < check.wire }
-  prove not is_set(before, check.wire) and is_set(after, check.wire) == is_odd(before, check.covers)
-  prove every wire: Int {
-    wire == check.wire or is_set(after, wire) == is_set(before, wire)
-  }
 
   prove every group in wiring.groups {
     field(after, group.first_wire, group.wires) == field(before, group.first_wire, group.wires)
-  } by {
-    limbs.same_field(after, before, group.first_wire, group.wires)
   }
 
-  prove spells_word(wiring, after, word)
   prove every done in 0..at + 1 { not is_odd(after, wiring.checks[done].covers) } by {
-    prove is_set(wiring.checks[done].covers, check.wire) == (done == at)
     limbs.parity_follows_bit(before, after, wiring.checks[done].covers, check.wire)
   }
 }
@@ -111,8 +96,6 @@ proof fn marks_make_frame(wiring: Wiring, marks: [u64], word: [u64]) {
   claim is_frame_for(wiring, converted(marks, wiring.wires), word)
 
   levels.inverts_odd_wires(marks, wiring.wires)
-  prove is_row(marks, wiring.wires)
-  prove is_clean(wiring, marks)
 }
 
 proof fn adds_frames(

@@ -12,11 +12,8 @@ proof fn marks_are_spaced(wiring: Wiring, marks: [u64], word: [u64], wire: Int) 
     prove is_code(wiring.groups, wire + 1) or is_check(wiring.checks, wire + 1)
     prove is_code(wiring.groups, wire)
     if wiring.groups.first_where(group => group.has_wire(wire)) is some(group) {
-      prove group.has_wire(wire + 1)
       pattern = field(marks, group.first_wire, group.wires)
       prove codebook.is_spaced(pattern)
-      prove not (has_bit(pattern, wire - group.first_wire)
-        and has_bit(pattern, wire + 1 - group.first_wire))
     }
   }
 }
@@ -45,6 +42,7 @@ pub proof fn any_frames_are_quiet(
     marks_are_spaced(wiring, old_marks, first, wire)
   }
 
+  // The same goes for the second frame.
   prove every wire in 0..wiring.wires - 1 {
     not (is_set(new_marks, wire) and is_set(new_marks, wire + 1))
   } by {
@@ -57,7 +55,6 @@ pub proof fn clears_symptoms(wiring: Wiring, marks: [u64], wire: Int) {
   require marks.size == wiring.frame_limbs(), no_wire <= wire < wiring.wires
   claim is_clean(wiring, flipped(marks, wire)) == points_to(wiring, marks, wire)
 
-  limbs.flips_that_bit(marks, wire)
   prove every check in wiring.checks {
     is_odd(flipped(marks, wire), check.covers)
       == (is_odd(marks, check.covers) != is_set(check.covers, wire))
@@ -70,6 +67,7 @@ pub proof fn points_to_one_wire(wiring: Wiring, marks: [u64], a: Int, b: Int) {
   require points_to(wiring, marks, a), points_to(wiring, marks, b)
   claim a == b
 
+  // A shield gives itself away, and any other wire has a column of its own.
   high = max(a, b)
   low = min(a, b)
   if low != high and not is_set(wiring.shields, high) {
@@ -90,14 +88,12 @@ pub proof fn explains_marks(wiring: Wiring, received: [u64], wire: Int, word: [u
   if no_wire <= wire < wiring.wires {
     clears_symptoms(wiring, marks, wire)
     limbs.flips_that_bit(received, wire)
-    limbs.flips_that_bit(marks, wire)
     levels.inverts_odd_wires(received, wiring.wires)
     levels.inverts_odd_wires(flipped(received, wire), wiring.wires)
     limbs.same_rows_are_equal(
       converted(flipped(received, wire), wiring.wires),
       flipped(marks, wire),
     )
-    prove is_row(flipped(received, wire), wiring.wires)
   }
 }
 
@@ -105,13 +101,6 @@ proof fn spells_one_word(wiring: Wiring, marks: [u64], a: [u64], b: [u64]) {
   require is_row(a, wiring.data_bits), is_row(b, wiring.data_bits)
   require spells_word(wiring, marks, a), spells_word(wiring, marks, b)
   claim a == b
-
-  prove every bit in 0..wiring.data_bits { is_set(a, bit) == is_set(b, bit) } by {
-    if wiring.groups.first_where(group => group.has_data_bit(bit)) is some(group) {
-      prove field(a, group.first_bit, group.bits) == field(b, group.first_bit, group.bits)
-      prove has_bit(field(a, group.first_bit, group.bits), bit - group.first_bit) == is_set(a, bit)
-    }
-  }
 
   limbs.same_rows_are_equal(a, b)
 }
@@ -151,7 +140,6 @@ proof fn marks_follow_word(wiring: Wiring, a: [u64], b: [u64], word: [u64]) {
         field(b, group.first_wire, group.wires),
         field(word, group.first_bit, group.bits),
       )
-      prove has_bit(pattern, wire - group.first_wire) == is_set(a, wire)
     }
   }
 

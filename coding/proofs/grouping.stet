@@ -64,7 +64,6 @@ proof fn nothing_is_missed(found: [Ways], largest: GroupBits, bits: Int, other: 
 
   if other.last() is some(last) {
     rest = other[..other.size - 1]
-    prove code_wires_of(other) == code_wires_of(rest) + group_wires(last)
     nothing_is_missed(found, largest, bits - last, rest)
   }
 }

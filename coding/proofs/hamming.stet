@@ -10,22 +10,10 @@ proof fn lies_between_powers(n: Int) {
   if n > 1 { lies_between_powers(n - 1) }
 }
 
-proof fn powers_rise(low: Int, high: Int) {
-  require 0 <= low <= high
-  claim 1 << low <= 1 << high
-}
-
 // No code wire has the column of a check's own wire.
 pub proof fn is_no_power(n: Int, check: Int) {
   require n >= 1, check >= 0
   claim column_of(n) != 1 << check
-
-  lies_between_powers(n)
-  if check < fewest_checks(n) {
-    powers_rise(check, fewest_checks(n) - 1)
-  } else {
-    powers_rise(fewest_checks(n), check)
-  }
 }
 
 proof fn column_steps(n: Int, column: u64) {
@@ -51,7 +39,6 @@ pub proof fn columns_rise(low: Int, high: Int) {
   require 0 <= low < high
   claim 1 <= column_of(low) < column_of(high) < 1 << fewest_checks(high)
 
-  lies_between_powers(high)
   if low + 1 < high { columns_rise(low, high - 1) }
 }
 

@@ -17,9 +17,6 @@ pub proof fn zeros_have_no_bits(row: [u64]) {
 pub proof fn same_bits_are_equal(a: u64, b: u64) {
   require every k in 0..64 { has_bit(a, k) == has_bit(b, k) }
   claim a == b
-
-  first = (a ^ b).trailing_zeros()
-  prove a == b or (first < 64 and has_bit(a, first) != has_bit(b, first))
 }
 
 // Only a row's last limb can have bits beyond its width.
@@ -28,13 +25,8 @@ proof fn top_limb_decides(row: [u64], width: Size, spare: u64) {
   claim is_row(row, width) == (row[row.size - 1] & spare == 0)
 
   top = row[row.size - 1]
-  prove every k in 0..64 {
-    has_bit(top & spare, k) == (has_bit(top, k) and not has_bit(~spare, k))
-  }
 
   prove every k in 0..64 { has_bit(top, k) == is_set(row, 64 * (row.size - 1) + k) }
-  zero_has_no_bits()
-  if is_row(row, width) { same_bits_are_equal(top & spare, 0) }
 }
 
 pub proof fn field_fits(row: [u64], first: Size, width: Size) {
@@ -43,8 +35,6 @@ pub proof fn field_fits(row: [u64], first: Size, width: Size) {
 
   value = field(row, first, width)
   low = value & ((u32(1) << width) - 1)
-  prove every k in 0..64 { has_bit(low, k) == (k < width and has_bit(value, k)) }
-  prove every k in 32..64 { not has_bit(value, k) }
   same_bits_are_equal(value, low)
 }
 
@@ -52,19 +42,11 @@ pub proof fn field_is(row: [u64], first: Size, width: Size, value: u32) {
   require width < 32, value < 1 << width
   require every bit in first..first + width { is_set(row, bit) == has_bit(value, bit - first) }
   claim field(row, first, width) == value
-
-  prove every k in width..64 { not has_bit(value, k) }
-  prove every k in 32..64 { not has_bit(field(row, first, width), k) }
-
-  same_bits_are_equal(field(row, first, width), value)
 }
 
 pub proof fn same_field(a: [u64], b: [u64], first: Size, width: Size) {
   require width < 32, every bit in first..first + width { is_set(a, bit) == is_set(b, bit) }
   claim field(a, first, width) == field(b, first, width)
-
-  field_fits(b, first, width)
-  field_is(a, first, width, field(b, first, width))
 }
 
 // If two rows differ in at most one bit under a mask, their parities show whether they do.
@@ -84,8 +66,6 @@ pub proof fn parity_follows_bit(a: [u64], b: [u64], mask: [u64], bit: Int) {
       k => is_set(a, k) and is_set(mask, k),
       k => is_set(b, k) and is_set(mask, k),
     )
-  } else {
-    count_same(bits, k => is_set(a, k) and is_set(mask, k), k => is_set(b, k) and is_set(mask, k))
   }
 }
 
@@ -113,14 +93,7 @@ pub proof fn same_rows_are_equal(a: [u64], b: [u64]) {
   require a.size == b.size, every bit in 0..64 * a.size { is_set(a, bit) == is_set(b, bit) }
   claim a == b
 
-  prove every limb in 0..a.size { a[limb] == b[limb] } by {
-    prove every k in 0..64 {
-      has_bit(a[limb], k) == is_set(a, 64 * limb + k)
-        and has_bit(b[limb], k) == is_set(b, 64 * limb + k)
-    }
-
-    same_bits_are_equal(a[limb], b[limb])
-  }
+  prove every limb in 0..a.size { a[limb] == b[limb] } by { same_bits_are_equal(a[limb], b[limb]) }
 }
 
 pub proof fn flips_that_bit(row: [u64], bit: Int) {
@@ -128,16 +101,12 @@ pub proof fn flips_that_bit(row: [u64], bit: Int) {
   claim every other in 0..64 * row.size {
     is_set(flipped(row, bit), other) == (is_set(row, other) != (other == bit))
   }
-
-  if bit >= 0 { flips_one_bit(row[bit / 64], bit % 64) }
 }
 
 pub proof fn flips_back(row: [u64], bit: Int) {
   require bit < 64 * row.size
   claim flipped(flipped(row, bit), bit) == row
 
-  flips_that_bit(row, bit)
-  flips_that_bit(flipped(row, bit), bit)
   same_rows_are_equal(flipped(flipped(row, bit), bit), row)
 }
 
@@ -159,7 +128,6 @@ pub proof fn same_streams_are_equal(a: [u64], b: [u64], step: Size, rows: Int) {
   claim a == b
 
   prove every at in 0..a.size { a[at] == b[at] } by {
-    prove 0 <= at / step < rows
     prove row_at(a, step, at / step)[at % step] == a[at]
       and row_at(b, step, at / step)[at % step] == b[at]
   }

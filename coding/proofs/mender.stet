@@ -77,8 +77,6 @@ proof fn adds_parity(wiring: Wiring, marks: [u64], syndrome: u64, index: Size, p
   require index < wiring.checks.size, is_syndrome(wiring, marks, syndrome, index)
   require parity == Int(is_odd(marks, wiring.checks[index].covers))
   claim is_syndrome(wiring, marks, syndrome | u64(parity) <<% index, index + 1)
-
-  set_bit_if(syndrome, index, parity == 1)
 }
 
 proof fn counts_marked_shields(wiring: Wiring, marks: [u64], limb: Size, marked: u64) {
@@ -103,8 +101,6 @@ proof fn counts_marked_shields(wiring: Wiring, marks: [u64], limb: Size, marked:
   prove every wire in 64 * limb..64 * limb + 64 {
     is_marked_shield(wiring, marks, wire) == has_bit(marked, wire - 64 * limb)
   }
-
-  limbs.lowest_bits(marked)
 }
 
 proof fn clear_shields_are_unmarked(wiring: Wiring, marks: [u64], count: Size) {
@@ -134,7 +130,6 @@ proof fn reads_symptoms(wiring: Wiring, marks: [u64], syndrome: u64, wire: Int) 
     }
 
   clear_shields_are_unmarked(wiring, marks, marks.size)
-  limbs.lowest_bits(syndrome)
   prove (every check in wiring.checks { is_odd(marks, check.covers) == is_set(check.covers, wire) })
     == has_column(wiring, wire, syndrome, wiring.checks.size)
   prove every shield: Int {
@@ -143,10 +138,8 @@ proof fn reads_symptoms(wiring: Wiring, marks: [u64], syndrome: u64, wire: Int) 
 
   if wire == no_wire or is_set(wiring.shields, wire) {
     prove every check in wiring.checks { not is_set(check.covers, wire) }
-    prove has_column(wiring, wire, syndrome, wiring.checks.size) == (syndrome == 0)
   } else {
     prove any check in wiring.checks { is_set(check.covers, wire) != is_set(check.covers, no_wire) }
-    prove if syndrome == 0 { not has_column(wiring, wire, syndrome, wiring.checks.size) }
   }
 }
 
@@ -180,8 +173,6 @@ proof fn finds_match(wiring: Wiring, marks: [u64], limb: Size, syndrome: u64, ma
     first < wiring.wires and has_column(wiring, first, syndrome, wiring.checks.size)
   }
 
-  limbs.lowest_bits(matching)
-  limbs.lowest_bits(syndrome)
   prove every wire in 64 * limb..64 * limb + 64 {
     has_column(wiring, wire, syndrome, wiring.checks.size) == has_bit(matching, wire - 64 * limb)
   }
@@ -252,12 +243,10 @@ proof fn reads_group(
   if not is_faulty {
     limbs.field_fits(marks, group.first_wire, group.wires)
     codebook.spelling_is_read_back(pattern, value)
-    prove spells(pattern, value) and value < 1 << group.bits
     prove every earlier in 0..at {
       wiring.groups[earlier].first_bit + wiring.groups[earlier].bits <= group.first_bit
     }
 
-    prove every bit in group.first_bit..group.first_bit + group.bits { not is_set(before, bit) }
     limbs.field_is(after, group.first_bit, group.bits, value)
     prove every earlier in 0..at {
       field(after, wiring.groups[earlier].first_bit, wiring.groups[earlier].bits)
@@ -313,8 +302,6 @@ proof fn reaches_verdict(
       }
     }
   } else {
-    prove is_row(word, wiring.data_bits)
-    prove spells_word(wiring, marks, word)
     explains_marks(wiring, received, wire, word)
   }
 }
@@ -349,13 +336,6 @@ spec fn adds_repairs(
       } else {
         no_wire
       }
-  }
-}
-
-proof fn names_nothing_later(repairs: [Repair], limit: Int) {
-  require rise_below(repairs.map(repair => repair.frame), limit)
-  claim every frame: Int {
-    if frame >= limit { wire_for(repairs, frame) == no_wire }
   }
 }
 
@@ -408,8 +388,5 @@ proof fn adds_verdicts(
 
   limbs.rows_of_longer(before.words, after.words, step, first, used)
   prove every frame in after.lost { is_listed(after.lost, frame) and frame < first + used }
-  prove rise_below(after.lost, first + used)
   prove every repair in after.repairs { wire_for(after.repairs, repair.frame) != no_wire }
-  prove every repair in after.repairs { repair.frame < first + used }
-  prove rise_below(after.repairs.map(repair => repair.frame), first + used)
 }

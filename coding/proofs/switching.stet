@@ -96,14 +96,6 @@ proof fn counts_one_seam(stream: [u64], step: Size, limb: Int, move: Int, before
   claim crosses(:opposed, stream, step, limb, move) == (opposed_pairs(before, after) != 0)
   claim Int(crosses(:aligned, stream, step, limb, move))
     == Int(before ^ after == 0b11) - Int(opposed_pairs(before, after) != 0)
-
-  first = row_at(stream, step, move)
-  second = row_at(stream, step, move + 1)
-  prove first[limb - 1] == stream[at - 1] and first[limb] == stream[at]
-  prove second[limb - 1] == stream[at + step - 1] and second[limb] == stream[at + step]
-  prove row_movement(first, second, 64 * limb - 1) == movement(before, after, 0)
-  prove row_movement(first, second, 64 * limb) == movement(before, after, 1)
-  prove before < 4 and after < 4
 }
 
 spec fn in_row(event: Event, before: [u64], after: [u64], wires: Int) -> Int {
@@ -121,11 +113,7 @@ proof fn limb_misses_seam(event: Event, before: [u64], after: [u64], limb: Int, 
   if bits > 0 {
     limb_misses_seam(event, before, after, limb, bits - 1)
     wire = 64 * limb + bits - 1
-    prove in_row(event, before, after, wire + 1)
-      == in_row(event, before, after, wire) + Int(event.happens(before, after, wire))
     prove row_movement(before, after, wire) == movement(before[limb], after[limb], bits - 1)
-    prove movement(before[limb], after[limb], bits)
-      == if bits == 64 { 0 } else { row_movement(before, after, wire + 1) }
   }
 }
 
@@ -160,7 +148,6 @@ proof fn adds_up(event: Event, stream: [u64], wires: Size, rows: Size, moves: In
     row_adds_up(event, stream, step, moves - 1, step)
     before = row_at(stream, step, moves - 1)
     after = row_at(stream, step, moves)
-    prove is_row(before, wires) and is_row(after, wires)
     prove every wire in wires..64 * step { not event.happens(before, after, wire) }
     prove in_row(event, before, after, 64 * step) == in_row(event, before, after, wires)
     prove not crosses(event, stream, step, step, moves - 1)

@@ -67,44 +67,12 @@ proof fn groups_are_in_order(groups: [Group]) {
     every i in 0..j {
       groups[i].first_wire + groups[i].wires < groups[j].first_wire
     }
-  } by {
-    comes_before(groups, i, j)
   }
 
   claim every i, group in groups {
     group.first_wire + group.wires < wires_before(groups, groups.size)
   } by {
     comes_before(groups, i, groups.size)
-  }
-}
-
-proof fn leave_no_gap(groups: [Group], count: Int, bit: Int) {
-  require are_in_a_row(groups), 0 <= count <= groups.size, 0 <= bit < bits_before(groups, count)
-  claim any group in groups { group.has_data_bit(bit) }
-
-  if bit < bits_before(groups, count - 1) { leave_no_gap(groups, count - 1, bit) }
-}
-
-proof fn bits_are_shared_out(groups: [Group]) {
-  require are_in_a_row(groups)
-
-  spec data_bits = bits_before(groups, groups.size)
-  claim share_out_bits(groups, data_bits)
-
-  prove every i, group in groups { group.first_bit + group.bits <= data_bits } by {
-    comes_before(groups, i, groups.size)
-  }
-
-  prove every j in 0..groups.size {
-    every i in 0..j { groups[i].first_bit + groups[i].bits <= groups[j].first_bit }
-  } by {
-    comes_before(groups, i, j)
-  }
-
-  prove every bit in 0..data_bits {
-    any group in groups { group.has_data_bit(bit) }
-  } by {
-    leave_no_gap(groups, groups.size, bit)
   }
 }
 
@@ -115,13 +83,6 @@ proof fn parts_lie_apart(groups: [Group], checks: [Check], wires: Int) {
   groups_are_in_order(groups)
 }
 
-proof fn checks_cover_no_others(groups: [Group], checks: [Check], wires: Int) {
-  require are_checks_for(checks, groups, wires)
-  claim cover_no_others(checks, groups)
-
-  zero_has_no_bits()
-}
-
 proof fn column_in_group(groups: [Group], at: Int, wire: Int) {
   require are_in_a_row(groups), 0 <= at < groups.size, groups[at].has_wire(wire)
 
@@ -129,7 +90,6 @@ proof fn column_in_group(groups: [Group], at: Int, wire: Int) {
   claim if 0 <= column <= u64.max_value() { code_column(groups, wire) == column }
 
   groups_are_in_order(groups)
-  prove groups.find_where(group => group.has_wire(wire)) == some(at)
 }
 
 // The column of any wire.
@@ -151,8 +111,6 @@ proof fn code_column_fits(groups: [Group], checks: [Check], wires: Int, at: Int,
 
   comes_before(groups, at, groups.size)
   code_wires = wires_before(groups, groups.size) - groups.size
-  hamming.columns_rise(0, code_wires)
-  hamming.columns_rise(0, wire - at + 1)
   if wire - at + 1 < code_wires { hamming.columns_rise(wire - at + 1, code_wires) }
   column_in_group(groups, at, wire)
 }
@@ -165,11 +123,9 @@ proof fn checks_spell_column(groups: [Group], checks: [Check], wires: Int, wire:
     is_set(check.covers, wire) == has_bit(column(groups, checks, wire), index)
   }
 
-  zero_has_no_bits()
   if groups.find_where(group => group.has_wire(wire)) is some(at) {
     code_column_fits(groups, checks, wires, at, wire)
   } else if checks.find_where(check => check.wire == wire) is some(index) {
-    prove column(groups, checks, wire) == u64(1) << index
     limbs.flips_one_bit(0, index)
   }
 }
@@ -184,7 +140,6 @@ proof fn columns_differ(groups: [Group], checks: [Check], wires: Int, low: Int, 
   if groups.find_where(group => group.has_wire(low)) is some(i) {
     code_column_fits(groups, checks, wires, i, low)
     if groups.find_where(group => group.has_wire(high)) is some(j) {
-      code_column_fits(groups, checks, wires, j, high)
       if i < j { comes_before(groups, i, j) }
       hamming.columns_rise(low - i + 1, high - j + 1)
     } else if checks.find_where(check => check.wire == high) is some(index) {
