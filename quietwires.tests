@@ -16,6 +16,11 @@ test "a refusal says what would have been enough" {
   expect plan(32, 60, 1024) fails :needs_wires(61)
 }
 
+test "a width that no machine could plan is refused, even with no limit on wires" {
+  data_bits = each((1 << 56) + 1, Int.max_value())
+  expect plan(data_bits, Int.max_value(), each(0, 1024)) fails _
+}
+
 fn refusal(data_bits: Int, wire_budget: Int, table_budget: Int) -> Text {
   _ = plan(data_bits, wire_budget, table_budget) catch e { return "{e}" }
   "planned"
