@@ -87,6 +87,9 @@ pub fn plan(data_bits: Int, wire_budget: Int, table_budget: Int) -> Bus fails No
       }
   }
 
+  claim terminates
+  claim never panics
+
   if data_bits < 1 { fail :no_data_bits }
 
   // The search takes memory for each bit, so it isn't started for a width that's hopeless.

@@ -84,7 +84,7 @@ fn fewest_wires(data_bits: Size, largest: GroupBits) -> List<GroupBits> {
   empty = Way { span: 0, code_wires: 0, last: 1, extends_loose: false }
   var found: List<Ways> = [Ways { tight: empty, loose: empty }]
   for done in 0..data_bits {
-    invariant found.size == done + 1 and is_solved(found, largest)
+    invariant found.size == done + 1 and is_solved(found, largest) and are_short(found)
 
     tight = tightest(found, largest)
     ways = Ways { tight, loose: loosest(found, largest, tight) }
@@ -108,6 +108,8 @@ fn fewest_wires(data_bits: Size, largest: GroupBits) -> List<GroupBits> {
 // In this and loosest, found[n] has the ways to group n bits, and the result is for the next n.
 fn tightest(found: [Ways], largest: GroupBits) -> Way {
   require found.size >= 1
+  proved require are_short(found)
+  claim never panics
   claim is_extension(found, found.size, largest, result)
   claim every last in 1..min(largest, found.size) + 1 {
     is_as_tight(result, found[found.size - last].tight, last)
@@ -123,7 +125,8 @@ fn tightest(found: [Ways], largest: GroupBits) -> Way {
 }
 
 fn loosest(found: [Ways], largest: GroupBits, tight: Way) -> Way {
-  proved require is_extension(found, found.size, largest, tight)
+  proved require are_short(found), is_extension(found, found.size, largest, tight)
+  claim never panics
   claim is_extension(found, found.size, largest, result) and result.span <= tight.span + 1
   claim every last in 1..min(largest, found.size) + 1 {
     is_as_lean(result, tight.span + 1, found[found.size - last], last)

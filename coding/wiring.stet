@@ -154,6 +154,8 @@ pub fn lay_out(sizes: [GroupBits]) -> Wiring {
 
 fn new_check(index: Size, own_wire: Size, groups: [Group], wires: Size) -> Check {
   proved require are_in_a_row(groups), own_wire >= wires_before(groups, groups.size)
+  proved require index < 64, own_wire < wires
+  claim never panics
   claim result.wire == own_wire and result.covers.size == limbs.count(wires)
   claim follows_columns(result, index, groups)
 

@@ -36,6 +36,14 @@ spec fn are_best(found: [Ways], bits: Int, largest: GroupBits, ways: Ways) -> Bo
     }
 }
 
+// No way takes more than two wires a bit, so its totals are far from overflowing.
+spec fn are_short(found: [Ways]) -> Bool {
+  every bits, ways in found {
+    ways.tight.code_wires <= ways.tight.span <= 2 * bits
+      and ways.loose.code_wires <= ways.loose.span <= 2 * bits
+  }
+}
+
 spec fn Way.is_empty(self) -> Bool { @span == 0 and @code_wires == 0 }
 
 spec fn is_solved(found: [Ways], largest: GroupBits) -> Bool {
