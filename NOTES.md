@@ -10,7 +10,7 @@
 2. I get back the words that I sent, even if any one wire of each frame was wrong, and I'm told which wire it was.
 3. A frame that no single wrong wire explains is never passed off as a word.
 4. No supported grouping that fits my table budget needs fewer wires than the one I'm given.
-5. A layout never goes over my wire budget or my table budget, and I'm only refused when no layout fits both.
+5. A layout never goes over my wire budget or my table budget, and I'm only refused when no layout fits both, or my word has 2^48 bits or more, which no machine could plan.
 6. The switching counts are what someone watching each wire would count.
 7. The same width and table budget always give the same layout and the same frames, in every version, so the two ends of a cable can plan apart.
 

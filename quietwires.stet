@@ -10,7 +10,7 @@ pub module
 import ./coding/codebook
 import ./coding/encoder
 import ./coding/frames { explains, is_beyond_repair }
-import ./coding/grouping { fits, wires_for }
+import ./coding/grouping { fits, max_data_bits, wires_for }
 import ./coding/limbs { flipped, has_rows, row_at }
 import ./coding/mender { rise_below, wire_for }
 import ./coding/switching { is_quiet }
@@ -32,6 +32,7 @@ pub type Switching = switching.Switching
 pub type NoLayout =
   | no_data_bits
   | more_bits_than_wires
+  | too_many_bits
   | needs_table_bytes(Size)
   | needs_wires(Size)
 
@@ -40,6 +41,7 @@ NoLayout is Shown {
     match self {
       :no_data_bits => "a word needs at least one bit"
       :more_bits_than_wires => "the wire budget is too small even for an uncoded cable"
+      :too_many_bits => "a word can't have more than {max_data_bits} bits"
       :needs_table_bytes(bytes) => "the smallest table needs a budget of {bytes} bytes"
       :needs_wires(wires) => "with this table budget, the best layout needs {wires} wires"
     }
@@ -67,7 +69,7 @@ pub fn plan(data_bits: Int, wire_budget: Int, table_budget: Int) -> Bus fails No
 
   // No other grouping would do with fewer wires, and a refusal means that none would do at all.
   claim every other: List<GroupBits> {
-    if data_bits >= 1 and fits(other, data_bits, table_budget) {
+    if 1 <= data_bits < 1 << 48 and fits(other, data_bits, table_budget) {
       wires_for(other) >= if succeeds { result.wiring.wires } else { wire_budget + 1 }
     }
   }
@@ -94,6 +96,7 @@ pub fn plan(data_bits: Int, wire_budget: Int, table_budget: Int) -> Bus fails No
 
   // The search takes memory for each bit, so it isn't started for a width that's hopeless.
   if data_bits > wire_budget { fail :more_bits_than_wires }
+  if data_bits > max_data_bits { fail :too_many_bits }
 
   sizes =
     grouping.choose(data_bits, table_budget) else fail :needs_table_bytes(codebook.table_bytes(1))

@@ -17,8 +17,8 @@ test "a refusal says what would have been enough" {
 }
 
 test "a width that no machine could plan is refused, even with no limit on wires" {
-  data_bits = each((1 << 56) + 1, Int.max_value())
-  expect plan(data_bits, Int.max_value(), each(0, 1024)) fails _
+  data_bits = each(1 << 48, (1 << 56) + 1, Int.max_value())
+  expect plan(data_bits, Int.max_value(), each(0, 1024)) fails :too_many_bits
 }
 
 fn refusal(data_bits: Int, wire_budget: Int, table_budget: Int) -> Text {
@@ -27,11 +27,12 @@ fn refusal(data_bits: Int, wire_budget: Int, table_budget: Int) -> Text {
 }
 
 test refusal {
-  0, 64, 1024  => "a word needs at least one bit"
-  65, 64, 1024 => "the wire budget is too small even for an uncoded cable"
-  64, 64, 1024 => "with this table budget, the best layout needs 113 wires"
-  32, 70, 1    => "the smallest table needs a budget of 2 bytes"
-  1, 5, 2      => "planned"
+  0, 64, 1024         => "a word needs at least one bit"
+  65, 64, 1024        => "the wire budget is too small even for an uncoded cable"
+  64, 64, 1024        => "with this table budget, the best layout needs 113 wires"
+  32, 70, 1           => "the smallest table needs a budget of 2 bytes"
+  1 << 48, 1 << 50, 2 => "a word can't have more than 281474976710655 bits"
+  1, 5, 2             => "planned"
 }
 
 test "a failure's text says what's wrong with a stream, and where" {
