@@ -135,8 +135,10 @@ pub fn Bus.encode(self, words: [u64]) -> List<u64> fails BadStream {
     }
   }
 
+  // It only panics if no list could hold the frames.
   claim terminates
-  claim never panics except [limbs.empty_stream]
+  claim never panics except [limbs.too_long_for_a_list]
+  claim before limbs.too_long_for_a_list() { count * @wiring.frame_limbs() > 1 << 48 }
 
   encoder.encode(@wiring, @codebook, words)
 }

@@ -31,7 +31,8 @@ pub simd fn encode(wiring: Wiring, codebook: Codebook, words: [u64]) -> List<u64
   proved require serves(codebook, wiring)
 
   spec rows = words.size / wiring.word_limbs()
-  claim never panics except [limbs.empty_stream]
+  claim never panics except [limbs.too_long_for_a_list]
+  claim before limbs.too_long_for_a_list() { rows * wiring.frame_limbs() > 1 << 48 }
   claim terminates
   claim succeeds == has_rows(words, wiring.data_bits, rows)
   claim if succeeds {

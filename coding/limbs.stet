@@ -139,10 +139,13 @@ const max_stream_limbs = 1 << 48
 
 // Returns a stream with room for this many rows. It panics if no list could hold them.
 pub fn empty_stream(rows: Size, step: Size) -> List<u64> {
+  proved require step >= 1
   claim result.is_empty() and rows * step <= max_stream_limbs
 
-  if rows * step > max_stream_limbs { panic("the stream is too long for a list") }
+  if rows > max_stream_limbs / step { too_long_for_a_list() }
   var stream = List<u64>()
   stream.reserve(rows * step)
   stream
 }
+
+pub fn too_long_for_a_list() -> never { panic("the stream is too long for a list") }
