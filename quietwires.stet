@@ -210,6 +210,9 @@ pub fn Bus.flip(self, edit frames: [u64], frame: Size, wire: Size) {
       == if i == frame { flipped(@frame_at(old frames, i), wire) } else { @frame_at(old frames, i) }
   }
 
+  claim terminates
+  claim never panics
+
   limbs.flip_bit(edit frames[frame * @wiring.frame_limbs()..], wire)
 }
 
@@ -219,11 +222,16 @@ pub data Comparison { uncoded: Switching, coded: Switching }
 // Counts the switching from each word to the next, with and without the code. To count a long
 // stream in pieces, begin each piece with the last word of the one before.
 pub fn Bus.compare(self, words: [u64]) -> Comparison fails BadStream {
-  claim succeeds == has_rows(words, @wiring.data_bits, words.size / @wiring.word_limbs())
+  spec count = words.size / @wiring.word_limbs()
+  claim succeeds == has_rows(words, @wiring.data_bits, count)
   claim if succeeds and @encode(words) returns frames {
     result.uncoded.describes(words, @wiring.data_bits)
       and result.coded.describes(frames, @wiring.wires)
   }
+
+  claim terminates
+  claim never panics except [limbs.too_long_for_a_list]
+  claim before limbs.too_long_for_a_list() { count * @wiring.frame_limbs() > 1 << 48 }
 
   Comparison {
     uncoded: switching.count(words, @wiring.data_bits),
@@ -236,6 +244,8 @@ pub fn count_switching(stream: [u64], wires: Size) -> Switching fails BadStream 
   require wires >= 1
   claim succeeds == has_rows(stream, wires, stream.size / limbs.count(wires))
   claim if succeeds { result.describes(stream, wires) }
+  claim terminates
+  claim never panics
 
   switching.count(stream, wires)
 }

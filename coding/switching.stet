@@ -55,6 +55,8 @@ pub simd fn count(stream: [u64], wires: Size) -> Switching fails BadStream {
   require wires >= 1
   claim succeeds == has_rows(stream, wires, stream.size / limbs.count(wires))
   claim if succeeds { result.describes(stream, wires) }
+  claim terminates
+  claim never panics
 
   rows = limbs.count_rows(stream, wires)
   step = limbs.count(wires)
@@ -69,6 +71,7 @@ pub simd fn count(stream: [u64], wires: Size) -> Switching fails BadStream {
     invariant switches == within_limbs(:switched, stream, step, at)
     invariant opposed == within_limbs(:opposed, stream, step, at)
     invariant pairs - opposed == within_limbs(:aligned, stream, step, at)
+    invariant 0 <= switches <= 64 * at and 0 <= opposed <= pairs <= 64 * at
 
     switched = before[at] ^ after[at]
     proof counts_one_limb(before[at], after[at])
@@ -83,6 +86,7 @@ pub simd fn count(stream: [u64], wires: Size) -> Switching fails BadStream {
   for limb in 1..step {
     invariant opposed == inner_opposed + at_seams(:opposed, stream, step, limb, rows - 1)
     invariant pairs - opposed == inner_aligned + at_seams(:aligned, stream, step, limb, rows - 1)
+    invariant 0 <= opposed <= pairs <= 64 * after.size + limb * rows
 
     spec earlier_opposed = opposed
     spec earlier_aligned = pairs - opposed
@@ -91,6 +95,7 @@ pub simd fn count(stream: [u64], wires: Size) -> Switching fails BadStream {
       invariant at == moves * step + limb and 0 <= moves < rows
       invariant opposed == earlier_opposed + at_seam(:opposed, stream, step, limb, moves)
       invariant pairs - opposed == earlier_aligned + at_seam(:aligned, stream, step, limb, moves)
+      invariant 0 <= opposed <= pairs <= 64 * after.size + limb * rows + moves
 
       seam_before = seam(before[at - 1], before[at])
       seam_after = seam(after[at - 1], after[at])
