@@ -4,6 +4,7 @@
 - **What does the table budget count?** The spec names a wire budget in one place and a table budget in another, so the caller gives both. The table budget is in bytes, and counts the codebook's lookup table, which grows with the largest group. It doesn't count the wiring (where each group lies, and which wires each check covers), which grows with the cable and is gates, not memory, in hardware.
 - **Which groupings are supported?** Any split of the data bits into groups of 1 to 16 whole bits, in any mix. The spec asks for small codebooks, and each further bit would double the table.
 - **What if two or more wires are wrong?** The spec promises nothing. A frame is refused unless it's within one wire of a frame that could have been sent. Several wrong wires can land that near to another frame, and then the wrong word comes out unnoticed.
+- **Should a refusal name the table budget that would be enough?** It doesn't. For 32 bits on 64 wires, a budget of 1 byte is told that the smallest table needs 2, and a budget of 2 is told that it needs 75 wires. Neither says that 32 bytes would do. Saying so would take a search of the tables beyond the budget.
 
 ## Rules that must always hold
 1. No two neighboring wires ever switch in opposite directions from one word to the next, whatever the words are. That includes the check wires and the edges of groups.

@@ -28,7 +28,8 @@ pub type Repair = mender.Repair
 pub type Salvaged = mender.Salvaged
 pub type Switching = switching.Switching
 
-// Why there's no layout. The last two cases hold the least that would have been enough.
+// Why there's no layout. The last two cases hold the size of the smallest table, which may still
+// need too many wires, and the fewest wires that would do with this table budget.
 pub type NoLayout =
   | no_data_bits
   | more_bits_than_wires
@@ -74,7 +75,10 @@ pub fn plan(data_bits: Int, wire_budget: Int, table_budget: Int) -> Bus fails No
     }
   }
 
-  // A refusal's number is the least that would have been enough.
+  // A refusal's reason is true, and so is its number.
+  claim if fails :no_data_bits { data_bits < 1 }
+  claim if fails :more_bits_than_wires { data_bits > wire_budget }
+  claim if fails :too_many_bits { data_bits >= 1 << 48 }
   claim if fails :needs_table_bytes(bytes) {
     table_budget < bytes and bytes == codebook.table_bytes(1)
   }

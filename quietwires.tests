@@ -9,11 +9,18 @@ test "a larger table buys a narrower cable" {
   expect plan(64, wire_budget: 200, table_budget).wiring.wires == wires
 }
 
-test "a refusal says what would have been enough" {
+test "a refusal says which budget is short" {
   expect plan(each(0, -1, Int.min_value()), 64, 1024) fails :no_data_bits
   expect plan(each(65, Int.max_value()), 64, 1024) fails :more_bits_than_wires
   expect plan(32, 64, each(1, 0, -1)) fails :needs_table_bytes(2)
   expect plan(32, 60, 1024) fails :needs_wires(61)
+}
+
+test "the smallest table may still need too many wires" {
+  expect plan(32, 64, 1) fails :needs_table_bytes(2)
+  expect plan(32, 64, 2) fails :needs_wires(75)
+  expect plan(32, 64, 31) fails :needs_wires(65)
+  expect plan(32, 64, 32).wiring.wires == 63
 }
 
 test "a width that no machine could plan is refused, even with no limit on wires" {
