@@ -1,3 +1,4 @@
+import quietwires
 import ./plain { BudgetIndex, Width, bus_for }
 
 test "frames for two bits, worked by hand" {
@@ -48,4 +49,34 @@ test "a word that doesn't fit is refused" {
   expect bus_for(65, 4).encode([0, 0, 0]) fails :incomplete
   expect bus_for(64, 4).encode([u64.max_value()]).size == 2
   expect bus_for(8, 4).encode([]) == []
+}
+
+test "every call names the first row that's too wide" (
+  width: Width,
+  budget: BudgetIndex,
+  first: u8,
+  spare: u8,
+) {
+  bus = bus_for(width, budget)
+  wires = bus.wiring.wires
+  if too_wide_from(first, width, spare) is some(words) {
+    expect bus.encode(words) fails :too_wide(at) and at == first
+    expect bus.compare(words) fails :too_wide(at) and at == first
+  }
+
+  if too_wide_from(first, wires, spare) is some(frames) {
+    expect bus.mend(frames) fails :too_wide(at) and at == first
+    expect bus.mend_lossy(frames) fails :too_wide(at) and at == first
+    expect quietwires.count_switching(frames, wires) fails :too_wide(at) and at == first
+  }
+}
+
+// Some rows of all ones, and then two with a bit beyond the width, if their limbs have room for
+// one.
+fn too_wide_from(first: Size, width: Size, spare: Size) -> List<u64>? {
+  room = width.round_up(64) - width
+  if room == 0 { return none }
+  good = List.filled(width, true)
+  bad = good + List.filled(spare % room, false) + [true]
+  plain.pack(List.filled(first, good) + [bad, bad])
 }
