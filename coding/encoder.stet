@@ -52,10 +52,6 @@ pub simd fn encode(wiring: Wiring, codebook: Codebook, words: [u64]) -> List<u64
     used = min(lanes, count - first)
     block.load(edit data, words[first * step..(first + used) * step], used)
     proof limbs.rows_of_piece(words, step, first, used)
-    prove every lane in 0..used {
-      in_lane(data, lane) == row_at(words, step, first + lane)
-        and is_row(in_lane(data, lane), wiring.data_bits)
-    }
 
     mark(wiring, codebook, data, edit marks)
     spec marked = marks

@@ -109,10 +109,6 @@ pub simd fn mend(wiring: Wiring, frames: [u64]) -> Salvaged fails BadStream {
     used = min(lanes, count - first)
     block.load(edit marks, frames[first * step..(first + used) * step], used)
     proof limbs.rows_of_piece(frames, step, first, used)
-    prove every lane in 0..used {
-      in_lane(marks, lane) == row_at(frames, step, first + lane)
-        and is_row(in_lane(marks, lane), wiring.wires)
-    }
 
     Verdicts { repaired, lost } = mend_block(wiring, edit marks, used, edit data, edit wrong_wires)
 

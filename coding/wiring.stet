@@ -181,8 +181,6 @@ fn new_check(index: Size, own_wire: Size, groups: [Group], wires: Size) -> Check
       proof column_in_group(groups, at, wire)  // This is the wire's own column.
       if (column >> index) & 1 == 1 { limbs.flip_bit(edit covers, wire) }
     }
-
-    prove not is_code(groups, group.first_wire + group.wires)
   }
 
   Check { wire: own_wire, covers }

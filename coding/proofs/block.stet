@@ -114,9 +114,6 @@ proof fn one_more_bit(limb: u64, count: Int) {
   require 0 <= count < 64
   claim limb_parity(low_bits(limb, count + 1))
     == (limb_parity(low_bits(limb, count)) + Int(has_bit(limb, count))) % 2
-
-  bit = limb & (u64(1) << count)
-  prove limb_parity(bit) == Int(has_bit(limb, count)) by bits
 }
 
 spec fn covered(row: [u64], mask: [u64], bits: Int) -> Int {

@@ -23,10 +23,6 @@ pub proof fn same_bits_are_equal(a: u64, b: u64) {
 proof fn top_limb_decides(row: [u64], width: Size, spare: u64) {
   require width >= 1, row.size == count(width), spare == ~mask(width, row.size - 1)
   claim is_row(row, width) == (row[row.size - 1] & spare == 0)
-
-  top = row[row.size - 1]
-
-  prove every k in 0..64 { has_bit(top, k) == is_set(row, 64 * (row.size - 1) + k) }
 }
 
 pub proof fn field_fits(row: [u64], first: Size, width: Size) {

@@ -130,11 +130,6 @@ proof fn reads_symptoms(wiring: Wiring, marks: [u64], syndrome: u64, wire: Int) 
     }
 
   clear_shields_are_unmarked(wiring, marks, marks.size)
-  prove (every check in wiring.checks { is_odd(marks, check.covers) == is_set(check.covers, wire) })
-    == has_column(wiring, wire, syndrome, wiring.checks.size)
-  prove every shield: Int {
-    if is_set(wiring.shields, shield) { 0 <= shield < wiring.wires }
-  }
 
   if wire == no_wire or is_set(wiring.shields, wire) {
     prove every check in wiring.checks { not is_set(check.covers, wire) }
@@ -171,10 +166,6 @@ proof fn finds_match(wiring: Wiring, marks: [u64], limb: Size, syndrome: u64, ma
     }
   } else {
     first < wiring.wires and has_column(wiring, first, syndrome, wiring.checks.size)
-  }
-
-  prove every wire in 64 * limb..64 * limb + 64 {
-    has_column(wiring, wire, syndrome, wiring.checks.size) == has_bit(matching, wire - 64 * limb)
   }
 
   if matching != 0 {

@@ -110,11 +110,7 @@ proof fn limb_misses_seam(event: Event, before: [u64], after: [u64], limb: Int, 
       + in_limb(event, before[limb], after[limb], bits)
       + Int(bits == 64 and event is not :switched and event.happens(before, after, 64 * limb + 63))
 
-  if bits > 0 {
-    limb_misses_seam(event, before, after, limb, bits - 1)
-    wire = 64 * limb + bits - 1
-    prove row_movement(before, after, wire) == movement(before[limb], after[limb], bits - 1)
-  }
+  if bits > 0 { limb_misses_seam(event, before, after, limb, bits - 1) }
 }
 
 proof fn row_adds_up(event: Event, stream: [u64], step: Size, move: Size, limb_count: Int) {
