@@ -28,6 +28,12 @@ test "a width that no machine could plan is refused, even with no limit on wires
   expect plan(data_bits, Int.max_value(), each(0, 1024)) fails :too_many_bits
 }
 
+test "a word of more than 1,048,576 bits is refused, whatever its budgets" {
+  expect plan(1_048_577, 1_048_577, 0) fails :too_many_bits
+  expect plan(1_048_577, Int.max_value(), 196_608) fails :too_many_bits
+  expect plan(1_048_577, 1_048_576, 1024) fails :more_bits_than_wires
+}
+
 fn refusal(data_bits: Int, wire_budget: Int, table_budget: Int) -> Text {
   _ = plan(data_bits, wire_budget, table_budget) catch e { return "{e}" }
   "planned"
