@@ -93,6 +93,8 @@ pub fn plan(data_bits: Int, wire_budget: Int, table_budget: Int) -> Bus fails No
       }
   }
 
+  // No three numbers take more searches than a plan with the largest table budget does.
+  claim grouping.searches() <= 16
   claim terminates
   claim never panics
 

@@ -13,6 +13,9 @@ import ./hamming { check_count, fewest_checks }
 // The search lists every width from 0 up, and no list can have more than 2^48 items.
 pub const max_data_bits = (1 << 48) - 1
 
+// A search takes time and memory for each bit, so it's only given a width that's known to be cheap.
+pub type DataBits = Int where 1 <= it <= 1 << 20
+
 // A grouping, as its totals, its last group, and which grouping of the other bits it extends.
 type Way { span: Size, code_wires: Size, last: GroupBits, extends_loose: Bool }
 
@@ -39,10 +42,12 @@ pub spec fn fits(groups: [GroupBits], data_bits: Int, table_budget: Int) -> Bool
   groups.sum() == data_bits and every bits in groups { table_bytes(bits) <= table_budget }
 }
 
+// How many searches the call has made.
+pub spec fn searches() -> Int { fewest_wires.calls.size }
+
 // Returns the grouping with the fewest wires among those whose table fits, and of several such, one
 // with the smallest table. Returns none if no table fits.
-pub fn choose(data_bits: Size, table_budget: Int) -> List<GroupBits>? {
-  require data_bits >= 1
+pub fn choose(data_bits: DataBits, table_budget: Int) -> List<GroupBits>? {
   claim (result is none) == (table_budget < 2)
   claim if result is some(chosen) { fits(chosen, data_bits, table_budget) }
   claim if result is some(chosen) {
@@ -51,12 +56,16 @@ pub fn choose(data_bits: Size, table_budget: Int) -> List<GroupBits>? {
     }
   }
 
+  claim searches() <= max_group_bits
+
   if table_bytes(1) > table_budget { return none }
   var best = fewest_wires(data_bits, 1)
   for largest in 2..max_group_bits + 1 {
     invariant every other: List<GroupBits> {
       if is_grouping(other, data_bits, largest - 1) { wires_for(best) <= wires_for(other) }
     }
+
+    invariant searches() == largest - 1
 
     if table_bytes(largest) > table_budget { break }
     groups = fewest_wires(data_bits, largest)
@@ -78,7 +87,7 @@ pub fn cable_wires(groups: [GroupBits]) -> Int {
 fn with_checks(span: Size, code_wires: Size) -> Int { span + 2 * check_count(code_wires) - 1 }
 
 // Returns the grouping with the fewest wires that has no group of more than `largest` bits.
-fn fewest_wires(data_bits: Size, largest: GroupBits) -> List<GroupBits> {
+fn fewest_wires(data_bits: DataBits, largest: GroupBits) -> List<GroupBits> {
   claim is_grouping(result, data_bits, largest)
   claim every other: List<GroupBits> {
     if is_grouping(other, data_bits, largest) { wires_for(result) <= wires_for(other) }
