@@ -70,15 +70,15 @@ pub fn plan(data_bits: Int, wire_budget: Int, table_budget: Int) -> Bus fails No
 
   // No other grouping would do with fewer wires, and a refusal means that none would do at all.
   claim every other: List<GroupBits> {
-    if 1 <= data_bits < 1 << 48 and fits(other, data_bits, table_budget) {
+    if 1 <= data_bits <= 1 << 20 and fits(other, data_bits, table_budget) {
       wires_for(other) >= if succeeds { result.wiring.wires } else { wire_budget + 1 }
     }
   }
 
-  // A refusal's reason is true, and so is its number.
-  claim if fails :no_data_bits { data_bits < 1 }
-  claim if fails :more_bits_than_wires { data_bits > wire_budget }
-  claim if fails :too_many_bits { data_bits >= 1 << 48 }
+  // A refusal's reason is true, and so is its number. The width is judged before the budgets.
+  claim (fails :no_data_bits) == (data_bits < 1)
+  claim (fails :more_bits_than_wires) == (data_bits >= 1 and data_bits > wire_budget)
+  claim (fails :too_many_bits) == (1 << 20 < data_bits <= wire_budget)
   claim if fails :needs_table_bytes(bytes) {
     table_budget < bytes and bytes == codebook.table_bytes(1)
   }

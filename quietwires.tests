@@ -31,7 +31,9 @@ test "a width that no machine could plan is refused, even with no limit on wires
 test "a word of more than 1,048,576 bits is refused, whatever its budgets" {
   expect plan(1_048_577, 1_048_577, 0) fails :too_many_bits
   expect plan(1_048_577, Int.max_value(), 196_608) fails :too_many_bits
+  expect plan(4_294_967_295, 4_294_967_295, 196_608) fails :too_many_bits
   expect plan(1_048_577, 1_048_576, 1024) fails :more_bits_than_wires
+  expect plan(1_048_576, 1_048_576, 0) fails :needs_table_bytes(2)
 }
 
 fn refusal(data_bits: Int, wire_budget: Int, table_budget: Int) -> Text {
@@ -44,7 +46,7 @@ test refusal {
   65, 64, 1024        => "the wire budget is too small even for an uncoded cable"
   64, 64, 1024        => "with this table budget, the best layout needs 113 wires"
   32, 70, 1           => "the smallest table needs a budget of 2 bytes"
-  1 << 48, 1 << 50, 2 => "a word can't have more than 281474976710655 bits"
+  1 << 48, 1 << 50, 2 => "a word can't have more than 1048576 bits"
   1, 5, 2             => "planned"
 }
 

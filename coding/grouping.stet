@@ -10,11 +10,10 @@ part proofs/grouping
 import ./codebook { GroupBits, group_wires, max_group_bits, table_bytes }
 import ./hamming { check_count, fewest_checks }
 
-// The search lists every width from 0 up, and no list can have more than 2^48 items.
-pub const max_data_bits = (1 << 48) - 1
+// A search takes time and memory for each bit, and this is far more bits than any cable has.
+pub const max_data_bits = 1 << 20
 
-// A search takes time and memory for each bit, so it's only given a width that's known to be cheap.
-pub type DataBits = Int where 1 <= it <= 1 << 20
+pub type DataBits = Int where 1 <= it <= max_data_bits
 
 // A grouping, as its totals, its last group, and which grouping of the other bits it extends.
 type Way { span: Size, code_wires: Size, last: GroupBits, extends_loose: Bool }
