@@ -29,13 +29,15 @@ pub type Salvaged = mender.Salvaged
 pub type Switching = switching.Switching
 
 // Why there's no layout. The last two cases hold the size of the smallest table, which may still
-// need too many wires, and the fewest wires that would do with this table budget.
+// need too many wires, and the fewest wires that would do with this table budget. Their
+// enough_bytes is the least table budget that would be accepted with the same width and wire
+// budget, or none if no table budget would.
 pub type NoLayout =
   | no_data_bits
   | more_bits_than_wires
   | too_many_bits
-  | needs_table_bytes(Size)
-  | needs_wires(Size)
+  | needs_table_bytes(Size, enough_bytes: Size?)
+  | needs_wires(Size, enough_bytes: Size?)
 
 NoLayout is Shown {
   fn text(self) -> Text {
@@ -43,10 +45,17 @@ NoLayout is Shown {
       :no_data_bits => "a word needs at least one bit"
       :more_bits_than_wires => "the wire budget is too small even for an uncoded cable"
       :too_many_bits => "a word can't have more than {max_data_bits} bits"
-      :needs_table_bytes(bytes) => "the smallest table needs a budget of {bytes} bytes"
-      :needs_wires(wires) => "with this table budget, the best layout needs {wires} wires"
+      :needs_table_bytes(bytes, enough) =>
+        "the smallest table needs a budget of {bytes} bytes; {advice(enough)}"
+      :needs_wires(wires, enough) =>
+        "with this table budget, the best layout needs {wires} wires; {advice(enough)}"
     }
   }
+}
+
+fn advice(enough_bytes: Size?) -> Text {
+  bytes = enough_bytes else return "no table budget would be enough"
+  "a table budget of {bytes} bytes would be enough"
 }
 
 // A layout and its table. It keeps no state between calls, and each end of a cable can plan its
@@ -79,11 +88,11 @@ pub fn plan(data_bits: Int, wire_budget: Int, table_budget: Int) -> Bus fails No
   claim (fails :no_data_bits) == (data_bits < 1)
   claim (fails :more_bits_than_wires) == (data_bits >= 1 and data_bits > wire_budget)
   claim (fails :too_many_bits) == (1 << 20 < data_bits <= wire_budget)
-  claim if fails :needs_table_bytes(bytes) {
+  claim if fails :needs_table_bytes(bytes, _) {
     table_budget < bytes and bytes == codebook.table_bytes(1)
   }
 
-  claim if fails :needs_wires(needed) {
+  claim if fails :needs_wires(needed, _) {
     needed > wire_budget
       and (any best: List<GroupBits> {
         fits(best, data_bits, table_budget) and wires_for(best) == needed
@@ -104,10 +113,15 @@ pub fn plan(data_bits: Int, wire_budget: Int, table_budget: Int) -> Bus fails No
   if data_bits > wire_budget { fail :more_bits_than_wires }
   if data_bits > max_data_bits { fail :too_many_bits }
 
-  sizes =
-    grouping.choose(data_bits, table_budget) else fail :needs_table_bytes(codebook.table_bytes(1))
+  sizes = grouping.choose(data_bits, table_budget) else {
+    enough = grouping.larger_table_for(data_bits, wire_budget, table_budget)
+    fail :needs_table_bytes(codebook.table_bytes(1), enough)
+  }
+
   wires = grouping.cable_wires(sizes)
-  if wires > wire_budget { fail :needs_wires(wires) }
+  if wires > wire_budget {
+    fail :needs_wires(wires, grouping.larger_table_for(data_bits, wire_budget, table_budget))
+  }
 
   largest = sizes.max() else panic("a word has at least one group")
   Bus { wiring: wiring.lay_out(sizes), codebook: Codebook.new(largest) }

@@ -12,15 +12,25 @@ test "a larger table buys a narrower cable" {
 test "a refusal says which budget is short" {
   expect plan(each(0, -1, Int.min_value()), 64, 1024) fails :no_data_bits
   expect plan(each(65, Int.max_value()), 64, 1024) fails :more_bits_than_wires
-  expect plan(32, 64, each(1, 0, -1)) fails :needs_table_bytes(2)
-  expect plan(32, 60, 1024) fails :needs_wires(61)
+  expect plan(32, 64, each(1, 0, -1, Int.min_value())) fails :needs_table_bytes(2, some(32))
+  expect plan(32, 60, 1024) fails :needs_wires(61, some(12_288))
 }
 
 test "the smallest table may still need too many wires" {
-  expect plan(32, 64, 1) fails :needs_table_bytes(2)
-  expect plan(32, 64, 2) fails :needs_wires(75)
-  expect plan(32, 64, 31) fails :needs_wires(65)
+  expect plan(32, 64, 1) fails :needs_table_bytes(2, some(32))
+  expect plan(32, 64, 2) fails :needs_wires(75, some(32))
+  expect plan(32, 64, 31) fails :needs_wires(65, some(32))
   expect plan(32, 64, 32).wiring.wires == 63
+}
+
+test "a refusal names the least table budget that would do, or that none would" {
+  expect plan(32, 75, 1) fails :needs_table_bytes(2, some(2))
+  expect plan(64, 110, 1024) fails :needs_wires(113, some(12_288))
+  expect plan(64, 109, 12_288) fails :needs_wires(110, some(49_152))
+  expect plan(32, 59, 1024) fails :needs_wires(61, some(196_608))
+  expect plan(64, 108, 1024) fails :needs_wires(113, none)
+  expect plan(64, 108, Int.max_value()) fails :needs_wires(109, none)
+  expect plan(32, 58, 1) fails :needs_table_bytes(2, none)
 }
 
 test "a width that no machine could plan is refused, even with no limit on wires" {
@@ -33,7 +43,7 @@ test "a word of more than 1,048,576 bits is refused, whatever its budgets" {
   expect plan(1_048_577, Int.max_value(), 196_608) fails :too_many_bits
   expect plan(4_294_967_295, 4_294_967_295, 196_608) fails :too_many_bits
   expect plan(1_048_577, 1_048_576, 1024) fails :more_bits_than_wires
-  expect plan(1_048_576, 1_048_576, 0) fails :needs_table_bytes(2)
+  expect plan(1_048_576, Int.max_value(), 0) fails :needs_table_bytes(2, some(2))
 }
 
 fn refusal(data_bits: Int, wire_budget: Int, table_budget: Int) -> Text {
@@ -44,10 +54,22 @@ fn refusal(data_bits: Int, wire_budget: Int, table_budget: Int) -> Text {
 test refusal {
   0, 64, 1024         => "a word needs at least one bit"
   65, 64, 1024        => "the wire budget is too small even for an uncoded cable"
-  64, 64, 1024        => "with this table budget, the best layout needs 113 wires"
-  32, 70, 1           => "the smallest table needs a budget of 2 bytes"
   1 << 48, 1 << 50, 2 => "a word can't have more than 1048576 bits"
   1, 5, 2             => "planned"
+}
+
+test "a refusal's text ends with the table budget that would do" {
+  expect refusal(32, 64, 1)
+    == "the smallest table needs a budget of 2 bytes; a table budget of 32 bytes would be enough"
+  expect refusal(32, 70, 1)
+    == "the smallest table needs a budget of 2 bytes; a table budget of 8 bytes would be enough"
+  expect refusal(32, 58, 1)
+    == "the smallest table needs a budget of 2 bytes; no table budget would be enough"
+  expect refusal(32, 64, 2)
+    == "with this table budget, the best layout needs 75 wires; "
+      + "a table budget of 32 bytes would be enough"
+  expect refusal(64, each(64, 108), 1024)
+    == "with this table budget, the best layout needs 113 wires; no table budget would be enough"
 }
 
 test "a failure's text says what's wrong with a stream, and where" {
@@ -63,5 +85,27 @@ test "a plan keeps to both budgets, and needs every wire that it takes" (bits: u
   wires = bus.wiring.wires
   expect bus.wiring.data_bits == data_bits and bus.codebook.table.size <= table_budget
   expect plan(data_bits, wires, bus.codebook.table.size) == bus
-  expect plan(data_bits, wires - 1, table_budget) fails :needs_wires(needed) and needed == wires
+  expect plan(data_bits, wires - 1, table_budget) fails :needs_wires(needed, _) and needed == wires
+}
+
+test "planning again bears out a refusal's table budget" (bits: u8, spare: u8, bytes: u16) {
+  data_bits = Int(bits) + 1
+
+  // The wire budget runs from one that no table meets to one that every table does.
+  fewest = plan(data_bits, Int.max_value(), Int.max_value()).wiring.wires
+  most = plan(data_bits, Int.max_value(), 2).wiring.wires
+  wire_budget = fewest - 1 + Int(spare) % (most - fewest + 2)
+
+  _ = plan(data_bits, wire_budget, each(0, 2, Int(bytes))) catch e {
+    match e {
+      :needs_table_bytes(_, some(enough)) | :needs_wires(_, some(enough)) => {
+        expect plan(data_bits, wire_budget, enough) succeeds
+        expect plan(data_bits, wire_budget, enough - 1) fails
+      }
+      :needs_table_bytes(_, none) | :needs_wires(_, none) => expect wire_budget < fewest
+      else => panic("only a budget can be short")
+    }
+
+    return
+  }
 }

@@ -74,6 +74,17 @@ pub fn choose(data_bits: DataBits, table_budget: Int) -> List<GroupBits>? {
   best
 }
 
+// Returns the size of the smallest table over the budget that lets a grouping keep to the wire
+// budget, if any does. It skips the tables that choose tries, so the two search each one only once.
+pub fn larger_table_for(data_bits: DataBits, wire_budget: Int, table_budget: Int) -> Size? {
+  for largest in 1..max_group_bits + 1 {
+    if table_bytes(largest) <= table_budget { continue }
+    if cable_wires(fewest_wires(data_bits, largest)) <= wire_budget { return table_bytes(largest) }
+  }
+
+  none
+}
+
 // The wires of the whole cable, with these groups and their shields and checks.
 pub fn cable_wires(groups: [GroupBits]) -> Int {
   claim result == wires_for(groups)
