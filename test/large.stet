@@ -1,4 +1,5 @@
-// Runs a long stream and a very wide bus through the package, with a wrong wire in every frame.
+// Runs a long stream and a very wide bus through the package, with a wrong wire in every frame,
+// and plans the widest word that's allowed.
 
 import quietwires
 import random
@@ -6,6 +7,32 @@ import random
 fn main() {
   round_trip(data_bits: 64, table_budget: 12_288, count: 2_000_000)
   round_trip(data_bits: 64 * 2048, table_budget: 196_608, count: 100)
+  round_trip(data_bits: 1_048_576, table_budget: 196_608, count: 10)
+
+  expect_widest(1_572_905, 49_152, "a bus of 1572905 wires")
+  expect_widest(
+    1_572_905,
+    49_151,
+    "with this table budget, the best layout needs 1572906 wires; "
+      + "a table budget of 49152 bytes would be enough",
+  )
+  expect_widest(
+    1_572_904,
+    0,
+    "the smallest table needs a budget of 2 bytes; no table budget would be enough",
+  )
+}
+
+fn expect_widest(wire_budget: Int, table_budget: Int, expected: Str) {
+  start = Clock.monotonic()
+  answer = plan_widest(wire_budget, table_budget)
+  if answer != expected { panic("the widest word got the wrong answer: {answer}") }
+  Console.print("\"{answer}\" took {Clock.monotonic() - start}")
+}
+
+fn plan_widest(wire_budget: Int, table_budget: Int) -> Text {
+  bus = quietwires.plan(1_048_576, wire_budget, table_budget) catch e { return "{e}" }
+  "a bus of {bus.wiring.wires} wires"
 }
 
 fn round_trip(data_bits: Size, table_budget: Size, count: Size) {
