@@ -5,7 +5,21 @@ import ./coding/frames { explains, has_one_explanation, has_one_frame, is_beyond
 import ./coding/limbs { flipped, has_rows }
 import ./coding/mender { is_listed, wire_for }
 import ./coding/switching { is_quiet }
-import ./quietwires { Bus }
+import ./quietwires { Bus, plan }
+
+// Planning again succeeds with the table budget that a refusal names, or a larger one, and with no
+// other. If it names none, no table budget is accepted.
+pub proof fn a_refusal_names_the_least_table_budget(
+  data_bits: Int,
+  wire_budget: Int,
+  refused: Int,
+  tried: Int,
+) {
+  claim if plan(data_bits, wire_budget, refused) fails :needs_table_bytes(_, enough)
+      | :needs_wires(_, enough) {
+    (plan(data_bits, wire_budget, tried) succeeds) == (enough is some(least) and tried >= least)
+  }
+}
 
 // No two neighbors switch in opposite directions, even between the frames of two calls.
 pub proof fn any_frame_may_follow_any_other(

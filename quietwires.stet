@@ -10,7 +10,7 @@ pub module
 import ./coding/codebook
 import ./coding/encoder
 import ./coding/frames { explains, is_beyond_repair }
-import ./coding/grouping { fits, max_data_bits, wires_for }
+import ./coding/grouping { can_plan, fits, max_data_bits, wires_for }
 import ./coding/limbs { flipped, has_rows, row_at }
 import ./coding/mender { rise_below, wire_for }
 import ./coding/switching { is_quiet }
@@ -100,6 +100,13 @@ pub fn plan(data_bits: Int, wire_budget: Int, table_budget: Int) -> Bus fails No
       and every other: List<GroupBits> {
         if fits(other, data_bits, table_budget) { wires_for(other) >= needed }
       }
+  }
+
+  // The table budgets that would do are just those from the one that's named on up.
+  claim if fails :needs_table_bytes(_, enough) | :needs_wires(_, enough) {
+    every budget: Int {
+      can_plan(data_bits, wire_budget, budget) == (enough is some(least) and budget >= least)
+    }
   }
 
   // No three numbers take more searches than a plan with the largest table budget does.

@@ -41,6 +41,13 @@ pub spec fn fits(groups: [GroupBits], data_bits: Int, table_budget: Int) -> Bool
   groups.sum() == data_bits and every bits in groups { table_bytes(bits) <= table_budget }
 }
 
+// Some grouping keeps to both budgets.
+pub spec fn can_plan(data_bits: Int, wire_budget: Int, table_budget: Int) -> Bool {
+  any groups: List<GroupBits> {
+    fits(groups, data_bits, table_budget) and wires_for(groups) <= wire_budget
+  }
+}
+
 // How many searches the call has made.
 pub spec fn searches() -> Int { fewest_wires.calls.size }
 
@@ -55,7 +62,7 @@ pub fn choose(data_bits: DataBits, table_budget: Int) -> List<GroupBits>? {
     }
   }
 
-  claim searches() <= max_group_bits
+  claim searches() <= tables_within(table_budget)
 
   if table_bytes(1) > table_budget { return none }
   var best = fewest_wires(data_bits, 1)
@@ -64,7 +71,7 @@ pub fn choose(data_bits: DataBits, table_budget: Int) -> List<GroupBits>? {
       if is_grouping(other, data_bits, largest - 1) { wires_for(best) <= wires_for(other) }
     }
 
-    invariant searches() == largest - 1
+    invariant searches() == largest - 1 <= tables_within(table_budget)
 
     if table_bytes(largest) > table_budget { break }
     groups = fewest_wires(data_bits, largest)
@@ -77,7 +84,20 @@ pub fn choose(data_bits: DataBits, table_budget: Int) -> List<GroupBits>? {
 // Returns the size of the smallest table over the budget that lets a grouping keep to the wire
 // budget, if any does. It skips the tables that choose tries, so the two search each one only once.
 pub fn larger_table_for(data_bits: DataBits, wire_budget: Int, table_budget: Int) -> Size? {
+  proved require not can_plan(data_bits, wire_budget, table_budget)
+  claim every budget: Int {
+    can_plan(data_bits, wire_budget, budget) == (result is some(least) and budget >= least)
+  }
+
+  claim searches() <= max_group_bits - tables_within(table_budget)
+
   for largest in 1..max_group_bits + 1 {
+    invariant every other: List<GroupBits> {
+      if is_grouping(other, data_bits, largest - 1) { wires_for(other) > wire_budget }
+    }
+
+    invariant searches() <= max(largest - 1 - tables_within(table_budget), 0)
+
     if table_bytes(largest) <= table_budget { continue }
     if cable_wires(fewest_wires(data_bits, largest)) <= wire_budget { return table_bytes(largest) }
   }

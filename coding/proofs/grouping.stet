@@ -1,6 +1,19 @@
-// Why the search finds the fewest wires.
+// Why the search finds the fewest wires, and how often it's run.
 
 part of grouping
+
+// How many sizes of table fit the budget.
+spec fn tables_within(table_budget: Int) -> Int {
+  claim 0 <= result <= max_group_bits
+  claim every bits: GroupBits { (table_bytes(bits) <= table_budget) == (bits <= result) }
+
+  var count = 0
+  for bits in 1..max_group_bits + 1 {
+    if table_bytes(bits) <= table_budget { count = bits }
+  }
+
+  count
+}
 
 spec fn Way.wires(self) -> Int { @span + 2 * fewest_checks(@code_wires) - 1 }
 
