@@ -92,6 +92,7 @@ pub fn larger_table_for(data_bits: DataBits, wire_budget: Int, table_budget: Int
   claim searches() <= max_group_bits - tables_within(table_budget)
 
   for largest in 1..max_group_bits + 1 {
+    // No smaller table would do, so the first that does is the least.
     invariant every other: List<GroupBits> {
       if is_grouping(other, data_bits, largest - 1) { wires_for(other) > wire_budget }
     }
