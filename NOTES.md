@@ -1,27 +1,36 @@
 # Notes
 
 ## Open questions about the spec
-None.
+1. Is it enough that calls to a plain bus need no change, if two ways of taking their answers apart do? Both kinds are one `Bus`, so `mend` has one more failure, `DeadFrame`, and `Salvaged` one more field, `dead`. A plain bus never uses either. But Stet makes a `fails` list or a `match` that names all of `mend`'s failures name the new one too, and likewise a pattern that names all of `Salvaged`'s fields. To avoid that, a strict bus would need a type or mending calls of its own.
 
 ## Rules that must always hold
 1. No two neighboring wires ever switch in opposite directions from one word to the next, whatever the words are. That includes the check wires and the edges of groups.
 2. I get back the words that I sent, even if any one wire of each frame was wrong, and I'm told which wire it was.
-3. A frame that no single wrong wire explains is never passed off as a word.
+3. A frame that no single wrong wire explains is never passed off as a word. If I name a broken wire, that covers the other wires alone.
 4. No supported grouping that fits my table budget needs fewer wires than the one I'm given.
 5. A layout never goes over my wire budget or my table budget, and I'm only refused when no layout fits both, or my word has more than 1,048,576 bits.
 6. The switching counts are what someone watching each wire would count.
-7. The same width and table budget always give the same layout and the same frames, in every version and for every width up to the cap, so the two ends of a cable can plan apart.
+7. The same kind, width and table budget always give the same layout and the same frames, in every version and for every width up to the cap, so the two ends of a cable can plan apart.
 8. Whatever three numbers I give, I get a layout or a refusal, at no more cost than the widest allowed word takes.
 9. If a refusal names a table budget as enough, planning again with it succeeds, and with one byte less it's refused. If it says that none is enough, none is.
+10. A strict bus has the groups and table of the plain bus of that width and table budget, and exactly two more wires. Every rule above holds for it.
+11. On a strict bus with no broken wire named, two wrong wires are never read as a word.
+12. With a broken wire named, I get back the words that I sent, whatever that wire does, even if one other wire of each frame is wrong.
+13. A strict bus never reads a dead cable as a word, at any width, with or without a broken wire named.
 
 ## Other rules
 - The table budget is in bytes, and counts the lookup table alone. It doesn't count the wiring: where each group lies, and which wires each check covers.
 - The supported groupings are any mix of groups of 1 to 16 bits.
-- Two or more wrong wires can be read as another word, unnoticed. At 8, 32 and 64 bits, that's 14 to 19% of frames with two wrong wires, and 16 to 23% if the two are neighbors. That's an accepted limit, since refusing them would change the frames.
-- So is reading a dead cable as a word. With every wire low, an 8-bit bus with a table budget of 32 bytes or more gives one. With every wire high, so do most buses with a table budget under 8 bytes, and at 64 bits no repair is reported.
+- On a plain bus, two or more wrong wires can be read as another word, unnoticed. At 8, 32 and 64 bits, that's 14 to 19% of frames with two wrong wires, and 16 to 23% if the two are neighbors. That's an accepted limit, since refusing them would change the frames.
+- So is reading a dead cable as a word, and a plain bus never calls a frame dead. With every wire low, an 8-bit bus with a table budget of 32 bytes or more gives one. With every wire high, so do most buses with a table budget under 8 bytes, and at 64 bits no repair is reported.
+- On a strict bus, three wrong wires can be read as another word, and so can two besides a named broken wire.
+- A frame is dead if all its wires are at one level, leaving out a named broken wire. With none named, a frame one wire from dead is lost too, but isn't called dead.
+- A named broken wire is never listed as a repair, and its level is ignored. It may be a check or a shield.
+- Naming a broken wire is refused on a plain bus, and then if the cable has no such wire, which includes a negative number. Both come before any refusal of the stream.
+- A strict bus takes at most about twice as long as a plain one, on the same words and faults.
 - Of the layouts with the fewest wires, one with the smallest table is chosen. Further ties go to the fewest wires before the checks, then the fewest code wires, and then the smallest groups first. So groups lie in rising order of size.
 - A wrong shield counts as a wrong wire. One is reported as a repair. One with a second wrong wire makes the frame beyond repair, even if the data is intact, since that's how a burst across neighbors shows up.
 - A word or frame with a bit set beyond its width is refused, and never trimmed. So is a stream that ends partway through one.
 - Refusals come in this order: no bits, more bits than wires, too many bits, no table that fits, and too few wires.
 - A plan with more data bits than wires is refused without a search, so that refusal doesn't say how many wires would do.
-- A refusal as `needs_table_bytes` or `needs_wires` also gives the least table budget that would be accepted with the same width and wire budget, or none. Its text ends with "; a table budget of 32 bytes would be enough" or "; no table budget would be enough". It may take as long as a plan with the largest table budget, but a plan that succeeds does no work for it.
+- A refusal as `needs_table_bytes` or `needs_wires` also gives the least table budget that would be accepted with the same kind, width and wire budget, or none. Its text ends with "; a table budget of 32 bytes would be enough" or "; no table budget would be enough". It may take as long as a plan with the largest table budget, but a plan that succeeds does no work for it.
