@@ -55,7 +55,7 @@ pub simd fn encode(wiring: Wiring, codebook: Codebook, words: [u64]) -> List<u64
 
     mark(wiring, codebook, data, edit marks)
     spec marked = marks
-    levels.convert(edit marks, wiring.wires)
+    levels.convert(edit marks, wiring.resting)
     prove every lane in 0..used {
       is_frame_for(wiring, in_lane(marks, lane), row_at(words, step, first + lane))
     } by {

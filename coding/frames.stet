@@ -17,7 +17,7 @@ pub spec fn is_frame_for(wiring: Wiring, frame: [u64], word: [u64]) -> Bool {
     is_row(frame, wiring.wires) and is_row(word, wiring.data_bits)
   }
 
-  marks = converted(frame, wiring.wires)
+  marks = converted(frame, wiring.resting)
   is_row(frame, wiring.wires)
     and is_row(word, wiring.data_bits)
     and is_clean(wiring, marks)

@@ -157,7 +157,7 @@ inline fn mend_block(
     )
   }
 
-  levels.convert(edit marks, wiring.wires)
+  levels.convert(edit marks, wiring.resting)
   Findings { suspects, unexplained } = repair(wiring, edit marks, used, edit wrong_wires)
   faults = read_words(wiring, marks, edit data)
   misspelled = block.nonzero_lanes(faults, used)

@@ -11,7 +11,8 @@ part proofs/wiring
 import ./codebook { GroupBits, GroupWires, group_wires }
 import ./grouping
 import ./hamming
-import ./limbs { is_set }
+import ./levels
+import ./limbs { is_row, is_set }
 
 // The bits of a word that a group carries, and the wires that it carries them on.
 pub data Group { first_bit: Size, bits: GroupBits, first_wire: Size, wires: GroupWires }
@@ -28,6 +29,7 @@ pub type Wiring {
   pub readonly groups: List<Group>,
   pub readonly checks: List<Check>,
   pub readonly shields: List<u64>,  // This is a mask of a frame.
+  pub readonly resting: List<u64>,  // This is the frame with no marks.
 }
   claim 1 <= @data_bits <= @wires and 1 <= @checks.size < 64
   claim @shields.size == limbs.count(@wires)
@@ -37,6 +39,7 @@ pub type Wiring {
   claim are_the_other_wires(@shields, @groups, @checks, @wires)
   claim cover_no_others(@checks, @groups)
   claim tell_wires_apart(@checks, @shields, @wires)
+  claim is_row(@resting, @wires) and alternates_in_groups(@resting, @groups)
 
 pub spec fn Group.has_data_bit(self, bit: Int) -> Bool { @first_bit <= bit < @first_bit + @bits }
 
@@ -123,6 +126,15 @@ pub spec fn tell_wires_apart(checks: [Check], shields: [u64], wires: Int) -> Boo
   }
 }
 
+// Of the groups' wires, just the odd ones rest high.
+pub spec fn alternates_in_groups(resting: [u64], groups: [Group]) -> Bool {
+  opaque
+
+  every wire: Int {
+    if is_code(groups, wire) { is_set(resting, wire) == (wire % 2 == 1) }
+  }
+}
+
 pub fn lay_out(sizes: [GroupBits]) -> Wiring {
   require not sizes.is_empty()
   claim result.groups.map(group => group.bits) == sizes and result.data_bits == sizes.sum()
@@ -149,7 +161,7 @@ pub fn lay_out(sizes: [GroupBits]) -> Wiring {
     columns_tell_wires_apart(groups, checks, shields, wires)
   }
 
-  Wiring { data_bits, wires, groups, checks, shields }
+  Wiring { data_bits, wires, groups, checks, shields, resting: levels.alternating(wires) }
 }
 
 fn new_check(index: Size, own_wire: Size, groups: [Group], wires: Size) -> Check {

@@ -1,4 +1,4 @@
-import quietwires
+import quietwires { Bus }
 import ./plain { BudgetIndex, Width, bus_for }
 
 test "frames for two bits, worked by hand" {
@@ -13,6 +13,42 @@ test "frames match the plain model" (width: Width, budget: BudgetIndex, count: u
   bus = bus_for(width, budget)
   words = plain.random_words(width, count, seed)
   expect bus.encode(plain.pack(words)) == plain.pack(words.map(word => plain.frame(bus, word)))
+}
+
+// This follows README.md, and uses only what a bus publishes.
+fn frame_built_elsewhere(bus: Bus, word: [Bool]) -> List<Bool> {
+  wires = bus.wiring.wires
+  size = bus.codebook.entry_bytes
+  var marks = List.filled(wires, false)
+  for group in bus.wiring.groups {
+    value = Int(plain.pack([copy word[group.first_bit..group.first_bit + group.bits]])[0])
+    for at in 0..group.wires {
+      marks[group.first_wire + at] =
+        (bus.codebook.table[value * size + at / 8] >> (at % 8)) & 1 == 1
+    }
+  }
+
+  for check in bus.wiring.checks {
+    for wire, is_covered in plain.unpack(check.covers, wires)[0] {
+      if is_covered and wire != check.wire and marks[wire] {
+        marks[check.wire] = not marks[check.wire]
+      }
+    }
+  }
+
+  resting = plain.unpack(bus.wiring.resting, wires)[0]
+  List.filled_by(wires, wire => resting[wire] != marks[wire])
+}
+
+test "the published wiring and table are enough to build the frames" (
+  width: Width,
+  budget: BudgetIndex,
+  seed: u32,
+) {
+  bus = bus_for(width, budget)
+  for word in plain.random_words(width, 5, seed) {
+    expect bus.encode(plain.pack([word])) == plain.pack([frame_built_elsewhere(bus, word)])
+  }
 }
 
 test "on a narrow bus, no word can follow another with neighbors opposed" {

@@ -93,9 +93,9 @@ proof fn adds_check(
 proof fn marks_make_frame(wiring: Wiring, marks: [u64], word: [u64]) {
   require has_checks(wiring, marks, word, wiring.checks.size)
   require marks.size == wiring.frame_limbs(), is_row(word, wiring.data_bits)
-  claim is_frame_for(wiring, converted(marks, wiring.wires), word)
+  claim is_frame_for(wiring, converted(marks, wiring.resting), word)
 
-  levels.inverts_odd_wires(marks, wiring.wires)
+  levels.inverts_high_wires(marks, wiring.resting, wiring.wires)
 }
 
 proof fn adds_frames(

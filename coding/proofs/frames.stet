@@ -32,10 +32,10 @@ pub proof fn any_frames_are_quiet(
 
   claim is_quiet(before, after, wiring.wires)
 
-  old_marks = converted(before, wiring.wires)
-  new_marks = converted(after, wiring.wires)
-  levels.inverts_odd_wires(before, wiring.wires)
-  levels.inverts_odd_wires(after, wiring.wires)
+  old_marks = converted(before, wiring.resting)
+  new_marks = converted(after, wiring.resting)
+  levels.inverts_high_wires(before, wiring.resting, wiring.wires)
+  levels.inverts_high_wires(after, wiring.resting, wiring.wires)
   prove every wire in 0..wiring.wires - 1 {
     not (is_set(old_marks, wire) and is_set(old_marks, wire + 1))
   } by {
@@ -79,7 +79,7 @@ pub proof fn points_to_one_wire(wiring: Wiring, marks: [u64], a: Int, b: Int) {
 pub proof fn explains_marks(wiring: Wiring, received: [u64], wire: Int, word: [u64]) {
   require is_row(received, wiring.wires)
 
-  spec marks = converted(received, wiring.wires)
+  spec marks = converted(received, wiring.resting)
   claim explains(wiring, received, wire, word)
     == (points_to(wiring, marks, wire)
       and is_row(word, wiring.data_bits)
@@ -88,10 +88,10 @@ pub proof fn explains_marks(wiring: Wiring, received: [u64], wire: Int, word: [u
   if no_wire <= wire < wiring.wires {
     clears_symptoms(wiring, marks, wire)
     limbs.flips_that_bit(received, wire)
-    levels.inverts_odd_wires(received, wiring.wires)
-    levels.inverts_odd_wires(flipped(received, wire), wiring.wires)
+    levels.inverts_high_wires(received, wiring.resting, wiring.wires)
+    levels.inverts_high_wires(flipped(received, wire), wiring.resting, wiring.wires)
     limbs.same_rows_are_equal(
-      converted(flipped(received, wire), wiring.wires),
+      converted(flipped(received, wire), wiring.resting),
       flipped(marks, wire),
     )
   }
@@ -118,7 +118,7 @@ pub proof fn has_one_explanation(
   require explains(wiring, received, wire, word), explains(wiring, received, other_wire, other_word)
   claim wire == other_wire and word == other_word
 
-  marks = converted(received, wiring.wires)
+  marks = converted(received, wiring.resting)
   explains_marks(wiring, received, wire, word)
   explains_marks(wiring, received, other_wire, other_word)
   points_to_one_wire(wiring, marks, wire, other_wire)
@@ -155,7 +155,7 @@ pub proof fn has_one_frame(wiring: Wiring, a: [u64], b: [u64], word: [u64]) {
   require is_frame_for(wiring, a, word), is_frame_for(wiring, b, word)
   claim a == b
 
-  levels.inverts_odd_wires(a, wiring.wires)
-  levels.inverts_odd_wires(b, wiring.wires)
-  marks_follow_word(wiring, converted(a, wiring.wires), converted(b, wiring.wires), word)
+  levels.inverts_high_wires(a, wiring.resting, wiring.wires)
+  levels.inverts_high_wires(b, wiring.resting, wiring.wires)
+  marks_follow_word(wiring, converted(a, wiring.resting), converted(b, wiring.resting), word)
 }

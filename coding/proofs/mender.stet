@@ -274,7 +274,7 @@ proof fn reaches_verdict(
   wire: Int,
 ) {
   require is_row(received, wiring.wires), word.size == wiring.word_limbs()
-  require is_repaired(wiring, converted(received, wiring.wires), marks, is_unexplained, wire)
+  require is_repaired(wiring, converted(received, wiring.resting), marks, is_unexplained, wire)
   require is_read(wiring, marks, word, is_faulty, wiring.groups.size)
   claim if is_unexplained or is_faulty {
     is_beyond_repair(wiring, received)
@@ -288,7 +288,7 @@ proof fn reaches_verdict(
     } by {
       explains_marks(wiring, received, other, rival)
       if not is_unexplained {
-        points_to_one_wire(wiring, converted(received, wiring.wires), wire, other)
+        points_to_one_wire(wiring, converted(received, wiring.resting), wire, other)
         faulty_marks_spell_nothing(wiring, marks, word, rival)
       }
     }
