@@ -5,7 +5,7 @@ import ./coding/frames { explains, has_one_explanation, has_one_frame, is_beyond
 import ./coding/limbs { flipped, has_rows }
 import ./coding/mender { is_listed, wire_for }
 import ./coding/switching { is_quiet }
-import ./quietwires { Bus, plan }
+import ./quietwires { Bus, Kind, plan }
 
 // Planning again succeeds with the table budget that a refusal names, or a larger one, and with no
 // other. If it names none, no table budget is accepted.
@@ -14,10 +14,12 @@ pub proof fn a_refusal_names_the_least_table_budget(
   wire_budget: Int,
   refused: Int,
   tried: Int,
+  kind: Kind,
 ) {
-  claim if plan(data_bits, wire_budget, refused) fails :needs_table_bytes(_, enough)
+  claim if plan(data_bits, wire_budget, refused, kind) fails :needs_table_bytes(_, enough)
       | :needs_wires(_, enough) {
-    (plan(data_bits, wire_budget, tried) succeeds) == (enough is some(least) and tried >= least)
+    (plan(data_bits, wire_budget, tried, kind) succeeds)
+      == (enough is some(least) and tried >= least)
   }
 }
 

@@ -19,6 +19,7 @@ import ./coding/wiring
 pub type Codebook = codebook.Codebook
 pub type GroupBits = codebook.GroupBits
 pub type GroupWires = codebook.GroupWires
+pub type Kind = wiring.Kind
 pub type Wiring = wiring.Wiring
 pub type Group = wiring.Group
 pub type Check = wiring.Check
@@ -30,7 +31,7 @@ pub type Switching = switching.Switching
 
 // Why there's no layout. The last two cases hold the size of the smallest table, which may still
 // need too many wires, and the fewest wires that would do with this table budget. Their
-// enough_bytes is the least table budget that would be accepted with the same width and wire
+// enough_bytes is the least table budget that would be accepted with the same kind, width and wire
 // budget, or none if no table budget would.
 pub type NoLayout =
   | no_data_bits
@@ -59,19 +60,23 @@ fn advice(enough_bytes: Size?) -> Text {
 }
 
 // A layout and its table. It keeps no state between calls, and each end of a cable can plan its
-// own, since the same width and table budget always give the same one.
+// own, since the same kind, width and table budget always give the same one.
 pub type Bus { pub readonly wiring: Wiring, pub readonly codebook: Codebook }
   claim encoder.serves(@codebook, @wiring)
 
 // Returns the layout with the fewest wires among those whose lookup table takes no more than
-// table_budget bytes.
-pub fn plan(data_bits: Int, wire_budget: Int, table_budget: Int) -> Bus fails NoLayout {
+// table_budget bytes. A strict bus has the plain one's groups and table, and two more wires.
+pub fn plan(data_bits: Int, wire_budget: Int, table_budget: Int, kind: Kind = :plain) -> Bus
+    fails NoLayout {
+  spec extra = if kind is :strict { 2 } else { 0 }
+
   // The bus carries the whole word, within both budgets.
   claim if succeeds {
     sizes = result.wiring.groups.map(group => group.bits)
-    result.wiring.data_bits == data_bits
+    result.wiring.kind == kind
+      and result.wiring.data_bits == data_bits
       and fits(sizes, data_bits, table_budget)
-      and result.wiring.wires == wires_for(sizes)
+      and result.wiring.wires == wires_for(sizes) + extra
       and result.wiring.wires <= wire_budget
       and result.codebook.table.size <= table_budget
       and every bits in sizes { bits <= result.codebook.bits }
@@ -80,7 +85,7 @@ pub fn plan(data_bits: Int, wire_budget: Int, table_budget: Int) -> Bus fails No
   // No other grouping would do with fewer wires, and a refusal means that none would do at all.
   claim every other: List<GroupBits> {
     if 1 <= data_bits <= 1 << 20 and fits(other, data_bits, table_budget) {
-      wires_for(other) >= if succeeds { result.wiring.wires } else { wire_budget + 1 }
+      wires_for(other) + extra >= if succeeds { result.wiring.wires } else { wire_budget + 1 }
     }
   }
 
@@ -95,17 +100,18 @@ pub fn plan(data_bits: Int, wire_budget: Int, table_budget: Int) -> Bus fails No
   claim if fails :needs_wires(needed, _) {
     needed > wire_budget
       and (any best: List<GroupBits> {
-        fits(best, data_bits, table_budget) and wires_for(best) == needed
+        fits(best, data_bits, table_budget) and wires_for(best) + extra == needed
       })
       and every other: List<GroupBits> {
-        if fits(other, data_bits, table_budget) { wires_for(other) >= needed }
+        if fits(other, data_bits, table_budget) { wires_for(other) + extra >= needed }
       }
   }
 
   // The table budgets that would do are just those from the one that's named on up.
   claim if fails :needs_table_bytes(_, enough) | :needs_wires(_, enough) {
     every budget: Int {
-      can_plan(data_bits, wire_budget, budget) == (enough is some(least) and budget >= least)
+      can_plan(data_bits, wire_budget - extra, budget)
+        == (enough is some(least) and budget >= least)
     }
   }
 
@@ -120,18 +126,19 @@ pub fn plan(data_bits: Int, wire_budget: Int, table_budget: Int) -> Bus fails No
   if data_bits > wire_budget { fail :more_bits_than_wires }
   if data_bits > max_data_bits { fail :too_many_bits }
 
+  plain_budget = wire_budget - kind.extra_wires
   sizes = grouping.choose(data_bits, table_budget) else {
-    enough = grouping.larger_table_for(data_bits, wire_budget, table_budget)
+    enough = grouping.larger_table_for(data_bits, plain_budget, table_budget)
     fail :needs_table_bytes(codebook.table_bytes(1), enough)
   }
 
-  wires = grouping.cable_wires(sizes)
+  wires = grouping.cable_wires(sizes) + kind.extra_wires
   if wires > wire_budget {
-    fail :needs_wires(wires, grouping.larger_table_for(data_bits, wire_budget, table_budget))
+    fail :needs_wires(wires, grouping.larger_table_for(data_bits, plain_budget, table_budget))
   }
 
   largest = sizes.max() else panic("a word has at least one group")
-  Bus { wiring: wiring.lay_out(sizes), codebook: Codebook.new(largest) }
+  Bus { wiring: wiring.lay_out(sizes, kind), codebook: Codebook.new(largest) }
 }
 
 pub spec fn Bus.word_at(self, words: [u64], index: Int) -> [u64] {

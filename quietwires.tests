@@ -46,8 +46,8 @@ test "a word of more than 1,048,576 bits is refused, whatever its budgets" {
   expect plan(1_048_576, Int.max_value(), 0) fails :needs_table_bytes(2, some(2))
 }
 
-fn refusal(data_bits: Int, wire_budget: Int, table_budget: Int) -> Text {
-  _ = plan(data_bits, wire_budget, table_budget) catch e { return "{e}" }
+fn refusal(data_bits: Int, wire_budget: Int, table_budget: Int, kind: Kind = :plain) -> Text {
+  _ = plan(data_bits, wire_budget, table_budget, kind) catch e { return "{e}" }
   "planned"
 }
 
@@ -79,28 +79,31 @@ test "a failure's text says what's wrong with a stream, and where" {
 }
 
 test "a plan keeps to both budgets, and needs every wire that it takes" (bits: u8, bytes: u16) {
+  kind = each(Kind.all)
   data_bits = Int(bits) + 1
   table_budget = Int(bytes) + 2
-  bus = plan(data_bits, Int.max_value(), table_budget)
+  bus = plan(data_bits, Int.max_value(), table_budget, kind)
   wires = bus.wiring.wires
   expect bus.wiring.data_bits == data_bits and bus.codebook.table.size <= table_budget
-  expect plan(data_bits, wires, bus.codebook.table.size) == bus
-  expect plan(data_bits, wires - 1, table_budget) fails :needs_wires(needed, _) and needed == wires
+  expect plan(data_bits, wires, bus.codebook.table.size, kind) == bus
+  expect plan(data_bits, wires - 1, table_budget, kind) fails :needs_wires(needed, _)
+    and needed == wires
 }
 
 test "planning again bears out a refusal's table budget" (bits: u8, spare: u8, bytes: u16) {
+  kind = each(Kind.all)
   data_bits = Int(bits) + 1
 
   // The wire budget runs from one that no table meets to one that every table does.
-  fewest = plan(data_bits, Int.max_value(), Int.max_value()).wiring.wires
-  most = plan(data_bits, Int.max_value(), 2).wiring.wires
+  fewest = plan(data_bits, Int.max_value(), Int.max_value(), kind).wiring.wires
+  most = plan(data_bits, Int.max_value(), 2, kind).wiring.wires
   wire_budget = fewest - 1 + Int(spare) % (most - fewest + 2)
 
-  _ = plan(data_bits, wire_budget, each(0, 2, Int(bytes))) catch e {
+  _ = plan(data_bits, wire_budget, each(0, 2, Int(bytes)), kind) catch e {
     match e {
       :needs_table_bytes(_, some(enough)) | :needs_wires(_, some(enough)) => {
-        expect plan(data_bits, wire_budget, enough) succeeds
-        expect plan(data_bits, wire_budget, enough - 1) fails
+        expect plan(data_bits, wire_budget, enough, kind) succeeds
+        expect plan(data_bits, wire_budget, enough - 1, kind) fails
       }
       :needs_table_bytes(_, none) | :needs_wires(_, none) => expect wire_budget < fewest
       else => panic("only a budget can be short")
@@ -108,4 +111,33 @@ test "planning again bears out a refusal's table budget" (bits: u8, spare: u8, b
 
     return
   }
+}
+
+test "strict plans" {
+  bus = plan(32, 64, 1024, :strict)
+  expect bus.wiring.diagram() == "ddddddd|ddddddddddddd|ddddddddddddd|ddddddddddddd|C|C|C|C|C|C|C"
+  expect bus.wiring.wires == 63 and bus.codebook.table.size == 1024
+  expect bus.wiring.kind is :strict and plan(32, 64, 1024).wiring.kind is :plain
+  expect plan(1, 7, 2, :strict).wiring.wires == 7
+  expect plan(8, 22, 256, :strict).wiring.wires == 22
+  expect plan(64, 112, 12_288, :strict).wiring.wires == 112
+}
+
+test "a strict plan's refusal counts its two extra wires" {
+  expect plan(32, 64, 32).wiring.wires == 63 and plan(32, 64, 256, :strict).wiring.wires == 64
+  expect refusal(32, 64, 32, :strict)
+    == "with this table budget, the best layout needs 65 wires; "
+      + "a table budget of 256 bytes would be enough"
+  expect refusal(32, 64, 1, :strict)
+    == "the smallest table needs a budget of 2 bytes; a table budget of 256 bytes would be enough"
+  expect refusal(32, 60, 1024, :strict)
+    == "with this table budget, the best layout needs 63 wires; no table budget would be enough"
+}
+
+test "a strict plan's refusals come in the same order" {
+  expect plan(0, Int.min_value(), 0, :strict) fails :no_data_bits
+  expect plan(1_048_577, each(Int.min_value(), 1_048_576), 0, :strict) fails :more_bits_than_wires
+  expect plan(1_048_577, 1_048_577, 0, :strict) fails :too_many_bits
+  expect plan(1, 1, 1, :strict) fails :needs_table_bytes(2, none)
+  expect plan(1, each(1, 6), 2, :strict) fails :needs_wires(7, none)
 }

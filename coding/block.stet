@@ -5,7 +5,7 @@
 
 part proofs/block
 
-import ./limbs { field, flipped, is_odd, is_set, row_at }
+import ./limbs { field, flipped, is_odd, is_set, limb_parity, row_at }
 
 pub const lanes = 64
 
@@ -145,14 +145,6 @@ pub inline fn parity(block: [Limbs], mask: [u64], edit fields: Fields) {
   }
 
   for lane in 0..lanes { fields[lane] = limb_parity(folded[lane]) }
-}
-
-inline fn limb_parity(limb: u64) -> u32 {
-  var bits = u32.wrap(limb ^ (limb >> 32))
-  bits ^= bits >> 16
-  bits ^= bits >> 8
-  bits ^= bits >> 4
-  (u32(0x6996) >> Int(bits & 15)) & 1  // Bit n of 0x6996 is the parity of n.
 }
 
 // Returns a bit for each of the first lanes, which is set if its number isn't 0.

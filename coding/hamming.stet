@@ -3,8 +3,14 @@
 // Each guarded wire has its own nonzero column, with a bit for each check that covers it. So when
 // one wire is wrong, the checks that disagree spell out its column. A check's own wire has the
 // column with just its bit, and the groups' wires have the other numbers in order: 3, 5, 6, 7, 9…
+//
+// A strict bus has one more check, which covers its own wire and each code wire that's under an
+// even number of the others. Then every guarded wire is under an odd number of checks. So two wrong
+// wires make an even number disagree, and can't be taken for one.
 
 part proofs/hamming
+
+import ./limbs
 
 // Whether the checks have an outcome for each code wire, for each check, and for "nothing is
 // wrong".
@@ -55,4 +61,11 @@ pub fn next_column(column: u64) -> u64 {
   }
 
   if (column + 1).is_power_of_two() { column + 2 } else { column + 1 }
+}
+
+// Whether a check covers the code wire with this column. The strict check has no bit in it.
+pub inline fn covers(column: u64, index: Size, is_strict_check: Bool) -> Bool {
+  require index < 64
+
+  if is_strict_check { limbs.limb_parity(column) == 0 } else { (column >> index) & 1 == 1 }
 }

@@ -94,6 +94,15 @@ pub fn flip_bit(edit row: [u64], bit: Size) {
   row[bit / 64] ^= u64(1) << (bit % 64)
 }
 
+// This is 1 if the limb has an odd number of bits set, and otherwise 0.
+pub inline fn limb_parity(limb: u64) -> u32 {
+  var bits = u32.wrap(limb ^ (limb >> 32))
+  bits ^= bits >> 16
+  bits ^= bits >> 8
+  bits ^= bits >> 4
+  (u32(0x6996) >> Int(bits & 15)) & 1  // Bit n of 0x6996 is the parity of n.
+}
+
 // Why some limbs aren't a stream of words or frames.
 pub type BadStream =
   | incomplete      // The limbs run out partway through the last word or frame.

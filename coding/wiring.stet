@@ -23,7 +23,14 @@ pub data Check { wire: Size, covers: List<u64> }
 
 pub type Role = code | check | shield
 
+// A strict bus has one more check, and its shield.
+pub table Kind | extra_checks: Size | extra_wires: Size {
+  plain        | 0                  | 0
+  strict       | 1                  | 2
+}
+
 pub type Wiring {
+  pub readonly kind: Kind,
   pub readonly data_bits: Size,
   pub readonly wires: Size,
   pub readonly groups: List<Group>,
@@ -135,10 +142,10 @@ pub spec fn alternates_in_groups(resting: [u64], groups: [Group]) -> Bool {
   }
 }
 
-pub fn lay_out(sizes: [GroupBits]) -> Wiring {
+pub fn lay_out(sizes: [GroupBits], kind: Kind) -> Wiring {
   require not sizes.is_empty()
   claim result.groups.map(group => group.bits) == sizes and result.data_bits == sizes.sum()
-  claim result.wires == grouping.wires_for(sizes)
+  claim result.kind == kind and result.wires == grouping.wires_for(sizes) + kind.extra_wires
 
   var groups = List<Group>(), data_bits: Size = 0, span: Size = 0
   for at, bits in sizes {
@@ -152,19 +159,29 @@ pub fn lay_out(sizes: [GroupBits]) -> Wiring {
     span += group_wires(bits) + 1
   }
 
-  check_count = hamming.check_count(span - sizes.size)
+  plain_checks = hamming.check_count(span - sizes.size)
+  check_count = plain_checks + kind.extra_checks
   wires = span + 2 * check_count - 1
-  checks = List.filled_by(check_count, index => new_check(index, span + 2 * index, groups, wires))
+  checks = List.filled_by(check_count, index => {
+    new_check(index, index == plain_checks, span + 2 * index, groups, wires)
+  })
+
   shields = shield_mask(groups, checks, wires)
   proof {
     parts_lie_apart(groups, checks, wires)
     columns_tell_wires_apart(groups, checks, shields, wires)
   }
 
-  Wiring { data_bits, wires, groups, checks, shields, resting: levels.alternating(wires) }
+  Wiring { kind, data_bits, wires, groups, checks, shields, resting: levels.alternating(wires) }
 }
 
-fn new_check(index: Size, own_wire: Size, groups: [Group], wires: Size) -> Check {
+fn new_check(
+  index: Size,
+  is_strict_check: Bool,
+  own_wire: Size,
+  groups: [Group],
+  wires: Size,
+) -> Check {
   proved require are_in_a_row(groups), own_wire >= wires_before(groups, groups.size)
   proved require index < 64, own_wire < wires
   claim never panics
@@ -191,7 +208,7 @@ fn new_check(index: Size, own_wire: Size, groups: [Group], wires: Size) -> Check
 
       column = hamming.next_column(column)
       proof column_in_group(groups, at, wire)  // This is the wire's own column.
-      if (column >> index) & 1 == 1 { limbs.flip_bit(edit covers, wire) }
+      if hamming.covers(column, index, is_strict_check) { limbs.flip_bit(edit covers, wire) }
     }
   }
 

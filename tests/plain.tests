@@ -1,7 +1,8 @@
 // A slow model of the cable that works a wire at a time, and helpers for the tests that use it. It
-// takes only the groups' sizes from the package, and layout.tests works those out for itself.
+// takes only the kind and the groups' sizes from the package, and layout.tests works those sizes
+// out for itself.
 
-import quietwires { Bus }
+import quietwires { Bus, Kind }
 import random
 
 // Between them, these budgets allow each size of group as the largest.
@@ -12,8 +13,8 @@ pub const table_budgets = [
 pub type Width = Int where 1 <= it <= 300
 pub type BudgetIndex = Int where 0 <= it < 16
 
-pub fn bus_for(data_bits: Int, budget: BudgetIndex) -> Bus {
-  quietwires.plan(data_bits, Int.max_value(), table_budgets[budget])
+pub fn bus_for(data_bits: Int, budget: BudgetIndex, kind: Kind = :plain) -> Bus {
+  quietwires.plan(data_bits, Int.max_value(), table_budgets[budget], kind)
 }
 
 pub fn pack(rows: [List<Bool>]) -> List<u64> {
@@ -54,6 +55,9 @@ pub fn frame(bus: Bus, word: [Bool]) -> List<Bool> {
   }
 
   for check in hamming_checks(code_marks) { marks.extend([check, false]) }
+
+  // A strict bus's last check makes the marks of the whole frame even.
+  if bus.wiring.kind is :strict { marks.extend([marks.count(mark => mark) % 2 == 1, false]) }
   List.filled_by(marks.size - 1, wire => marks[wire] != (wire % 2 == 1))
 }
 

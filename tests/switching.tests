@@ -1,4 +1,4 @@
-import quietwires { Switching, count_switching }
+import quietwires { Kind, Switching, count_switching }
 import ./plain { BudgetIndex, Width, bus_for }
 
 // Watches each wire, and each pair of neighbors, at each step.
@@ -42,7 +42,7 @@ test "a comparison is what watching both cables shows" (
   count: u8,
   seed: u32,
 ) {
-  bus = bus_for(width, budget)
+  bus = bus_for(width, budget, each(Kind.all))
   words = plain.random_words(width, count, seed)
   comparison = bus.compare(plain.pack(words))
   expect comparison.uncoded == watch(words, width)
