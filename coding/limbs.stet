@@ -103,6 +103,15 @@ pub inline fn limb_parity(limb: u64) -> u32 {
   (u32(0x6996) >> Int(bits & 15)) & 1  // Bit n of 0x6996 is the parity of n.
 }
 
+pub fn has_odd_parity(row: [u64], mask: [u64]) -> Bool {
+  require row.size == mask.size
+
+  var parity = u32(0)
+  for limb, covered in mask { parity ^= limb_parity(row[limb] & covered) }
+
+  parity == 1
+}
+
 // Why some limbs aren't a stream of words or frames.
 pub type BadStream =
   | incomplete      // The limbs run out partway through the last word or frame.

@@ -172,7 +172,10 @@ pub fn lay_out(sizes: [GroupBits], kind: Kind) -> Wiring {
     columns_tell_wires_apart(groups, checks, shields, wires)
   }
 
-  Wiring { kind, data_bits, wires, groups, checks, shields, resting: levels.alternating(wires) }
+  var resting = levels.alternating(wires)
+  if kind is :strict { rest_far_from_dead(edit resting, checks) }
+
+  Wiring { kind, data_bits, wires, groups, checks, shields, resting }
 }
 
 fn new_check(
@@ -244,6 +247,26 @@ fn shield_mask(groups: [Group], checks: [Check], wires: Size) -> List<u64> {
   }
 
   shields
+}
+
+// Sets the resting levels of the checks and their shields, so that a dead cable is at least three
+// wires from every frame. Any levels are quiet there, since a shield never switches. The narrowest
+// bus has only three checks and three shields, so this can't count on more:
+//
+// - With every wire low, a shield is wrong and just two checks disagree, which takes two more
+//   wires.
+// - With every wire high, two shields are wrong and check 1 disagrees.
+fn rest_far_from_dead(edit resting: [u64], checks: [Check]) {
+  // Inverting every wire changes a check's outcome just if it covers an odd number of them.
+  second = if limbs.has_odd_parity(checks[1].covers, checks[1].covers) { 2 } else { 1 }
+  for index, check in checks {
+    shield = check.wire - 1
+    if limbs.get_bit(resting, shield) != (index % 2 == 1) { limbs.flip_bit(edit resting, shield) }
+
+    // With every wire low, the marks are on the wires that rest high.
+    disagrees = limbs.has_odd_parity(resting, check.covers)
+    if disagrees != (index == 0 or index == second) { limbs.flip_bit(edit resting, check.wire) }
+  }
 }
 
 // How many u64s a word takes in a stream.

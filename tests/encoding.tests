@@ -9,6 +9,14 @@ test "frames for two bits, worked by hand" {
   expect bus.encode([0, 1, 2, 3]) == [0b0_1010_1010, 0b0_1111_1011, 0b1_1011_1110, 0b1_1110_1111]
 }
 
+test "strict frames for one bit, worked by hand" {
+  bus = bus_for(1, 0, :strict)
+  expect bus.wiring.diagram() == "d|C|C|C"
+
+  // Checks 0 and 1 rest high, as does the shield between them. A 1 marks all but the shields.
+  expect bus.encode([0, 1]) == [0b001_1100, 0b100_1001]
+}
+
 test "frames match the plain model" (width: Width, budget: BudgetIndex, count: u8, seed: u32) {
   bus = bus_for(width, budget, each(Kind.all))
   words = plain.random_words(width, count, seed)

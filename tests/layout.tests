@@ -73,3 +73,10 @@ test "frames that cables already carry" {
   expect bus_for(32, 8).encode([0xcafe_f00d]) == [0x1bfb_ae0e_083a_a08a]
   expect bus_for(64, 15).encode([0x0123_4567_89ab_cdef]) == [0xafe2_0b8e_ba03_800f, 0xbef_aaa3_8080]
 }
+
+test "strict frames that cables already carry" {
+  expect bus_for(9, 2, :strict).encode([0x155, 0x1c7]) == [0x22_6a3b, 0x23_7abf]
+  expect bus_for(32, 8, :strict).encode([0xcafe_f00d]) == [0xcc9_ae0e_083a_a08a]
+  expect bus_for(64, 15, :strict).encode([0x0123_4567_89ab_cdef])
+    == [0xafe2_0b8e_ba03_800f, 0x7232_2aa3_8080]
+}

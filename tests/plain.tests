@@ -54,11 +54,43 @@ pub fn frame(bus: Bus, word: [Bool]) -> List<Bool> {
     marks.push(false)
   }
 
-  for check in hamming_checks(code_marks) { marks.extend([check, false]) }
+  if bus.wiring.kind is :plain {
+    for check in hamming_checks(code_marks) { marks.extend([check, false]) }
+  }
 
-  // A strict bus's last check makes the marks of the whole frame even.
-  if bus.wiring.kind is :strict { marks.extend([marks.count(mark => mark) % 2 == 1, false]) }
-  List.filled_by(marks.size - 1, wire => marks[wire] != (wire % 2 == 1))
+  var levels = List.filled_by(marks.size - 1, wire => marks[wire] != (wire % 2 == 1))
+  if bus.wiring.kind is :strict {
+    resting = strict_resting(bus)
+    for index, mark in strict_checks(code_marks) {
+      levels.extend([index % 2 == 1, mark != resting[index]])
+    }
+  }
+
+  levels
+}
+
+// The last check makes the marks of the whole frame even.
+fn strict_checks(marks: [Bool]) -> List<Bool> {
+  checks = hamming_checks(marks)
+  checks + [(marks.count(mark => mark) + checks.count(mark => mark)) % 2 == 1]
+}
+
+// The level that each check of a strict bus rests at. With every wire high, check 1 disagrees. With
+// every wire low, check 0 does, and so does one of checks 1 and 2, and no other.
+fn strict_resting(bus: Bus) -> List<Bool> {
+  var rests_high = List<Bool>(), first = 0
+  for group in bus.wiring.groups {
+    wires = weights(group.bits).size
+    for wire in first..first + wires { rests_high.push(wire % 2 == 1) }
+    first += wires + 1
+  }
+
+  agrees_if_low = strict_checks(rests_high)
+  var resting = copy agrees_if_low
+  resting[0] = not resting[0]
+  resting[1] = strict_checks(rests_high.map(is_high => not is_high))[1]
+  if resting[1] == agrees_if_low[1] { resting[2] = not resting[2] }
+  resting
 }
 
 // What each wire is worth, in a group of this many bits.

@@ -1,6 +1,6 @@
 // What only a strict bus does. The other files try both kinds on the rules that they share.
 
-import quietwires { Bus, Mended, Repair }
+import quietwires { BeyondRepair, Bus, Mended, Repair }
 import ./plain { BudgetIndex, Width, bus_for }
 
 test "a strict bus has the plain one's groups and table, and one more check and shield" (
@@ -46,4 +46,26 @@ test "two wrong wires are lost, wherever they are" (bits: u8, budget: BudgetInde
   width = Int(bits) % 130 + 1
   word = plain.pack(plain.random_words(width, 1, seed))
   expect_every_pair_is_lost(bus_for(width, budget, :strict), word)
+}
+
+test "at any width, a dead cable is lost, and so is a frame one wire from dead" {
+  budget = each(0..plain.table_budgets.size)
+  for width in 1..=130 {
+    bus = bus_for(width, budget, :strict)
+    for is_high in [false, true] {
+      dead = plain.pack([List.filled(bus.wiring.wires, is_high)])
+      expect bus.mend(dead) fails BeyondRepair { frame: 0 }
+      for wire in 0..bus.wiring.wires {
+        var frame = copy dead
+        bus.flip(edit frame, 0, wire)
+        expect bus.mend(frame) fails BeyondRepair { frame: 0 }
+      }
+    }
+  }
+}
+
+test "a plain bus still reads a dead cable as a word" {
+  bus = quietwires.plan(8, 64, 256)
+  expect bus.wiring.wires == 20 and bus.encode([0]) == [699_050]
+  expect bus.mend([0]) == Mended { words: [207], repairs: [Repair { frame: 0, wire: 9 }] }
 }
