@@ -8,6 +8,7 @@
 pub module
 
 import ./coding/codebook
+import ./coding/dead
 import ./coding/encoder
 import ./coding/frames { explains, is_beyond_repair }
 import ./coding/grouping { can_plan, fits, max_data_bits, wires_for }
@@ -25,6 +26,7 @@ pub type Group = wiring.Group
 pub type Check = wiring.Check
 pub type Role = wiring.Role
 pub type BadStream = limbs.BadStream
+pub type Level = dead.Level
 pub type Repair = mender.Repair
 pub type Salvaged = mender.Salvaged
 pub type Switching = switching.Switching
@@ -187,9 +189,18 @@ BeyondRepair is Shown {
   fn text(self) -> Text { "frame {@frame} has more than one wrong wire" }
 }
 
+// The frame at this index has every wire at one level. Only a strict bus tells this apart from
+// BeyondRepair.
+pub data DeadFrame { frame: Size, level: Level }
+
+DeadFrame is Shown {
+  fn text(self) -> Text { "frame {@frame} is dead: every wire is {@level.name}" }
+}
+
 // Returns the word for each frame, correcting up to one wrong wire in each. A frame with more is
-// either refused or, if it's within one wire of another word's frame, taken for that word.
-pub fn Bus.mend(self, frames: [u64]) -> Mended fails BadStream | BeyondRepair {
+// either refused or, if it's within one wire of another word's frame, taken for that word. On a
+// strict bus, that takes at least three.
+pub fn Bus.mend(self, frames: [u64]) -> Mended fails BadStream | BeyondRepair | DeadFrame {
   spec count = frames.size / @wiring.frame_limbs()
   claim (fails BadStream) == not has_rows(frames, @wiring.wires, count)
 
@@ -217,8 +228,12 @@ pub fn Bus.mend(self, frames: [u64]) -> Mended fails BadStream | BeyondRepair {
   claim terminates
   claim never panics
 
-  Salvaged { words, repairs, lost } = @mend_lossy(frames)
-  if lost.first() is some(frame) { fail BeyondRepair { frame } }
+  Salvaged { words, repairs, lost, dead: _ } = @mend_lossy(frames)
+  if lost.first() is some(frame) {
+    level = dead.level(@wiring, frames, frame) else fail BeyondRepair { frame }
+    fail DeadFrame { frame, level }
+  }
+
   Mended { words, repairs }
 }
 

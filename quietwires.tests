@@ -76,6 +76,8 @@ test "a failure's text says what's wrong with a stream, and where" {
   expect "{BadStream.incomplete}" == "the stream ends partway through a word or frame"
   expect "{BadStream.too_wide(3)}" == "word or frame 3 has a bit set beyond its width"
   expect "{BeyondRepair { frame: 70 }}" == "frame 70 has more than one wrong wire"
+  expect "{DeadFrame { frame: 3, level: :low }}" == "frame 3 is dead: every wire is low"
+  expect "{DeadFrame { frame: 0, level: :high }}" == "frame 0 is dead: every wire is high"
 }
 
 test "a plan keeps to both budgets, and needs every wire that it takes" (bits: u8, bytes: u16) {

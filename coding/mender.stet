@@ -4,6 +4,7 @@ part proofs/mender
 
 import ./block { Fields, Limbs, adds_field, in_lane, lanes }
 import ./codebook { GroupBits, is_spaced, spells, value_of }
+import ./dead
 import ./frames {
   explains, explains_marks, is_beyond_repair, no_wire, points_to, points_to_one_wire, spells_word,
 }
@@ -14,8 +15,13 @@ import ./wiring { Wiring }
 pub data Repair { frame: Size, wire: Size }
 
 // There's a word for every frame. `lost` lists the frames that were beyond repair, whose words
-// are 0.
-pub data Salvaged { words: List<u64>, repairs: List<Repair>, lost: List<Size> }
+// are 0. `dead` lists those of them that were dead, which only a strict bus tells.
+pub data Salvaged {
+  words: List<u64>,
+  repairs: List<Repair>,
+  lost: List<Size>,
+  dead: List<Size> = [],
+}
 
 // What one block's checks and shields show. A lane is clean if both of its numbers are 0.
 type Symptoms { syndromes: Limbs, marked_shields: Limbs }
@@ -127,6 +133,10 @@ pub simd fn mend(wiring: Wiring, frames: [u64]) -> Salvaged fails BadStream {
       first,
       used,
     )
+  }
+
+  if wiring.kind is :strict {
+    out.dead = out.lost.filter(frame => dead.level(wiring, frames, frame) is not none)
   }
 
   out

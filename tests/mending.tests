@@ -58,6 +58,8 @@ test "on a narrow bus, just the frames within one wire of a word's frame are acc
     } else {
       expected.lost.push(frame)
     }
+
+    if bus.wiring.kind is :strict and levels.count_ones() % wires == 0 { expected.dead.push(frame) }
   }
 
   expect bus.mend_lossy(received) == expected

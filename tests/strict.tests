@@ -1,6 +1,6 @@
 // What only a strict bus does. The other files try both kinds on the rules that they share.
 
-import quietwires { BeyondRepair, Bus, Mended, Repair }
+import quietwires { BeyondRepair, Bus, DeadFrame, Level, Mended, Repair, Salvaged }
 import ./plain { BudgetIndex, Width, bus_for }
 
 test "a strict bus has the plain one's groups and table, and one more check and shield" (
@@ -48,13 +48,13 @@ test "two wrong wires are lost, wherever they are" (bits: u8, budget: BudgetInde
   expect_every_pair_is_lost(bus_for(width, budget, :strict), word)
 }
 
-test "at any width, a dead cable is lost, and so is a frame one wire from dead" {
+test "at any width, a dead cable is called dead, and a frame one wire from dead is lost" {
   budget = each(0..plain.table_budgets.size)
   for width in 1..=130 {
     bus = bus_for(width, budget, :strict)
-    for is_high in [false, true] {
-      dead = plain.pack([List.filled(bus.wiring.wires, is_high)])
-      expect bus.mend(dead) fails BeyondRepair { frame: 0 }
+    for level in Level.all {
+      dead = plain.pack([List.filled(bus.wiring.wires, level is :high)])
+      expect bus.mend(dead) fails DeadFrame { frame: 0, level: seen } and seen == level
       for wire in 0..bus.wiring.wires {
         var frame = copy dead
         bus.flip(edit frame, 0, wire)
@@ -68,4 +68,44 @@ test "a plain bus still reads a dead cable as a word" {
   bus = quietwires.plan(8, 64, 256)
   expect bus.wiring.wires == 20 and bus.encode([0]) == [699_050]
   expect bus.mend([0]) == Mended { words: [207], repairs: [Repair { frame: 0, wire: 9 }] }
+}
+
+test "a plain bus never calls a lost frame dead" {
+  bus = bus_for(64, 11)
+  frames = plain.pack([List.filled(bus.wiring.wires, each(false, true))])
+  expect bus.mend(frames) fails BeyondRepair { frame: 0 }
+  expect bus.mend_lossy(frames) == Salvaged { words: [0], repairs: [], lost: [0], dead: [] }
+}
+
+// Frames 0 and 2 have one wrong wire, frame 1 has two, and frame 3 is dead.
+fn failing_frames(bus: Bus) -> List<u64> {
+  var frames = bus.encode([0x5555_5555, 0xaaaa_aaaa, 0xcafe_f00d, 7])
+  for (frame, wire) in [(0, 17), (1, 17), (1, 40), (2, 62)] { bus.flip(edit frames, frame, wire) }
+  frames[3] = 0
+  frames
+}
+
+test "a failing cable, with no broken wire named" {
+  bus = quietwires.plan(32, 64, 1024, :strict)
+  frames = failing_frames(bus)
+  expect bus.mend(frames) fails BeyondRepair { frame: 1 }
+  expect bus.mend_lossy(frames) == Salvaged {
+    words: [0x5555_5555, 0, 0xcafe_f00d, 0],
+    repairs: [Repair { frame: 0, wire: 17 }, Repair { frame: 2, wire: 62 }],
+    lost: [1, 3],
+    dead: [3],
+  }
+}
+
+test "a cable that dies partway through a long stream" {
+  bus = bus_for(64, 11, :strict)
+  first = each(1, 63, 64, 199)
+  frames = bus.encode(List.filled(first, u64(7)))
+    + plain.pack(List.filled_by(200 - first, at => List.filled(112, at % 2 == 0)))
+
+  expect bus.mend(frames) fails DeadFrame { frame, level: :high } and frame == first
+  salvaged = bus.mend_lossy(frames)
+  expect salvaged.dead == List.filled_by(200 - first, at => first + at)
+    and salvaged.lost == salvaged.dead
+  expect salvaged.words == List.filled_by(200, at => if at < first { u64(7) } else { 0 })
 }
