@@ -10,7 +10,7 @@ pub module
 import ./coding/codebook
 import ./coding/dead
 import ./coding/encoder
-import ./coding/frames { explains, is_beyond_repair }
+import ./coding/frames { explains, is_beyond_repair, no_wire }
 import ./coding/grouping { can_plan, fits, max_data_bits, wires_for }
 import ./coding/limbs { flipped, has_rows, row_at }
 import ./coding/mender { rise_below, wire_for }
@@ -228,9 +228,14 @@ pub fn Bus.mend(self, frames: [u64]) -> Mended fails BadStream | BeyondRepair | 
   claim terminates
   claim never panics
 
-  Salvaged { words, repairs, lost, dead: _ } = @mend_lossy(frames)
+  @stop_at_lost(@mend_lossy(frames), frames, no_wire)
+}
+
+fn Bus.stop_at_lost(self, take salvaged: Salvaged, frames: [u64], broken: Int) -> Mended
+    fails BeyondRepair | DeadFrame {
+  Salvaged { words, repairs, lost, dead: _ } = take salvaged
   if lost.first() is some(frame) {
-    level = dead.level(@wiring, frames, frame) else fail BeyondRepair { frame }
+    level = dead.level(@wiring, frames, frame, broken) else fail BeyondRepair { frame }
     fail DeadFrame { frame, level }
   }
 
@@ -242,13 +247,41 @@ pub fn Bus.mend_lossy(self, frames: [u64]) -> Salvaged fails BadStream {
   spec count = frames.size / @wiring.frame_limbs()
   claim succeeds == has_rows(frames, @wiring.wires, count)
   claim if succeeds {
-    has_rows(result.words, @wiring.data_bits, count) and result.accounts_for(@wiring, frames, count)
+    has_rows(result.words, @wiring.data_bits, count)
+      and result.accounts_for(@wiring, frames, no_wire, count)
   }
 
   claim terminates
   claim never panics
 
-  mender.mend(@wiring, frames)
+  mender.mend(@wiring, frames, no_wire)
+}
+
+// Why a wire can't be named as broken.
+pub type BadWire = not_strict | no_such_wire(Int)
+
+BadWire is Shown {
+  fn text(self) -> Text {
+    match self {
+      :not_strict => "only a strict bus can mend around a broken wire"
+      :no_such_wire(wire) => "the cable has no wire {wire}"
+    }
+  }
+}
+
+// Like mend, but ignores the level of a strict bus's broken wire, and never lists it as a repair.
+// It still corrects one other wrong wire in each frame. Two others may be taken for another word.
+pub fn Bus.mend_around(self, frames: [u64], broken_wire: Int) -> Mended
+    fails BadWire | BadStream | BeyondRepair | DeadFrame {
+  @stop_at_lost(@mend_lossy_around(frames, broken_wire), frames, broken_wire)
+}
+
+// Like mend_around, but lists the frames that are beyond repair, and carries on past them.
+pub fn Bus.mend_lossy_around(self, frames: [u64], broken_wire: Int) -> Salvaged
+    fails BadWire | BadStream {
+  if @wiring.kind is :plain { fail :not_strict }
+  if not (0 <= broken_wire < @wiring.wires) { fail :no_such_wire(broken_wire) }
+  mender.mend(@wiring, frames, broken_wire)
 }
 
 // Makes one wire of one frame in a stream wrong, as a fault in the cable would.

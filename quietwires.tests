@@ -78,6 +78,8 @@ test "a failure's text says what's wrong with a stream, and where" {
   expect "{BeyondRepair { frame: 70 }}" == "frame 70 has more than one wrong wire"
   expect "{DeadFrame { frame: 3, level: :low }}" == "frame 3 is dead: every wire is low"
   expect "{DeadFrame { frame: 0, level: :high }}" == "frame 0 is dead: every wire is high"
+  expect "{BadWire.not_strict}" == "only a strict bus can mend around a broken wire"
+  expect "{BadWire.no_such_wire(63)}" == "the cable has no wire 63"
 }
 
 test "a plan keeps to both budgets, and needs every wire that it takes" (bits: u8, bytes: u16) {

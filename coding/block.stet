@@ -129,6 +129,13 @@ pub inline fn flip_bit(edit block: [Limbs], lane: Size, bit: Size) {
   block[bit / 64][lane] ^= u64(1) << (bit % 64)
 }
 
+// Inverts the same bit of each lane whose field is 1. The other fields have to be 0.
+pub inline fn flip_bit_where(edit block: [Limbs], bit: Size, chosen: Fields) {
+  shift = bit % 64
+  edit row = block[bit / 64]
+  for lane in 0..lanes { row[lane] ^= u64(chosen[lane]) <<% shift }
+}
+
 // Sets each lane's field to 1 if it has an odd number of bits under the mask, and otherwise to 0.
 pub inline fn parity(block: [Limbs], mask: [u64], edit fields: Fields) {
   require mask.size == block.size

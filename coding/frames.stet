@@ -60,6 +60,27 @@ pub spec fn is_beyond_repair(wiring: Wiring, received: [u64]) -> Bool {
   }
 }
 
+// What was received is the word's frame, with just this wire wrong, whatever the broken one does.
+// That may be no_wire, and then this is `explains`.
+pub spec fn explains_around(
+  wiring: Wiring,
+  received: [u64],
+  broken: Int,
+  wire: Int,
+  word: [u64],
+) -> Bool {
+  if broken == no_wire { return explains(wiring, received, wire, word) }
+  wire != broken
+    and (explains(wiring, received, wire, word)
+      or explains(wiring, flipped(received, broken), wire, word))
+}
+
+// Whatever word was sent, two or more wires besides the broken one are wrong.
+pub spec fn is_beyond_repair_around(wiring: Wiring, received: [u64], broken: Int) -> Bool {
+  is_beyond_repair(wiring, received)
+    and (broken == no_wire or is_beyond_repair(wiring, flipped(received, broken)))
+}
+
 // The checks and shields show just what this wrong wire would cause.
 pub spec fn points_to(wiring: Wiring, marks: [u64], wire: Int) -> Bool {
   opaque

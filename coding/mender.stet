@@ -1,4 +1,5 @@
-// Turns frames back into words, and corrects one wrong wire in each.
+// Turns frames back into words, and corrects one wrong wire in each. On a strict bus, it can also
+// ignore a wire that's known to be broken. Wherever it takes one, no_wire means that none is.
 
 part proofs/mender
 
@@ -6,11 +7,12 @@ import ./block { Fields, Limbs, adds_field, in_lane, lanes }
 import ./codebook { GroupBits, is_spaced, spells, value_of }
 import ./dead
 import ./frames {
-  explains, explains_marks, is_beyond_repair, no_wire, points_to, points_to_one_wire, spells_word,
+  explains, explains_around, explains_marks, is_beyond_repair, is_beyond_repair_around, no_wire,
+  points_to, points_to_one_wire, spells_word,
 }
 import ./levels { converted }
-import ./limbs { BadStream, field, flipped, has_rows, is_odd, is_row, is_set, row_at }
-import ./wiring { Wiring }
+import ./limbs { BadStream, field, flipped, has_rows, is_odd, is_row, is_set, limb_parity, row_at }
+import ./wiring { Wiring, column_in }
 
 pub data Repair { frame: Size, wire: Size }
 
@@ -61,6 +63,7 @@ pub spec fn rise_below(frames: [Size], limit: Int) -> Bool {
 pub spec fn is_verdict(
   wiring: Wiring,
   received: [u64],
+  broken: Int,
   word: [u64],
   wire: Int,
   is_lost: Bool,
@@ -68,14 +71,26 @@ pub spec fn is_verdict(
   opaque
 
   if is_lost {
-    is_beyond_repair(wiring, received) and wire == no_wire and every limb in word { limb == 0 }
+    is_beyond_repair_around(wiring, received, broken)
+      and wire == no_wire
+      and every limb in word { limb == 0 }
   } else {
-    explains(wiring, received, wire, word)
+    explains_around(wiring, received, broken, wire, word)
   }
 }
 
+spec fn can_ignore(wiring: Wiring, broken: Int) -> Bool {
+  broken == no_wire or (wiring.kind is :strict and 0 <= broken < wiring.wires)
+}
+
 // There's a true verdict on each of the stream's first frames, and on no others.
-pub spec fn Salvaged.accounts_for(self, wiring: Wiring, frames: [u64], count: Int) -> Bool {
+pub spec fn Salvaged.accounts_for(
+  self,
+  wiring: Wiring,
+  frames: [u64],
+  broken: Int,
+  count: Int,
+) -> Bool {
   opaque
 
   @words.size == count * wiring.word_limbs()
@@ -85,6 +100,7 @@ pub spec fn Salvaged.accounts_for(self, wiring: Wiring, frames: [u64], count: In
       is_verdict(
         wiring,
         row_at(frames, wiring.frame_limbs(), index),
+        broken,
         row_at(@words, wiring.word_limbs(), index),
         wire_for(@repairs, index),
         is_listed(@lost, index),
@@ -92,10 +108,12 @@ pub spec fn Salvaged.accounts_for(self, wiring: Wiring, frames: [u64], count: In
     }
 }
 
-pub simd fn mend(wiring: Wiring, frames: [u64]) -> Salvaged fails BadStream {
+pub simd fn mend(wiring: Wiring, frames: [u64], broken: Int) -> Salvaged fails BadStream {
+  proved require can_ignore(wiring, broken)
+
   spec rows = frames.size / wiring.frame_limbs()
   claim succeeds == has_rows(frames, wiring.wires, rows)
-  claim if succeeds { result.accounts_for(wiring, frames, rows) }
+  claim if succeeds { result.accounts_for(wiring, frames, broken, rows) }
   claim never panics
   claim terminates
 
@@ -110,13 +128,14 @@ pub simd fn mend(wiring: Wiring, frames: [u64]) -> Salvaged fails BadStream {
     invariant marks.size == step and data.size == wiring.word_limbs()
 
     // Every frame before this block has its verdict.
-    invariant out.accounts_for(wiring, frames, first)
+    invariant out.accounts_for(wiring, frames, broken, first)
 
     used = min(lanes, count - first)
     block.load(edit marks, frames[first * step..(first + used) * step], used)
     proof limbs.rows_of_piece(frames, step, first, used)
 
-    Verdicts { repaired, lost } = mend_block(wiring, edit marks, used, edit data, edit wrong_wires)
+    Verdicts { repaired, lost } =
+      mend_block(wiring, broken, edit marks, used, edit data, edit wrong_wires)
 
     spec before = out
     list_repairs(repaired, wrong_wires, first, edit out.repairs)
@@ -125,6 +144,7 @@ pub simd fn mend(wiring: Wiring, frames: [u64]) -> Salvaged fails BadStream {
     proof adds_verdicts(
       wiring,
       frames,
+      broken,
       before,
       out,
       data,
@@ -136,7 +156,7 @@ pub simd fn mend(wiring: Wiring, frames: [u64]) -> Salvaged fails BadStream {
   }
 
   if wiring.kind is :strict {
-    out.dead = out.lost.filter(frame => dead.level(wiring, frames, frame) is not none)
+    out.dead = out.lost.filter(frame => dead.level(wiring, frames, frame, broken) is not none)
   }
 
   out
@@ -145,12 +165,14 @@ pub simd fn mend(wiring: Wiring, frames: [u64]) -> Salvaged fails BadStream {
 // Works out each lane's word from its levels. That leaves its marks in place of them.
 inline fn mend_block(
   wiring: Wiring,
+  broken: Int,
   edit marks: [Limbs],
   used: Size,
   edit data: [Limbs],
   edit wrong_wires: [Size; lanes],
 ) -> Verdicts {
   require 1 <= used <= lanes
+  proved require can_ignore(wiring, broken)
   proved require marks.size == wiring.frame_limbs(), data.size == wiring.word_limbs()
   proved require every lane in 0..used { is_row(in_lane(marks, lane), wiring.wires) }
   claim every lane in used..lanes {
@@ -161,6 +183,7 @@ inline fn mend_block(
     is_verdict(
       wiring,
       in_lane(old marks, lane),
+      broken,
       in_lane(data, lane),
       named_wire(result.repaired, wrong_wires, lane),
       has_bit(result.lost, lane),
@@ -168,7 +191,11 @@ inline fn mend_block(
   }
 
   levels.convert(edit marks, wiring.resting)
-  Findings { suspects, unexplained } = repair(wiring, edit marks, used, edit wrong_wires)
+  var syndromes = find_syndromes(wiring, marks)
+  if broken != no_wire { restore(wiring, broken, edit marks, edit syndromes) }
+
+  symptoms = Symptoms { syndromes, marked_shields: find_marked_shields(wiring, marks) }
+  Findings { suspects, unexplained } = repair(wiring, symptoms, edit marks, used, edit wrong_wires)
   faults = read_words(wiring, marks, edit data)
   misspelled = block.nonzero_lanes(faults, used)
   lost = unexplained | misspelled
@@ -245,15 +272,41 @@ inline fn list_lost(lost: u64, first: Size, edit frames: List<Size>) {
   })
 }
 
+// Puts the broken wire right in each lane that has at most one other wrong wire.
+inline fn restore(wiring: Wiring, broken: Size, edit marks: [Limbs], edit syndromes: Limbs) {
+  column = column_in(wiring.checks, broken)
+  var wrong: Fields = [0; lanes]
+  if column == 0 {
+    // No check covers a shield, which is wrong just if it's marked.
+    block.read_field(marks, broken, 1, edit wrong)
+  } else {
+    for lane in 0..lanes {
+      is_wrong = is_to_blame(column, syndromes[lane])
+      wrong[lane] = if is_wrong { 1 } else { 0 }
+      syndromes[lane] ^= if is_wrong { column } else { 0 }
+    }
+  }
+
+  block.flip_bit_where(edit marks, broken, wrong)
+}
+
+// Whether the broken wire with this column is wrong. Either it explains the syndrome alone, or an
+// even number of checks disagree, which takes two wires, and it has to be one of them.
+inline fn is_to_blame(column: u64, syndrome: u64) -> Bool {
+  syndrome == column or (syndrome != 0 and limb_parity(syndrome) == 0)
+}
+
 // Inverts the wire that each lane's symptoms point to, and notes which it was.
 inline fn repair(
   wiring: Wiring,
+  symptoms: Symptoms,
   edit marks: [Limbs],
   used: Size,
   edit wrong_wires: [Size; lanes],
 ) -> Findings {
   require 1 <= used <= lanes
   proved require marks.size == wiring.frame_limbs()
+  proved require every lane in 0..lanes { symptoms.describe(wiring, in_lane(marks, lane), lane) }
   claim every lane in used..lanes {
     not has_bit(result.suspects, lane) and not has_bit(result.unexplained, lane)
   }
@@ -268,7 +321,6 @@ inline fn repair(
     )
   }
 
-  symptoms = examine(wiring, marks)
   suspects = block.nonzero_lanes(symptoms.syndromes, used)
     | block.nonzero_lanes(symptoms.marked_shields, used)
   spec received = marks
@@ -311,11 +363,13 @@ inline fn repair(
   Findings { suspects, unexplained }
 }
 
-inline fn examine(wiring: Wiring, marks: [Limbs]) -> Symptoms {
+inline fn find_syndromes(wiring: Wiring, marks: [Limbs]) -> Limbs {
   proved require marks.size == wiring.frame_limbs()
-  claim every lane in 0..lanes { result.describe(wiring, in_lane(marks, lane), lane) }
+  claim every lane in 0..lanes {
+    is_syndrome(wiring, in_lane(marks, lane), result[lane], wiring.checks.size)
+  }
 
-  var syndromes: Limbs = [0; lanes], marked_shields: Limbs = [0; lanes]
+  var syndromes: Limbs = [0; lanes]
   var parities: Fields = [0; lanes]
   for index, check in wiring.checks {
     invariant every lane in 0..lanes {
@@ -332,6 +386,16 @@ inline fn examine(wiring: Wiring, marks: [Limbs]) -> Symptoms {
     }
   }
 
+  syndromes
+}
+
+inline fn find_marked_shields(wiring: Wiring, marks: [Limbs]) -> Limbs {
+  proved require marks.size == wiring.frame_limbs()
+  claim every lane in 0..lanes {
+    (result[lane] == 0) == has_clear_shields(wiring, in_lane(marks, lane), marks.size)
+  }
+
+  var marked_shields: Limbs = [0; lanes]
   for limb, row in marks {
     invariant every lane in 0..lanes {
       (marked_shields[lane] == 0) == has_clear_shields(wiring, in_lane(marks, lane), limb)
@@ -341,7 +405,7 @@ inline fn examine(wiring: Wiring, marks: [Limbs]) -> Symptoms {
     for lane in 0..lanes { marked_shields[lane] |= row[lane] & shields }
   }
 
-  Symptoms { syndromes, marked_shields }
+  marked_shields
 }
 
 // Returns the one wire that would explain a lane's symptoms, if there is one.

@@ -275,6 +275,16 @@ pub fn Wiring.word_limbs(self) -> Size { limbs.count(@data_bits) }
 // How many u64s a frame takes in a stream.
 pub fn Wiring.frame_limbs(self) -> Size { limbs.count(@wires) }
 
+// Returns a bit for each check that covers the wire.
+pub fn column_in(checks: [Check], wire: Size) -> u64 {
+  var column = u64(0)
+  for index, check in checks {
+    if limbs.get_bit(check.covers, wire) { column |= u64(1) << index }
+  }
+
+  column
+}
+
 pub fn Wiring.role(self, wire: Size) -> Role {
   require wire < @wires
 

@@ -49,6 +49,7 @@ test "two wrong wires are lost, wherever they are" (bits: u8, budget: BudgetInde
 }
 
 test "at any width, a dead cable is called dead, and a frame one wire from dead is lost" {
+  set_time_limit(120s)
   budget = each(0..plain.table_budgets.size)
   for width in 1..=130 {
     bus = bus_for(width, budget, :strict)
@@ -59,6 +60,10 @@ test "at any width, a dead cable is called dead, and a frame one wire from dead 
         var frame = copy dead
         bus.flip(edit frame, 0, wire)
         expect bus.mend(frame) fails BeyondRepair { frame: 0 }
+        for stream in [dead, frame] {
+          expect bus.mend_around(stream, wire) fails DeadFrame { frame: 0, level: seen }
+            and seen == level
+        }
       }
     }
   }
@@ -93,6 +98,18 @@ test "a failing cable, with no broken wire named" {
     words: [0x5555_5555, 0, 0xcafe_f00d, 0],
     repairs: [Repair { frame: 0, wire: 17 }, Repair { frame: 2, wire: 62 }],
     lost: [1, 3],
+    dead: [3],
+  }
+}
+
+test "the same cable, with its broken wire named" {
+  bus = quietwires.plan(32, 64, 1024, :strict)
+  frames = failing_frames(bus)
+  expect bus.mend_around(frames, broken_wire: 17) fails DeadFrame { frame: 3, level: :low }
+  expect bus.mend_lossy_around(frames, broken_wire: 17) == Salvaged {
+    words: [0x5555_5555, 0xaaaa_aaaa, 0xcafe_f00d, 0],
+    repairs: [Repair { frame: 1, wire: 40 }, Repair { frame: 2, wire: 62 }],
+    lost: [3],
     dead: [3],
   }
 }

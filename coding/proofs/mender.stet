@@ -342,6 +342,7 @@ proof fn names_one_more(before: [Repair], after: [Repair], frame: Size, wire: Si
 proof fn adds_verdicts(
   wiring: Wiring,
   frames: [u64],
+  broken: Int,
   before: Salvaged,
   after: Salvaged,
   data: [Limbs],
@@ -352,7 +353,7 @@ proof fn adds_verdicts(
 ) {
   spec step = wiring.word_limbs()
 
-  require before.accounts_for(wiring, frames, first), used <= lanes
+  require before.accounts_for(wiring, frames, broken, first), used <= lanes
   require after.words.size == before.words.size + used * step,
     after.words[..before.words.size] == before.words
   require every lane in 0..used {
@@ -365,6 +366,7 @@ proof fn adds_verdicts(
     is_verdict(
       wiring,
       row_at(frames, wiring.frame_limbs(), first + lane),
+      broken,
       in_lane(data, lane),
       named_wire(verdicts.repaired, wrong_wires, lane),
       has_bit(verdicts.lost, lane),
@@ -375,7 +377,7 @@ proof fn adds_verdicts(
     not has_bit(verdicts.repaired, lane) and not has_bit(verdicts.lost, lane)
   }
 
-  claim after.accounts_for(wiring, frames, first + used)
+  claim after.accounts_for(wiring, frames, broken, first + used)
 
   limbs.rows_of_longer(before.words, after.words, step, first, used)
   prove every frame in after.lost { is_listed(after.lost, frame) and frame < first + used }

@@ -1,0 +1,102 @@
+// Mending around a wire that's named as broken.
+
+import quietwires { BadStream, BeyondRepair, Bus, DeadFrame, Mended, Repair, Salvaged }
+import random
+import ./plain { BudgetIndex, Width, bus_for }
+
+// Sends one word once for each wire, with that wire wrong, and then holds the broken wire at one
+// level. So the frame with the broken wire's own number has nothing else wrong.
+fn expect_mended_around(bus: Bus, word: [Bool], broken: Size, is_high: Bool) {
+  wires = bus.wiring.wires
+  words = plain.pack(List.filled(wires, copy word))
+  var frames = bus.encode(words)
+  for wire in 0..wires {
+    bus.flip(edit frames, wire, wire)
+    limb = frames[wire * bus.wiring.frame_limbs() + broken / 64]
+    if ((limb >> (broken % 64)) & 1 == 1) != is_high { bus.flip(edit frames, wire, broken) }
+  }
+
+  repairs = List
+    .filled_by(wires, wire => Repair { frame: wire, wire })
+    .filter(repair => repair.wire != broken)
+  expect bus.mend_around(frames, broken) == Mended { words, repairs }
+}
+
+test "every 8-bit word comes back with any wire stuck, and any other wrong" {
+  set_time_limit(120s)
+  bus = quietwires.plan(8, 22, 256, :strict)
+  broken = each(0..22)
+  for word in plain.unpack(List.filled_by(256, n => u64(n)), 8) {
+    for is_high in [false, true] { expect_mended_around(bus, word, broken, is_high) }
+  }
+}
+
+test "on any bus, a word comes back with one wire stuck and another wrong" (
+  width: Width,
+  budget: BudgetIndex,
+  seed: u32,
+) {
+  bus = bus_for(width, budget, :strict)
+  var rng = random.new(seed)
+  word = plain.random_words(width, 1, seed)[0]
+  expect_mended_around(bus, word, rng.below(bus.wiring.wires), each(false, true))
+}
+
+test "on a narrow bus, a frame is lost just when two of the other wires must be wrong" {
+  set_time_limit(120s)
+  (width, budget) = each((1, 0), (2, 0), (3, 0), (3, 2), (4, 0))
+  bus = bus_for(width, budget, :strict)
+  wires = bus.wiring.wires
+  sent = plain.unpack(List.filled_by(1 << width, n => u64(n)), width)
+    .map(word => plain.pack([plain.frame(bus, word)])[0])
+
+  broken = each(0..wires)
+  others = ((u64(1) << wires) - 1) ^ (u64(1) << broken)
+  var expected = Salvaged { words: [], repairs: [], lost: [] }
+  received = List.filled_by(1 << wires, n => u64(n))
+  for frame, levels in received {
+    nearest = sent.find_where(good => ((good ^ levels) & others).count_ones() <= 1)
+    expected.words.push(u64(nearest else 0))
+    if nearest is some(word) {
+      wrong = (sent[word] ^ levels) & others
+      if wrong != 0 {
+        expected.repairs.push(Repair { frame, wire: wrong.trailing_zeros() })
+      }
+    } else {
+      expected.lost.push(frame)
+    }
+
+    if levels & others == 0 or levels & others == others { expected.dead.push(frame) }
+  }
+
+  expect bus.mend_lossy_around(received, broken) == expected
+  expect expected.dead.all(frame => expected.lost.has(frame))
+}
+
+test "mending around a wire stops at the first lost frame, even if a later one is dead" {
+  bus = bus_for(64, 11, :strict)
+  var frames = bus.encode([7, 8, 9]) + [0, 0]
+  for shield in [1, 6] { bus.flip(edit frames, 1, shield) }
+  expect bus.mend_around(frames, 100) fails BeyondRepair { frame: 1 }
+  expect bus.mend_around(frames, each(1, 6)) fails DeadFrame { frame: 3, level: :low }
+}
+
+test "a broken wire is judged before the stream is" {
+  bus = quietwires.plan(32, 64, 1024, :strict)
+  frames: List<u64> = each([], [1 << 63])
+  wire = each(63, -1, Int.min_value(), Int.max_value())
+  expect bus.mend_around(frames, wire) fails :no_such_wire(named) and named == wire
+  expect bus.mend_lossy_around(frames, wire) fails :no_such_wire(named) and named == wire
+
+  expect bus.mend_around([], 62) == Mended { words: [], repairs: [] }
+  expect bus.mend_around([0, 1 << 63], 62) fails :too_wide(1)
+  expect bus_for(64, 11, :strict).mend_lossy_around([0], 0) fails :incomplete
+}
+
+test "only a strict bus can mend around a wire" {
+  bus = quietwires.plan(32, 64, 1024)
+  frames: List<u64> = each([], [1 << 63])
+  wire = each(0, 63, -1)
+  expect bus.mend_around(frames, wire) fails :not_strict
+  expect bus.mend_lossy_around(frames, wire) fails :not_strict
+}
