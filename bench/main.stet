@@ -2,11 +2,7 @@
 
 import quietwires { Bus }
 import random
-
-// A stream of this many bits fits in the cache, so the times are those of the code and not of
-// memory.
-const stream_bits = 1 << 19
-const rounds = 200
+import ./timing { best_time, random_words }
 
 fn main() {
   Console.print(" bits  table  wires    plan  encode    mend  all hit   count   (ns a word)")
@@ -23,10 +19,9 @@ fn main() {
 }
 
 fn time_streams(bus: Bus) -> [F64; 4] {
-  var rng = random.new(1)
-  count = stream_bits / (64 * bus.wiring.word_limbs())
-  spare = 64 * bus.wiring.word_limbs() - bus.wiring.data_bits
-  words = List.filled_by(count * bus.wiring.word_limbs(), _ => rng.next() >> spare)
+  var rng = random.new(2)
+  words = random_words(bus)
+  count = words.size / bus.wiring.word_limbs()
   frames = bus.encode(words)
   var damaged = copy frames
   for frame in 0..count { bus.flip(edit damaged, frame, rng.below(bus.wiring.wires)) }
@@ -37,16 +32,4 @@ fn time_streams(bus: Bus) -> [F64; 4] {
     best_time(count, () => bus.mend(damaged).repairs.size == count),
     best_time(count, () => bus.compare(words).coded.opposed == 0),
   ]
-}
-
-// The work says whether its answer was right, so that it can't be optimized away.
-fn best_time<E>(count: Size, work: fn() -> Bool fails E) -> F64 fails E {
-  var best = F64.infinity()
-  for _ in 0..rounds {
-    start = Clock.monotonic()
-    if not work() { panic("a timed call gave a wrong answer") }
-    best = min(best, (Clock.monotonic() - start).float_seconds())
-  }
-
-  best * 1e9 / F64(count)
 }
