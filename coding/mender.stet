@@ -436,18 +436,23 @@ inline fn wrong_wire(wiring: Wiring, marks: [Limbs], lane: Size, symptoms: Sympt
   if syndrome == 0 { return only_marked_shield(wiring, marks, lane) }
   if symptoms.marked_shields[lane] != 0 { return none }
 
-  // The wire is under each check that disagrees, and under none of the others.
+  // Two wrong wires on a strict bus match no column, so there's no need to search the whole cable.
+  if wiring.kind is :strict and limb_parity(syndrome) == 0 { return none }
+
+  // The wire is under each check that disagrees, and under none of the others. Columns rise along
+  // the cable, so the last checks rule out most limbs soonest.
   for limb in 0..marks.size {
     invariant every wire in 0..64 * limb {
       not has_column(wiring, wire, syndrome, wiring.checks.size)
     }
 
     var matching = u64.max_value()
-    for index, check in wiring.checks {
+    for index, check in reverse wiring.checks {
       invariant are_matches(wiring, limb, syndrome, index, matching)
 
       proof narrows_matches(wiring, limb, syndrome, index, matching)
       matching &= check.covers[limb] ^ (((syndrome >> index) & 1) -% 1)
+      if matching == 0 { break }
     }
 
     proof finds_match(wiring, row, limb, syndrome, matching)
