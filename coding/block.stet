@@ -131,6 +131,16 @@ pub inline fn flip_bit(edit block: [Limbs], lane: Size, bit: Size) {
 
 // Inverts the same bit of each lane whose field is 1. The other fields have to be 0.
 pub inline fn flip_bit_where(edit block: [Limbs], bit: Size, chosen: Fields) {
+  proved require every lane in 0..lanes { chosen[lane] <= 1 }
+  claim every lane in 0..lanes {
+    in_lane(block, lane)
+      == if chosen[lane] == 1 {
+        flipped(in_lane(old block, lane), bit)
+      } else {
+        in_lane(old block, lane)
+      }
+  }
+
   shift = bit % 64
   edit row = block[bit / 64]
   for lane in 0..lanes { row[lane] ^= u64(chosen[lane]) <<% shift }

@@ -64,8 +64,17 @@ pub fn next_column(column: u64) -> u64 {
 }
 
 // Whether a check covers the code wire with this column. The strict check has no bit in it.
+pub spec fn is_under(column: u64, index: Int, is_strict_check: Bool) -> Bool {
+  if is_strict_check {
+    column != 0 and limbs.limb_parity(column) == 0
+  } else {
+    has_bit(column, index)
+  }
+}
+
 pub inline fn covers(column: u64, index: Size, is_strict_check: Bool) -> Bool {
   require index < 64
+  claim if column != 0 { result == is_under(column, index, is_strict_check) }
 
   if is_strict_check { limbs.limb_parity(column) == 0 } else { (column >> index) & 1 == 1 }
 }

@@ -84,7 +84,11 @@ pub fn mask(width: Size, limb: Size) -> u64 {
   u64.max_value() >> max(64 * (limb + 1) - width, 0)
 }
 
-pub fn get_bit(row: [u64], bit: Size) -> Bool { (row[bit / 64] >> (bit % 64)) & 1 == 1 }
+pub fn get_bit(row: [u64], bit: Size) -> Bool {
+  claim result == is_set(row, bit)
+
+  (row[bit / 64] >> (bit % 64)) & 1 == 1
+}
 
 pub fn flip_bit(edit row: [u64], bit: Size) {
   claim every other: Int {
@@ -105,9 +109,15 @@ pub inline fn limb_parity(limb: u64) -> u32 {
 
 pub fn has_odd_parity(row: [u64], mask: [u64]) -> Bool {
   require row.size == mask.size
+  claim result == is_odd(row, mask)
 
   var parity = u32(0)
-  for limb, covered in mask { parity ^= limb_parity(row[limb] & covered) }
+  for limb in 0..mask.size {
+    invariant parity == covered(row, mask, 64 * limb) % 2
+
+    proof counts_one_limb(row, mask, limb, 64)
+    parity ^= limb_parity(row[limb] & mask[limb])
+  }
 
   parity == 1
 }

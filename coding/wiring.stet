@@ -12,7 +12,7 @@ import ./codebook { GroupBits, GroupWires, group_wires }
 import ./grouping
 import ./hamming
 import ./levels
-import ./limbs { is_row, is_set }
+import ./limbs { is_odd, is_row, is_set, limb_parity }
 
 // The bits of a word that a group carries, and the wires that it carries them on.
 pub data Group { first_bit: Size, bits: GroupBits, first_wire: Size, wires: GroupWires }
@@ -47,6 +47,9 @@ pub type Wiring {
   claim cover_no_others(@checks, @groups)
   claim tell_wires_apart(@checks, @shields, @wires)
   claim is_row(@resting, @wires) and alternates_in_groups(@resting, @groups)
+  claim if @kind is :strict {
+    have_odd_columns(@checks, @shields, @wires) and rests_far_from_dead(@resting, @checks)
+  }
 
 pub spec fn Group.has_data_bit(self, bit: Int) -> Bool { @first_bit <= bit < @first_bit + @bits }
 
@@ -142,6 +145,49 @@ pub spec fn alternates_in_groups(resting: [u64], groups: [Group]) -> Bool {
   }
 }
 
+// This has a bit for each check that covers the wire.
+pub spec fn column_of(checks: [Check], wire: Int) -> u64 {
+  opaque
+
+  claim every k in 0..64 {
+    has_bit(result, k) == (k < checks.size and is_set(checks[k].covers, wire))
+  }
+
+  var column = u64(0)
+  for at in 0..64 {
+    invariant every k in 0..64 {
+      has_bit(column, k) == (k < at and k < checks.size and is_set(checks[k].covers, wire))
+    }
+
+    if at < checks.size and is_set(checks[at].covers, wire) { column |= u64(1) << at }
+  }
+
+  column
+}
+
+// Each wire but a shield is under an odd number of checks.
+pub spec fn have_odd_columns(checks: [Check], shields: [u64], wires: Int) -> Bool {
+  opaque
+
+  every wire in 0..wires {
+    is_set(shields, wire) or limb_parity(column_of(checks, wire)) == 1
+  }
+}
+
+// Every check rests as rest_far_from_dead sets it.
+pub spec fn rests_far_from_dead(resting: [u64], checks: [Check]) -> Bool {
+  opaque
+
+  checks.size >= 3 and every index in 0..checks.size { is_at_rest(resting, checks, index) }
+}
+
+pub spec fn is_at_rest(resting: [u64], checks: [Check], index: Int) -> Bool {
+  if not (checks.size >= 3 and 0 <= index < checks.size) { return false }
+  second = if is_odd(checks[1].covers, checks[1].covers) { 2 } else { 1 }
+  is_set(resting, checks[index].wire - 1) == (index % 2 == 1)
+    and is_odd(resting, checks[index].covers) == (index == 0 or index == second)
+}
+
 pub fn lay_out(sizes: [GroupBits], kind: Kind) -> Wiring {
   require not sizes.is_empty()
   claim result.groups.map(group => group.bits) == sizes and result.data_bits == sizes.sum()
@@ -173,7 +219,14 @@ pub fn lay_out(sizes: [GroupBits], kind: Kind) -> Wiring {
   }
 
   var resting = levels.alternating(wires)
-  if kind is :strict { rest_far_from_dead(edit resting, checks) }
+  if kind is :strict {
+    proof {
+      checks_stand_alone(groups, checks, wires)
+      columns_are_odd(groups, checks, shields, wires)
+    }
+
+    rest_far_from_dead(edit resting, checks)
+  }
 
   Wiring { kind, data_bits, wires, groups, checks, shields, resting }
 }
@@ -189,7 +242,7 @@ fn new_check(
   proved require index < 64, own_wire < wires
   claim never panics
   claim result.wire == own_wire and result.covers.size == limbs.count(wires)
-  claim follows_columns(result, index, groups)
+  claim follows_columns(result, index, is_strict_check, groups)
 
   var covers = List.filled(limbs.count(wires), u64(0)), column = u64(1)
   proof groups_are_in_order(groups)
@@ -199,14 +252,17 @@ fn new_check(
     invariant every other: Int {
       is_set(covers, other)
         == (other == own_wire
-          or (other < wires_before(groups, at) and has_bit(code_column(groups, other), index)))
+          or (other < wires_before(groups, at)
+            and hamming.is_under(code_column(groups, other), index, is_strict_check)))
     }
 
     for wire in group.first_wire..group.first_wire + group.wires {
       invariant column == hamming.column_of(wire - at)
       invariant every other: Int {
         is_set(covers, other)
-          == (other == own_wire or (other < wire and has_bit(code_column(groups, other), index)))
+          == (other == own_wire
+            or (other < wire
+              and hamming.is_under(code_column(groups, other), index, is_strict_check)))
       }
 
       column = hamming.next_column(column)
@@ -257,15 +313,36 @@ fn shield_mask(groups: [Group], checks: [Check], wires: Size) -> List<u64> {
 //   wires.
 // - With every wire high, two shields are wrong and check 1 disagrees.
 fn rest_far_from_dead(edit resting: [u64], checks: [Check]) {
+  proved require checks.size >= 3, stand_alone(checks, resting.size)
+  claim rests_far_from_dead(resting, checks)
+  claim every wire: Int {
+    if is_set(resting, wire) != is_set(old resting, wire) {
+      is_check(checks, wire) or is_check(checks, wire + 1)
+    }
+  }
+
   // Inverting every wire changes a check's outcome just if it covers an odd number of them.
   second = if limbs.has_odd_parity(checks[1].covers, checks[1].covers) { 2 } else { 1 }
   for index, check in checks {
+    invariant every done in 0..index { is_at_rest(resting, checks, done) }
+    invariant every wire: Int {
+      if is_set(resting, wire) != is_set(old resting, wire) {
+        is_check(checks, wire) or is_check(checks, wire + 1)
+      }
+    }
+
+    spec before = resting
     shield = check.wire - 1
     if limbs.get_bit(resting, shield) != (index % 2 == 1) { limbs.flip_bit(edit resting, shield) }
 
     // With every wire low, the marks are on the wires that rest high.
+    spec between = resting
     disagrees = limbs.has_odd_parity(resting, check.covers)
     if disagrees != (index == 0 or index == second) { limbs.flip_bit(edit resting, check.wire) }
+    prove every done in 0..index + 1 { is_at_rest(resting, checks, done) } by {
+      limbs.parity_follows_bit(before, resting, checks[done].covers, check.wire)
+      limbs.parity_follows_bit(between, resting, checks[done].covers, check.wire)
+    }
   }
 }
 
@@ -277,8 +354,16 @@ pub fn Wiring.frame_limbs(self) -> Size { limbs.count(@wires) }
 
 // Returns a bit for each check that covers the wire.
 pub fn column_in(checks: [Check], wire: Size) -> u64 {
+  claim result == column_of(checks, wire) by {
+    limbs.same_bits_are_equal(result, column_of(checks, wire))
+  }
+
   var column = u64(0)
   for index, check in checks {
+    invariant every k in 0..64 {
+      has_bit(column, k) == (k < index and is_set(checks[k].covers, wire))
+    }
+
     if limbs.get_bit(check.covers, wire) { column |= u64(1) << index }
   }
 

@@ -101,47 +101,15 @@ spec fn folded_limbs(block: [Limbs], mask: [u64], lane: Int, count: Int) -> u64 
   folded_limbs(block, mask, lane, count - 1) ^ (block[count - 1][lane] & mask[count - 1])
 }
 
-// A limb without its bits from `count` up.
-spec fn low_bits(limb: u64, count: Int) -> u64 {
-  if 0 <= count < 64 { limb & ((u64(1) << count) - 1) } else { limb }
-}
-
-proof fn parity_adds_up(a: u64, b: u64) {
-  claim limb_parity(a ^ b) == (limb_parity(a) + limb_parity(b)) % 2 by bits
-}
-
-proof fn one_more_bit(limb: u64, count: Int) {
-  require 0 <= count < 64
-  claim limb_parity(low_bits(limb, count + 1))
-    == (limb_parity(low_bits(limb, count)) + Int(has_bit(limb, count))) % 2
-}
-
-spec fn covered(row: [u64], mask: [u64], bits: Int) -> Int {
-  range_list(0, bits).count(bit => is_set(row, bit) and is_set(mask, bit))
-}
-
-proof fn counts_one_limb(row: [u64], mask: [u64], limb: Int, count: Int) {
-  require 0 <= limb < row.size, limb < mask.size, 0 <= count <= 64
-  claim covered(row, mask, 64 * limb + count) % 2
-    == (covered(row, mask, 64 * limb) + limb_parity(low_bits(row[limb] & mask[limb], count))) % 2
-
-  if count > 0 {
-    counts_one_limb(row, mask, limb, count - 1)
-    one_more_bit(row[limb] & mask[limb], count - 1)
-    bit = 64 * limb + count - 1
-    prove has_bit(row[limb] & mask[limb], count - 1) == (is_set(row, bit) and is_set(mask, bit))
-  }
-}
-
 proof fn folding_keeps_parity(block: [Limbs], mask: [u64], lane: Int, count: Int) {
   require 0 <= count <= block.size, mask.size == block.size, 0 <= lane < lanes
   claim limb_parity(folded_limbs(block, mask, lane, count))
-    == covered(in_lane(block, lane), mask, 64 * count) % 2
+    == limbs.covered(in_lane(block, lane), mask, 64 * count) % 2
 
   if count > 0 {
     folding_keeps_parity(block, mask, lane, count - 1)
-    counts_one_limb(in_lane(block, lane), mask, count - 1, 64)
-    parity_adds_up(
+    limbs.counts_one_limb(in_lane(block, lane), mask, count - 1, 64)
+    limbs.parity_adds_up(
       folded_limbs(block, mask, lane, count - 1),
       block[count - 1][lane] & mask[count - 1],
     )

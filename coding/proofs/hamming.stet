@@ -50,3 +50,29 @@ pub proof fn some_check_differs(a: u64, b: u64, checks: Int) {
   first = (a ^ b).trailing_zeros()
   prove first < checks and has_bit(a, first) != has_bit(b, first)
 }
+
+pub proof fn one_bit_is_odd(index: Int) {
+  require 0 <= index < 64
+  claim limbs.limb_parity(u64(1) << index) == 1 by bits
+}
+
+// The column of a code wire on a strict bus, whose last check is at this index.
+pub proof fn strict_column_is_odd(column: u64, last: Int, whole: u64) {
+  require 0 <= last < 64, 1 <= column < 1 << last
+  require every index in 0..64 {
+    has_bit(whole, index) == is_under(column, index, index == last)
+  }
+
+  claim limbs.limb_parity(whole) == 1
+
+  prove not has_bit(column, last)
+
+  if limbs.limb_parity(column) == 0 {
+    limbs.flips_one_bit(column, last)
+    limbs.same_bits_are_equal(whole, column ^ (u64(1) << last))
+    limbs.parity_adds_up(column, u64(1) << last)
+    one_bit_is_odd(last)
+  } else {
+    limbs.same_bits_are_equal(whole, column)
+  }
+}

@@ -128,3 +128,57 @@ pub proof fn same_streams_are_equal(a: [u64], b: [u64], step: Size, rows: Int) {
       and row_at(b, step, at / step)[at % step] == b[at]
   }
 }
+
+// A limb without its bits from `count` up.
+pub spec fn low_bits(limb: u64, count: Int) -> u64 {
+  if 0 <= count < 64 { limb & ((u64(1) << count) - 1) } else { limb }
+}
+
+pub proof fn parity_adds_up(a: u64, b: u64) {
+  claim limb_parity(a ^ b) == (limb_parity(a) + limb_parity(b)) % 2 by bits
+}
+
+proof fn one_more_bit(limb: u64, count: Int) {
+  require 0 <= count < 64
+  claim limb_parity(low_bits(limb, count + 1))
+    == (limb_parity(low_bits(limb, count)) + Int(has_bit(limb, count))) % 2
+}
+
+pub spec fn covered(row: [u64], mask: [u64], bits: Int) -> Int {
+  range_list(0, bits).count(bit => is_set(row, bit) and is_set(mask, bit))
+}
+
+pub proof fn counts_one_limb(row: [u64], mask: [u64], limb: Int, count: Int) {
+  require 0 <= limb < row.size, limb < mask.size, 0 <= count <= 64
+  claim covered(row, mask, 64 * limb + count) % 2
+    == (covered(row, mask, 64 * limb) + limb_parity(low_bits(row[limb] & mask[limb], count))) % 2
+
+  if count > 0 {
+    counts_one_limb(row, mask, limb, count - 1)
+    one_more_bit(row[limb] & mask[limb], count - 1)
+    bit = 64 * limb + count - 1
+    prove has_bit(row[limb] & mask[limb], count - 1) == (is_set(row, bit) and is_set(mask, bit))
+  }
+}
+
+proof fn inverting_counts_the_rest(a: [u64], b: [u64], mask: [u64], bits: Int) {
+  require bits >= 0,
+    every bit in 0..bits {
+      if is_set(mask, bit) { is_set(a, bit) != is_set(b, bit) }
+    }
+
+  claim covered(a, mask, bits) + covered(b, mask, bits) == covered(mask, mask, bits)
+
+  if bits > 0 { inverting_counts_the_rest(a, b, mask, bits - 1) }
+}
+
+// Inverting every bit under a mask changes the parity just if there's an odd number of them.
+pub proof fn parity_of_inverse(a: [u64], b: [u64], mask: [u64]) {
+  require every bit in 0..64 * mask.size {
+    if is_set(mask, bit) { is_set(a, bit) != is_set(b, bit) }
+  }
+
+  claim (is_odd(a, mask) != is_odd(b, mask)) == is_odd(mask, mask)
+
+  inverting_counts_the_rest(a, b, mask, 64 * mask.size)
+}

@@ -35,21 +35,28 @@ spec fn code_column(groups: [Group], wire: Int) -> u64 {
   if 0 <= column <= u64.max_value() { u64(column) } else { 0 }
 }
 
-spec fn follows_columns(check: Check, index: Int, groups: [Group]) -> Bool {
+spec fn follows_columns(check: Check, index: Int, is_strict_check: Bool, groups: [Group]) -> Bool {
   every wire: Int {
-    is_set(check.covers, wire) == (wire == check.wire or has_bit(code_column(groups, wire), index))
+    is_set(check.covers, wire)
+      == (wire == check.wire or hamming.is_under(code_column(groups, wire), index, is_strict_check))
   }
+}
+
+// How many checks these groups have on a plain bus.
+spec fn plain_checks_for(groups: [Group]) -> Int {
+  hamming.fewest_checks(wires_before(groups, groups.size) - groups.size)
 }
 
 spec fn are_checks_for(checks: [Check], groups: [Group], wires: Int) -> Bool {
   span = wires_before(groups, groups.size)
   groups.size >= 1
     and are_in_a_row(groups)
-    and checks.size == hamming.fewest_checks(span - groups.size)
+    and plain_checks_for(groups) <= checks.size <= plain_checks_for(groups) + 1
     and 1 <= checks.size < 64
     and wires == span + 2 * checks.size - 1
     and every index, check in checks {
-      check.wire == span + 2 * index and follows_columns(check, index, groups)
+      check.wire == span + 2 * index
+        and follows_columns(check, index, index == plain_checks_for(groups), groups)
     }
 }
 
@@ -92,7 +99,7 @@ proof fn column_in_group(groups: [Group], at: Int, wire: Int) {
   groups_are_in_order(groups)
 }
 
-// The column of any wire.
+// The column of any wire, except that a code wire's has no bit for the strict check.
 spec fn column(groups: [Group], checks: [Check], wire: Int) -> u64 {
   opaque
 
@@ -106,7 +113,7 @@ spec fn column(groups: [Group], checks: [Check], wire: Int) -> u64 {
 proof fn code_column_fits(groups: [Group], checks: [Check], wires: Int, at: Int, wire: Int) {
   require are_checks_for(checks, groups, wires), 0 <= at < groups.size, groups[at].has_wire(wire)
   claim wire - at + 1 >= 1 and column(groups, checks, wire) == hamming.column_of(wire - at + 1)
-  claim 1 <= column(groups, checks, wire) < 1 << checks.size
+  claim 1 <= column(groups, checks, wire) < 1 << plain_checks_for(groups)
   claim column(groups, checks, wire) == code_column(groups, wire) and not is_check(checks, wire)
 
   comes_before(groups, at, groups.size)
@@ -120,7 +127,16 @@ proof fn checks_spell_column(groups: [Group], checks: [Check], wires: Int, wire:
   claim column(groups, checks, wire) < 1 << checks.size
   claim (column(groups, checks, wire) != 0) == (is_code(groups, wire) or is_check(checks, wire))
   claim every index, check in checks {
-    is_set(check.covers, wire) == has_bit(column(groups, checks, wire), index)
+    is_set(check.covers, wire) == hamming.is_under(
+      column(groups, checks, wire),
+      index,
+      index == plain_checks_for(groups) and is_code(groups, wire),
+    )
+  }
+
+  claim if is_code(groups, wire) { column(groups, checks, wire) < 1 << plain_checks_for(groups) }
+  claim every index, check in checks {
+    if check.wire == wire { column(groups, checks, wire) == u64(1) << index }
   }
 
   if groups.find_where(group => group.has_wire(wire)) is some(at) {
@@ -159,11 +175,16 @@ proof fn some_check_tells(groups: [Group], checks: [Check], wires: Int, wire: In
     columns_differ(groups, checks, wires, min(wire, other), max(wire, other))
   }
 
-  hamming.some_check_differs(
-    column(groups, checks, wire),
-    column(groups, checks, other),
-    checks.size,
-  )
+  // The strict check's own wire is under no other check, and every other guarded wire is.
+  last = plain_checks_for(groups)
+  if last < checks.size and (wire == checks[last].wire or other == checks[last].wire) {
+    rival = if wire == checks[last].wire { other } else { wire }
+    if is_code(groups, rival) {
+      hamming.some_check_differs(column(groups, checks, rival), 0, last)
+    }
+  } else {
+    hamming.some_check_differs(column(groups, checks, wire), column(groups, checks, other), last)
+  }
 }
 
 proof fn columns_tell_wires_apart(groups: [Group], checks: [Check], shields: [u64], wires: Size) {
@@ -179,4 +200,55 @@ proof fn columns_tell_wires_apart(groups: [Group], checks: [Check], shields: [u6
   } by {
     some_check_tells(groups, checks, wires, wire, other)
   }
+}
+
+proof fn column_is_odd(groups: [Group], checks: [Check], wires: Int, wire: Int) {
+  require are_checks_for(checks, groups, wires), checks.size == plain_checks_for(groups) + 1
+  require is_code(groups, wire) or is_check(checks, wire)
+  claim limb_parity(column_of(checks, wire)) == 1
+
+  checks_spell_column(groups, checks, wires, wire)
+  own = column(groups, checks, wire)
+  if is_code(groups, wire) {
+    prove every index in checks.size..64 { not has_bit(own, index) }
+    hamming.strict_column_is_odd(own, checks.size - 1, column_of(checks, wire))
+  } else if checks.find_where(check => check.wire == wire) is some(index) {
+    limbs.flips_one_bit(0, index)
+    limbs.same_bits_are_equal(column_of(checks, wire), u64(1) << index)
+    hamming.one_bit_is_odd(index)
+  }
+}
+
+proof fn columns_are_odd(groups: [Group], checks: [Check], shields: [u64], wires: Size) {
+  require are_checks_for(checks, groups, wires), are_the_other_wires(shields, groups, checks, wires)
+  require checks.size == plain_checks_for(groups) + 1
+  claim have_odd_columns(checks, shields, wires)
+
+  prove every wire in 0..wires {
+    if not is_set(shields, wire) { limb_parity(column_of(checks, wire)) == 1 }
+  } by {
+    column_is_odd(groups, checks, wires, wire)
+  }
+}
+
+// Each check's wire is under that check alone, and the shield before it is under none.
+spec fn stand_alone(checks: [Check], limb_count: Int) -> Bool {
+  every j, own in checks {
+    1 <= own.wire < 64 * limb_count and own.covers.size == limb_count and every i, check in checks {
+      is_set(check.covers, own.wire) == (i == j)
+        and not is_set(check.covers, own.wire - 1)
+        and if i < j { check.wire + 1 < own.wire }
+    }
+  }
+}
+
+proof fn checks_stand_alone(groups: [Group], checks: [Check], wires: Size) {
+  require are_checks_for(checks, groups, wires),
+    every check in checks { check.covers.size == limbs.count(wires) }
+  claim stand_alone(checks, limbs.count(wires))
+  claim every check in checks {
+    not is_code(groups, check.wire) and not is_code(groups, check.wire - 1)
+  }
+
+  groups_are_in_order(groups)
 }
