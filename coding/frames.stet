@@ -1,13 +1,13 @@
 // What it means for a frame to be a word's. The encoder and the mender are both proved against
 // this.
 
-part proofs/frames
+part proofs/frames, proofs/strict
 
 import ./codebook { spells }
 import ./levels { converted }
-import ./limbs { field, flipped, is_odd, is_row, is_set }
+import ./limbs { field, flipped, is_odd, is_row, is_set, limb_parity }
 import ./switching { is_quiet }
-import ./wiring { Wiring, is_check, is_code }
+import ./wiring { Wiring, column_of, is_check, is_code }
 
 // The levels in the frame are those that send the word.
 pub spec fn is_frame_for(wiring: Wiring, frame: [u64], word: [u64]) -> Bool {
@@ -79,6 +79,13 @@ pub spec fn explains_around(
 pub spec fn is_beyond_repair_around(wiring: Wiring, received: [u64], broken: Int) -> Bool {
   is_beyond_repair(wiring, received)
     and (broken == no_wire or is_beyond_repair(wiring, flipped(received, broken)))
+}
+
+// Every wire but this one, which may be no_wire, is at the same level.
+pub spec fn is_flat(wiring: Wiring, frame: [u64], but: Int, is_high: Bool) -> Bool {
+  opaque
+
+  every wire in 0..wiring.wires { wire == but or is_set(frame, wire) == is_high }
 }
 
 // The checks and shields show just what this wrong wire would cause.

@@ -5,7 +5,7 @@
 // both losing one. Neighbors are never marked together, so that never happens.
 
 import ./block { Limbs, in_lane, lanes }
-import ./limbs { is_row, is_set }
+import ./limbs { flipped, is_row, is_set }
 
 const odd_wires: u64 = 0xaaaa_aaaa_aaaa_aaaa
 
@@ -37,6 +37,21 @@ pub proof fn inverts_high_wires(row: [u64], resting: [u64], wires: Size) {
 
   claim is_row(converted(row, resting), wires) == is_row(row, wires)
   claim converted(converted(row, resting), resting) == row
+}
+
+// A wrong level is a wrong mark.
+pub proof fn keeps_wrong_wire(row: [u64], resting: [u64], wires: Size, wire: Int) {
+  require row.size == limbs.count(wires), is_row(resting, wires), wire < wires
+  claim converted(flipped(row, wire), resting) == flipped(converted(row, resting), wire)
+
+  limbs.flips_that_bit(row, wire)
+  limbs.flips_that_bit(converted(row, resting), wire)
+  inverts_high_wires(row, resting, wires)
+  inverts_high_wires(flipped(row, wire), resting, wires)
+  limbs.same_rows_are_equal(
+    converted(flipped(row, wire), resting),
+    flipped(converted(row, resting), wire),
+  )
 }
 
 // Turns a block's marks into levels, or its levels into marks.

@@ -89,11 +89,7 @@ pub proof fn explains_marks(wiring: Wiring, received: [u64], wire: Int, word: [u
     clears_symptoms(wiring, marks, wire)
     limbs.flips_that_bit(received, wire)
     levels.inverts_high_wires(received, wiring.resting, wiring.wires)
-    levels.inverts_high_wires(flipped(received, wire), wiring.resting, wiring.wires)
-    limbs.same_rows_are_equal(
-      converted(flipped(received, wire), wiring.resting),
-      flipped(marks, wire),
-    )
+    levels.keeps_wrong_wire(received, wiring.resting, wiring.wires, wire)
   }
 }
 

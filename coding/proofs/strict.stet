@@ -1,0 +1,273 @@
+// Why a strict bus's frames are four wires from each other, and three from a dead cable.
+
+part of frames
+
+// A shield is under no check. On a strict bus, any other wire is under an odd number.
+pub proof fn weighs_column(wiring: Wiring, wire: Int) {
+  require wiring.kind is :strict, no_wire <= wire < wiring.wires
+  claim if wire == no_wire or is_set(wiring.shields, wire) {
+    column_of(wiring.checks, wire) == 0
+  } else {
+    limb_parity(column_of(wiring.checks, wire)) == 1
+  }
+
+  if wire == no_wire or is_set(wiring.shields, wire) {
+    prove every check in wiring.checks { not is_set(check.covers, wire) }
+    limbs.same_bits_are_equal(column_of(wiring.checks, wire), 0)
+  }
+}
+
+pub proof fn flips_symptoms(wiring: Wiring, marks: [u64], wire: Int) {
+  require marks.size == wiring.frame_limbs(), no_wire <= wire < wiring.wires
+  claim every other in 0..wiring.wires {
+    is_set(flipped(marks, wire), other) == (is_set(marks, other) != (other == wire))
+  }
+
+  claim every check in wiring.checks {
+    is_odd(flipped(marks, wire), check.covers)
+      == (is_odd(marks, check.covers) != is_set(check.covers, wire))
+  } by {
+    limbs.flips_that_bit(marks, wire)
+    limbs.parity_follows_bit(marks, flipped(marks, wire), check.covers, wire)
+  }
+
+  limbs.flips_that_bit(marks, wire)
+}
+
+// If inverting a wire leaves symptoms that point to another, the first symptoms were of two wires.
+pub proof fn two_wires_never_look_like_one(wiring: Wiring, marks: [u64], a: Int, b: Int, c: Int) {
+  require wiring.kind is :strict, marks.size == wiring.frame_limbs(), 0 <= b < wiring.wires
+  require points_to(wiring, marks, a), points_to(wiring, flipped(marks, b), c)
+  claim a == b or c == b
+
+  flips_symptoms(wiring, marks, b)
+  if a == no_wire {
+    prove points_to(wiring, flipped(marks, b), b)
+    points_to_one_wire(wiring, flipped(marks, b), b, c)
+  } else if c == no_wire {
+    prove points_to(wiring, marks, b)
+    points_to_one_wire(wiring, marks, a, b)
+  } else if a != b and c != b {
+    prove not is_set(wiring.shields, b)
+
+    // The three columns would cancel out, but an odd number of them are odd.
+    first = column_of(wiring.checks, a)
+    second = column_of(wiring.checks, b)
+    prove every check in wiring.checks {
+      is_set(check.covers, c) == (is_set(check.covers, a) != is_set(check.covers, b))
+    }
+
+    limbs.same_bits_are_equal(column_of(wiring.checks, c), first ^ second)
+    limbs.parity_adds_up(first, second)
+    prove is_set(wiring.shields, a) == is_set(wiring.shields, c)
+    prove if is_set(wiring.shields, a) { a == c }
+    weighs_column(wiring, a)
+    weighs_column(wiring, b)
+    weighs_column(wiring, c)
+  }
+}
+
+// The same, for what's received.
+pub proof fn explanations_meet(
+  wiring: Wiring,
+  received: [u64],
+  broken: Int,
+  wire: Int,
+  word: [u64],
+  other_wire: Int,
+  other_word: [u64],
+) {
+  require wiring.kind is :strict, is_row(received, wiring.wires), 0 <= broken < wiring.wires
+  require explains(wiring, received, wire, word)
+  require explains(wiring, flipped(received, broken), other_wire, other_word)
+  claim wire == broken or other_wire == broken
+
+  limbs.stays_a_row(received, wiring.wires, broken)
+  explains_marks(wiring, received, wire, word)
+  explains_marks(wiring, flipped(received, broken), other_wire, other_word)
+  levels.keeps_wrong_wire(received, wiring.resting, wiring.wires, broken)
+  two_wires_never_look_like_one(
+    wiring,
+    converted(received, wiring.resting),
+    wire,
+    broken,
+    other_wire,
+  )
+}
+
+// Leaving out one wire, nothing that can be received is within one wire of two words' frames.
+pub proof fn has_one_explanation_around(
+  wiring: Wiring,
+  received: [u64],
+  broken: Int,
+  wire: Int,
+  word: [u64],
+  other_wire: Int,
+  other_word: [u64],
+) {
+  require wiring.kind is :strict, is_row(received, wiring.wires), 0 <= broken < wiring.wires
+  require explains_around(wiring, received, broken, wire, word)
+  require explains_around(wiring, received, broken, other_wire, other_word)
+  claim wire == other_wire and word == other_word
+
+  limbs.stays_a_row(received, wiring.wires, broken)
+  if explains(wiring, received, wire, word) {
+    if explains(wiring, received, other_wire, other_word) {
+      has_one_explanation(wiring, received, wire, word, other_wire, other_word)
+    } else {
+      explanations_meet(wiring, received, broken, wire, word, other_wire, other_word)
+    }
+  } else if explains(wiring, received, other_wire, other_word) {
+    explanations_meet(wiring, received, broken, other_wire, other_word, wire, word)
+  } else {
+    has_one_explanation(wiring, flipped(received, broken), wire, word, other_wire, other_word)
+  }
+}
+
+pub proof fn two_wires_are_beyond_repair(wiring: Wiring, sent: [u64], word: [u64], a: Int, b: Int) {
+  require wiring.kind is :strict, is_frame_for(wiring, sent, word)
+  require 0 <= a < wiring.wires, 0 <= b < wiring.wires, a != b
+  claim is_beyond_repair(wiring, flipped(flipped(sent, a), b))
+
+  once = flipped(sent, a)
+  twice = flipped(once, b)
+  limbs.stays_a_row(sent, wiring.wires, a)
+  limbs.flips_back(sent, a)
+  limbs.flips_back(once, b)
+  prove explains(wiring, once, a, word)
+  prove every wire in no_wire..wiring.wires {
+    every rival: List<u64> { not explains(wiring, twice, wire, rival) }
+  } by {
+    if explains(wiring, twice, wire, rival) {
+      explanations_meet(wiring, once, b, a, word, wire, rival)
+      prove explains(wiring, once, no_wire, rival)
+      has_one_explanation(wiring, once, a, word, no_wire, rival)
+    }
+  }
+}
+
+// The first three checks have shields before them, of which just the second rests high.
+proof fn has_three_shields(wiring: Wiring) {
+  require wiring.kind is :strict
+  claim wiring.checks.size >= 3 and every index in 0..3 {
+    shield = wiring.checks[index].wire - 1
+    is_set(wiring.shields, shield)
+      and is_set(wiring.resting, shield) == (index == 1)
+      and every check in wiring.checks { not is_set(check.covers, shield) }
+  }
+
+  claim 0 < wiring.checks[0].wire < wiring.checks[1].wire < wiring.checks[2].wire < wiring.wires
+
+  prove any group in wiring.groups { group.has_data_bit(0) }
+}
+
+// With every wire low, just two checks disagree, and no wire is under just two.
+proof fn no_wire_explains_low_checks(wiring: Wiring, wire: Int) {
+  require wiring.kind is :strict, no_wire <= wire < wiring.wires
+  claim any check in wiring.checks {
+    is_set(check.covers, wire) != is_odd(wiring.resting, check.covers)
+  }
+
+  weighs_column(wiring, wire)
+  if every check in wiring.checks {
+    is_set(check.covers, wire) == is_odd(wiring.resting, check.covers)
+  } {
+    prove wiring.checks.size >= 3
+    two: u64 = if is_odd(wiring.checks[1].covers, wiring.checks[1].covers) { 0b101 } else { 0b011 }
+    limbs.same_bits_are_equal(column_of(wiring.checks, wire), two)
+  }
+}
+
+proof fn low_cable_points_nowhere(wiring: Wiring, marks: [u64], but: Int, wire: Int) {
+  require wiring.kind is :strict, no_wire <= but < wiring.wires
+  require every other: Int {
+    other == but or is_set(marks, other) == is_set(wiring.resting, other)
+  }
+
+  claim not points_to(wiring, marks, wire)
+
+  if points_to(wiring, marks, wire) {
+    has_three_shields(wiring)
+    shield = wiring.checks[1].wire - 1
+    prove but == shield or wire == shield
+
+    // One of the two is spent on that shield, and the other can't account for the checks.
+    other = if wire != shield {
+      wire
+    } else if is_set(marks, but) != is_set(wiring.resting, but) {
+      but
+    } else {
+      no_wire
+    }
+
+    prove every check in wiring.checks {
+      is_set(check.covers, other) == is_odd(wiring.resting, check.covers)
+    } by {
+      limbs.parity_follows_bit(marks, wiring.resting, check.covers, but)
+      prove not is_set(check.covers, no_wire) and not is_set(check.covers, shield)
+    }
+
+    no_wire_explains_low_checks(wiring, other)
+  }
+}
+
+proof fn high_cable_points_nowhere(wiring: Wiring, marks: [u64], but: Int, wire: Int) {
+  require wiring.kind is :strict
+  require every other in 0..wiring.wires {
+    other == but or is_set(marks, other) != is_set(wiring.resting, other)
+  }
+
+  claim not points_to(wiring, marks, wire)
+
+  if points_to(wiring, marks, wire) {
+    has_three_shields(wiring)
+
+    // Both are spent on the two shields that rest low, and check 1 still disagrees.
+    first = wiring.checks[0].wire - 1
+    third = wiring.checks[2].wire - 1
+    prove (but == first and wire == third) or (but == third and wire == first)
+    covers = wiring.checks[1].covers
+    prove every other: Int {
+      if is_set(covers, other) { 0 <= other < wiring.wires and other != but }
+    }
+
+    limbs.parity_of_inverse(marks, wiring.resting, covers)
+    prove is_odd(marks, covers)
+  }
+}
+
+// No single wrong wire explains a dead cable, or a frame that's one wire from dead.
+pub proof fn flat_is_beyond_repair(wiring: Wiring, frame: [u64], but: Int, is_high: Bool) {
+  require wiring.kind is :strict, is_row(frame, wiring.wires), no_wire <= but < wiring.wires
+  require is_flat(wiring, frame, but, is_high)
+  claim is_beyond_repair(wiring, frame)
+
+  marks = converted(frame, wiring.resting)
+  levels.inverts_high_wires(frame, wiring.resting, wiring.wires)
+  prove every wire in no_wire..wiring.wires {
+    every word: List<u64> { not explains(wiring, frame, wire, word) }
+  } by {
+    explains_marks(wiring, frame, wire, word)
+    if is_high {
+      high_cable_points_nowhere(wiring, marks, but, wire)
+    } else {
+      low_cable_points_nowhere(wiring, marks, but, wire)
+    }
+  }
+}
+
+pub proof fn flat_is_beyond_repair_around(
+  wiring: Wiring,
+  frame: [u64],
+  broken: Int,
+  is_high: Bool,
+) {
+  require wiring.kind is :strict, is_row(frame, wiring.wires), no_wire <= broken < wiring.wires
+  require is_flat(wiring, frame, broken, is_high)
+  claim is_beyond_repair_around(wiring, frame, broken)
+
+  flat_is_beyond_repair(wiring, frame, broken, is_high)
+  limbs.stays_a_row(frame, wiring.wires, broken)
+  limbs.flips_that_bit(frame, broken)
+  flat_is_beyond_repair(wiring, flipped(frame, broken), broken, is_high)
+}
