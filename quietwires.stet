@@ -8,9 +8,9 @@
 pub module
 
 import ./coding/codebook
-import ./coding/dead
+import ./coding/dead { is_dead, is_dead_at }
 import ./coding/encoder
-import ./coding/frames { explains, is_beyond_repair, no_wire }
+import ./coding/frames { explains, explains_around, is_beyond_repair_around, no_wire }
 import ./coding/grouping { can_plan, fits, max_data_bits, wires_for }
 import ./coding/limbs { flipped, has_rows, row_at }
 import ./coding/mender { rise_below, wire_for }
@@ -197,6 +197,13 @@ DeadFrame is Shown {
   fn text(self) -> Text { "frame {@frame} is dead: every wire is {@level.name}" }
 }
 
+// This is the stream's first frame that has two or more wrong wires besides the broken one.
+pub spec fn Bus.is_first_lost(self, frames: [u64], broken: Int, frame: Size) -> Bool {
+  frame < frames.size / @wiring.frame_limbs() and every i in 0..frame + 1 {
+    is_beyond_repair_around(@wiring, @frame_at(frames, i), broken) == (i == frame)
+  }
+}
+
 // Returns the word for each frame, correcting up to one wrong wire in each. A frame with more is
 // either refused or, if it's within one wire of another word's frame, taken for that word. On a
 // strict bus, that takes at least three.
@@ -218,11 +225,15 @@ pub fn Bus.mend(self, frames: [u64]) -> Mended fails BadStream | BeyondRepair | 
       }
   }
 
-  // A refusal names the first frame that no single wrong wire explains.
+  // A refusal names the first frame that no single wrong wire explains, and says if it's dead.
   claim if fails BeyondRepair { frame } {
-    frame < count and every i in 0..frame + 1 {
-      is_beyond_repair(@wiring, @frame_at(frames, i)) == (i == frame)
-    }
+    @is_first_lost(frames, no_wire, frame)
+      and not is_dead(@wiring, @frame_at(frames, frame), no_wire)
+  }
+
+  claim if fails DeadFrame { frame, level } {
+    @is_first_lost(frames, no_wire, frame)
+      and is_dead_at(@wiring, @frame_at(frames, frame), no_wire, level)
   }
 
   claim terminates
@@ -233,9 +244,16 @@ pub fn Bus.mend(self, frames: [u64]) -> Mended fails BadStream | BeyondRepair | 
 
 fn Bus.stop_at_lost(self, take salvaged: Salvaged, frames: [u64], broken: Int) -> Mended
     fails BeyondRepair | DeadFrame {
+  spec count = frames.size / @wiring.frame_limbs()
+  proved require salvaged.accounts_for(@wiring, frames, broken, count)
+  claim if fails BeyondRepair { frame } | DeadFrame { frame, .. } {
+    @is_first_lost(frames, broken, frame)
+  }
+
+  proof mender.loses_just_those_beyond_repair(salvaged, @wiring, frames, broken, count)
   Salvaged { words, repairs, lost, dead: _ } = take salvaged
   if lost.first() is some(frame) {
-    level = dead.level(@wiring, frames, frame, broken) else fail BeyondRepair { frame }
+    level = dead.level_of(@wiring, frames, frame, broken) else fail BeyondRepair { frame }
     fail DeadFrame { frame, level }
   }
 
@@ -249,6 +267,7 @@ pub fn Bus.mend_lossy(self, frames: [u64]) -> Salvaged fails BadStream {
   claim if succeeds {
     has_rows(result.words, @wiring.data_bits, count)
       and result.accounts_for(@wiring, frames, no_wire, count)
+      and result.names_the_dead(@wiring, frames, no_wire, count)
   }
 
   claim terminates
@@ -273,12 +292,69 @@ BadWire is Shown {
 // It still corrects one other wrong wire in each frame. Two others may be taken for another word.
 pub fn Bus.mend_around(self, frames: [u64], broken_wire: Int) -> Mended
     fails BadWire | BadStream | BeyondRepair | DeadFrame {
+  spec count = frames.size / @wiring.frame_limbs()
+  spec is_strict = @wiring.kind is :strict
+  spec has_wire = 0 <= broken_wire < @wiring.wires
+
+  // The kind of bus is judged first, then the wire, and then the stream.
+  claim (fails BadWire.not_strict) == not is_strict
+  claim (fails BadWire.no_such_wire(_)) == (is_strict and not has_wire)
+  claim if fails BadWire.no_such_wire(wire) { wire == broken_wire }
+  claim (fails BadStream) == (is_strict and has_wire and not has_rows(frames, @wiring.wires, count))
+
+  // Each frame is its word's, but for the broken wire and the one that a repair names.
+  claim if succeeds {
+    has_rows(result.words, @wiring.data_bits, count)
+      and rise_below(result.repairs.map(repair => repair.frame), count)
+      and every i in 0..count {
+        explains_around(
+          @wiring,
+          @frame_at(frames, i),
+          broken_wire,
+          wire_for(result.repairs, i),
+          @word_at(result.words, i),
+        )
+      }
+  }
+
+  claim if fails BeyondRepair { frame } {
+    @is_first_lost(frames, broken_wire, frame)
+      and not is_dead(@wiring, @frame_at(frames, frame), broken_wire)
+  }
+
+  claim if fails DeadFrame { frame, level } {
+    @is_first_lost(frames, broken_wire, frame)
+      and is_dead_at(@wiring, @frame_at(frames, frame), broken_wire, level)
+  }
+
+  claim terminates
+  claim never panics
+
   @stop_at_lost(@mend_lossy_around(frames, broken_wire), frames, broken_wire)
 }
 
 // Like mend_around, but lists the frames that are beyond repair, and carries on past them.
 pub fn Bus.mend_lossy_around(self, frames: [u64], broken_wire: Int) -> Salvaged
     fails BadWire | BadStream {
+  spec count = frames.size / @wiring.frame_limbs()
+  spec is_strict = @wiring.kind is :strict
+  spec has_wire = 0 <= broken_wire < @wiring.wires
+
+  // The kind of bus is judged first, then the wire, and then the stream.
+  claim (fails BadWire.not_strict) == not is_strict
+  claim (fails BadWire.no_such_wire(_)) == (is_strict and not has_wire)
+  claim if fails BadWire.no_such_wire(wire) { wire == broken_wire }
+  claim (fails BadStream) == (is_strict and has_wire and not has_rows(frames, @wiring.wires, count))
+
+  claim if succeeds {
+    has_rows(result.words, @wiring.data_bits, count)
+      and result.accounts_for(@wiring, frames, broken_wire, count)
+      and result.names_the_dead(@wiring, frames, broken_wire, count)
+  }
+
+  claim terminates
+  claim never panics
+
   if @wiring.kind is :plain { fail :not_strict }
   if not (0 <= broken_wire < @wiring.wires) { fail :no_such_wire(broken_wire) }
   mender.mend(@wiring, frames, broken_wire)

@@ -1,24 +1,51 @@
 // Tells when a frame that a strict bus has lost came from a dead cable.
 
-import ./limbs
+part proofs/dead
+
+import ./frames { is_flat }
+import ./limbs { is_set, row_at }
 import ./wiring { Wiring }
 
 pub type Level = low | high
 
+// A strict bus has every wire but the broken one at this level. A plain bus is never dead.
+pub spec fn is_dead_at(wiring: Wiring, frame: [u64], broken: Int, level: Level) -> Bool {
+  wiring.kind is :strict and is_flat(wiring, frame, broken, level is :high)
+}
+
+pub spec fn is_dead(wiring: Wiring, frame: [u64], broken: Int) -> Bool {
+  is_dead_at(wiring, frame, broken, :low) or is_dead_at(wiring, frame, broken, :high)
+}
+
 // If the frame at this index is dead, returns the level of every wire but the broken one, which may
 // be no_wire.
-pub fn level(wiring: Wiring, frames: [u64], index: Size, broken: Int) -> Level? {
+pub fn level_of(wiring: Wiring, stream: [u64], index: Size, broken: Int) -> Level? {
+  proved require (index + 1) * wiring.frame_limbs() <= stream.size
+
+  spec frame = row_at(stream, wiring.frame_limbs(), index)
+  claim (result == some(Level.low)) == is_dead_at(wiring, frame, broken, :low)
+  claim (result == some(Level.high)) == is_dead_at(wiring, frame, broken, :high)
+  claim never panics
+
   if wiring.kind is :plain { return none }
 
   step = wiring.frame_limbs()
-  var lows = u64(0), highs = u64(0)
-  for limb, levels in frames[index * step..(index + 1) * step] {
+  var has_low = false, has_high = false
+  for limb, levels in stream[index * step..(index + 1) * step] {
+    invariant has_low == shows(wiring, frame, broken, false, limb)
+    invariant has_high == shows(wiring, frame, broken, true, limb)
+    invariant not (has_low and has_high)
+
     var watched = limbs.mask(wiring.wires, limb)
     if 64 * limb <= broken < 64 * limb + 64 { watched &= ~(u64(1) << (broken % 64)) }
-    lows |= watched & ~levels
-    highs |= watched & levels
-    if lows != 0 and highs != 0 { return none }
+    proof watches_limb(wiring, frame, broken, limb, levels, watched)
+    has_low = has_low or watched & ~levels != 0
+    has_high = has_high or watched & levels != 0
+    if has_low and has_high { return none }
   }
 
-  if highs == 0 { :low } else { :high }
+  proof shows_a_level(wiring, frame, broken)
+  prove has_low == not is_flat(wiring, frame, broken, true)
+  prove has_high == not is_flat(wiring, frame, broken, false)
+  if has_high { :high } else { :low }
 }

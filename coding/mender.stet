@@ -1,18 +1,18 @@
 // Turns frames back into words, and corrects one wrong wire in each. On a strict bus, it can also
 // ignore a wire that's known to be broken. Wherever it takes one, no_wire means that none is.
 
-part proofs/mender
+part proofs/mender, proofs/broken
 
 import ./block { Fields, Limbs, adds_field, in_lane, lanes }
 import ./codebook { GroupBits, is_spaced, spells, value_of }
-import ./dead
+import ./dead { is_dead }
 import ./frames {
   explains, explains_around, explains_marks, is_beyond_repair, is_beyond_repair_around, no_wire,
   points_to, points_to_one_wire, spells_word,
 }
 import ./levels { converted }
 import ./limbs { BadStream, field, flipped, has_rows, is_odd, is_row, is_set, limb_parity, row_at }
-import ./wiring { Wiring, column_in }
+import ./wiring { Wiring, column_in, column_of }
 
 pub data Repair { frame: Size, wire: Size }
 
@@ -79,7 +79,7 @@ pub spec fn is_verdict(
   }
 }
 
-spec fn can_ignore(wiring: Wiring, broken: Int) -> Bool {
+pub spec fn can_ignore(wiring: Wiring, broken: Int) -> Bool {
   broken == no_wire or (wiring.kind is :strict and 0 <= broken < wiring.wires)
 }
 
@@ -108,12 +108,29 @@ pub spec fn Salvaged.accounts_for(
     }
 }
 
+// Just the dead frames are listed as dead, once each and in order, and they're all lost.
+pub spec fn Salvaged.names_the_dead(
+  self,
+  wiring: Wiring,
+  frames: [u64],
+  broken: Int,
+  count: Int,
+) -> Bool {
+  opaque
+
+  rise_below(@dead, count) and every index in 0..count {
+    is_listed(@dead, index) == is_dead(wiring, row_at(frames, wiring.frame_limbs(), index), broken)
+      and if is_listed(@dead, index) { is_listed(@lost, index) }
+  }
+}
+
 pub simd fn mend(wiring: Wiring, frames: [u64], broken: Int) -> Salvaged fails BadStream {
   proved require can_ignore(wiring, broken)
 
   spec rows = frames.size / wiring.frame_limbs()
   claim succeeds == has_rows(frames, wiring.wires, rows)
   claim if succeeds { result.accounts_for(wiring, frames, broken, rows) }
+  claim if succeeds { result.names_the_dead(wiring, frames, broken, rows) }
   claim never panics
   claim terminates
 
@@ -128,7 +145,7 @@ pub simd fn mend(wiring: Wiring, frames: [u64], broken: Int) -> Salvaged fails B
     invariant marks.size == step and data.size == wiring.word_limbs()
 
     // Every frame before this block has its verdict.
-    invariant out.accounts_for(wiring, frames, broken, first)
+    invariant out.accounts_for(wiring, frames, broken, first) and out.dead.is_empty()
 
     used = min(lanes, count - first)
     block.load(edit marks, frames[first * step..(first + used) * step], used)
@@ -155,11 +172,36 @@ pub simd fn mend(wiring: Wiring, frames: [u64], broken: Int) -> Salvaged fails B
     )
   }
 
-  if wiring.kind is :strict {
-    out.dead = out.lost.filter(frame => dead.level(wiring, frames, frame, broken) is not none)
-  }
+  spec mended = out
+  if wiring.kind is :strict { out.dead = dead_among(wiring, frames, broken, out.lost) }
+  proof dead_frames_are_lost(wiring, frames, broken, mended, out, count)
 
   out
+}
+
+fn dead_among(wiring: Wiring, frames: [u64], broken: Int, lost: [Size]) -> List<Size> {
+  spec count = frames.size / wiring.frame_limbs()
+  proved require rise_below(lost, count)
+  claim are_dead_among(result, wiring, frames, broken, lost, count)
+  claim never panics
+
+  var found = List<Size>()
+  for at, frame in lost {
+    invariant found.size <= at
+    invariant are_dead_among(
+      found,
+      wiring,
+      frames,
+      broken,
+      lost,
+      if at < lost.size { lost[at] } else { count },
+    )
+
+    prove frame < count
+    if dead.level_of(wiring, frames, frame, broken) is not none { found.push(frame) }
+  }
+
+  found
 }
 
 // Works out each lane's word from its levels. That leaves its marks in place of them.
@@ -191,8 +233,14 @@ inline fn mend_block(
   }
 
   levels.convert(edit marks, wiring.resting)
+  spec received = marks
   var syndromes = find_syndromes(wiring, marks)
   if broken != no_wire { restore(wiring, broken, edit marks, edit syndromes) }
+  spec restored = marks
+  prove every lane in 0..lanes {
+    is_syndrome(wiring, in_lane(restored, lane), syndromes[lane], wiring.checks.size)
+      and is_restored(wiring, in_lane(received, lane), in_lane(restored, lane), broken)
+  }
 
   symptoms = Symptoms { syndromes, marked_shields: find_marked_shields(wiring, marks) }
   Findings { suspects, unexplained } = repair(wiring, symptoms, edit marks, used, edit wrong_wires)
@@ -202,19 +250,22 @@ inline fn mend_block(
   repaired = suspects & ~lost
   prove every lane in 0..used {
     if has_bit(lost, lane) {
-      is_beyond_repair(wiring, in_lane(old marks, lane))
+      is_beyond_repair_around(wiring, in_lane(old marks, lane), broken)
     } else {
-      explains(
+      explains_around(
         wiring,
         in_lane(old marks, lane),
+        broken,
         named_wire(suspects, wrong_wires, lane),
         in_lane(data, lane),
       )
     }
   } by {
-    reaches_verdict(
+    reaches_verdict_around(
       wiring,
       in_lane(old marks, lane),
+      broken,
+      in_lane(restored, lane),
       in_lane(marks, lane),
       in_lane(data, lane),
       has_bit(unexplained, lane),
@@ -274,16 +325,48 @@ inline fn list_lost(lost: u64, first: Size, edit frames: List<Size>) {
 
 // Puts the broken wire right in each lane that has at most one other wrong wire.
 inline fn restore(wiring: Wiring, broken: Size, edit marks: [Limbs], edit syndromes: Limbs) {
+  proved require wiring.kind is :strict, broken < wiring.wires, marks.size == wiring.frame_limbs()
+  proved require every lane in 0..lanes {
+    is_syndrome(wiring, in_lane(marks, lane), syndromes[lane], wiring.checks.size)
+  }
+
+  claim every lane in 0..lanes {
+    is_syndrome(wiring, in_lane(marks, lane), syndromes[lane], wiring.checks.size)
+      and is_restored(wiring, in_lane(old marks, lane), in_lane(marks, lane), broken)
+  } by {
+    restores_wire(
+      wiring,
+      in_lane(old marks, lane),
+      in_lane(marks, lane),
+      broken,
+      (old syndromes)[lane],
+      syndromes[lane],
+    )
+  }
+
   column = column_in(wiring.checks, broken)
   var wrong: Fields = [0; lanes]
   if column == 0 {
     // No check covers a shield, which is wrong just if it's marked.
     block.read_field(marks, broken, 1, edit wrong)
+    prove every lane in 0..lanes { wrong[lane] == Int(is_set(in_lane(marks, lane), broken)) } by {
+      limbs.field_fits(in_lane(marks, lane), broken, 1)
+      prove has_bit(wrong[lane], 0) == is_set(in_lane(marks, lane), broken)
+    }
   } else {
     for lane in 0..lanes {
+      invariant every k in lane..lanes { syndromes[k] == (old syndromes)[k] }
+      invariant every k in 0..lane {
+        if is_to_blame(column, (old syndromes)[k]) {
+          wrong[k] == 1 and syndromes[k] == (old syndromes)[k] ^ column
+        } else {
+          wrong[k] == 0 and syndromes[k] == (old syndromes)[k]
+        }
+      }
+
       is_wrong = is_to_blame(column, syndromes[lane])
       wrong[lane] = if is_wrong { 1 } else { 0 }
-      syndromes[lane] ^= if is_wrong { column } else { 0 }
+      if is_wrong { syndromes[lane] ^= column }
     }
   }
 
@@ -426,8 +509,7 @@ inline fn wrong_wire(wiring: Wiring, marks: [Limbs], lane: Size, symptoms: Sympt
       == if syndrome == 0 {
         is_only_marked_shield(wiring, row, wire)
       } else {
-        symptoms.marked_shields[lane] == 0
-          and has_column(wiring, wire, syndrome, wiring.checks.size)
+        symptoms.marked_shields[lane] == 0 and has_column(wiring, wire, syndrome, 0)
       }
   } by {
     reads_symptoms(wiring, row, syndrome, wire)
@@ -437,14 +519,19 @@ inline fn wrong_wire(wiring: Wiring, marks: [Limbs], lane: Size, symptoms: Sympt
   if symptoms.marked_shields[lane] != 0 { return none }
 
   // Two wrong wires on a strict bus match no column, so there's no need to search the whole cable.
-  if wiring.kind is :strict and limb_parity(syndrome) == 0 { return none }
+  if wiring.kind is :strict and limb_parity(syndrome) == 0 {
+    prove every wire in 0..wiring.wires { not points_to(wiring, row, wire) } by {
+      syndrome_is_column(wiring, row, syndrome, wire)
+      frames.weighs_column(wiring, wire)
+    }
+
+    return none
+  }
 
   // The wire is under each check that disagrees, and under none of the others. Columns rise along
   // the cable, so the last checks rule out most limbs soonest.
   for limb in 0..marks.size {
-    invariant every wire in 0..64 * limb {
-      not has_column(wiring, wire, syndrome, wiring.checks.size)
-    }
+    invariant every wire in 0..64 * limb { not has_column(wiring, wire, syndrome, 0) }
 
     var matching = u64.max_value()
     for index, check in reverse wiring.checks {
@@ -452,7 +539,10 @@ inline fn wrong_wire(wiring: Wiring, marks: [Limbs], lane: Size, symptoms: Sympt
 
       proof narrows_matches(wiring, limb, syndrome, index, matching)
       matching &= check.covers[limb] ^ (((syndrome >> index) & 1) -% 1)
-      if matching == 0 { break }
+      if matching == 0 {
+        proof rules_out_limb(wiring, limb, syndrome, index)
+        break
+      }
     }
 
     proof finds_match(wiring, row, limb, syndrome, matching)

@@ -1,0 +1,255 @@
+// Why the mender loses nothing to a broken wire, and finds every dead frame.
+
+part of mender
+
+// The broken wire has been inverted or left, and at its other level no other wire would explain the
+// symptoms.
+spec fn is_restored(wiring: Wiring, before: [u64], after: [u64], broken: Int) -> Bool {
+  opaque
+
+  if broken == no_wire { return after == before }
+  (after == before or after == flipped(before, broken)) and every wire in no_wire..wiring.wires {
+    wire == broken or not points_to(wiring, flipped(after, broken), wire)
+  }
+}
+
+proof fn syndrome_is_column(wiring: Wiring, marks: [u64], syndrome: u64, wire: Int) {
+  require is_syndrome(wiring, marks, syndrome, wiring.checks.size)
+  claim if points_to(wiring, marks, wire) { syndrome == column_of(wiring.checks, wire) }
+
+  if points_to(wiring, marks, wire) {
+    limbs.same_bits_are_equal(syndrome, column_of(wiring.checks, wire))
+  }
+}
+
+proof fn flips_syndrome(wiring: Wiring, marks: [u64], syndrome: u64, wire: Size) {
+  require marks.size == wiring.frame_limbs(), wire < wiring.wires
+  require is_syndrome(wiring, marks, syndrome, wiring.checks.size)
+  claim is_syndrome(
+    wiring,
+    flipped(marks, wire),
+    syndrome ^ column_of(wiring.checks, wire),
+    wiring.checks.size,
+  )
+
+  frames.flips_symptoms(wiring, marks, wire)
+}
+
+// Once the broken wire is clear of blame, inverting it leaves symptoms that point to no other.
+proof fn clears_of_blame(wiring: Wiring, marks: [u64], broken: Size, syndrome: u64, wire: Int) {
+  require wiring.kind is :strict, marks.size == wiring.frame_limbs(), broken < wiring.wires
+  require is_syndrome(wiring, marks, syndrome, wiring.checks.size), wire != broken
+
+  spec column = column_of(wiring.checks, broken)
+
+  require if column == 0 { not is_set(marks, broken) } else { not is_to_blame(column, syndrome) }
+
+  claim not points_to(wiring, flipped(marks, broken), wire)
+
+  if points_to(wiring, flipped(marks, broken), wire) {
+    frames.weighs_column(wiring, broken)
+    frames.weighs_column(wiring, wire)
+    frames.flips_symptoms(wiring, marks, broken)
+    prove not is_set(wiring.shields, broken)
+    flips_syndrome(wiring, marks, syndrome, broken)
+    syndrome_is_column(wiring, flipped(marks, broken), syndrome ^ column, wire)
+    limbs.parity_adds_up(syndrome, column)
+    prove syndrome == 0
+    prove any check in wiring.checks { is_set(check.covers, broken) != is_set(check.covers, wire) }
+  }
+}
+
+proof fn blame_is_spent(column: u64, syndrome: u64) {
+  require limb_parity(column) == 1, is_to_blame(column, syndrome)
+  claim not is_to_blame(column, syndrome ^ column) by bits
+}
+
+proof fn restores_wire(
+  wiring: Wiring,
+  before: [u64],
+  after: [u64],
+  broken: Size,
+  earlier: u64,
+  syndrome: u64,
+) {
+  require wiring.kind is :strict, before.size == wiring.frame_limbs(), broken < wiring.wires
+  require is_syndrome(wiring, before, earlier, wiring.checks.size)
+
+  spec column = column_of(wiring.checks, broken)
+  spec is_wrong = if column == 0 { is_set(before, broken) } else { is_to_blame(column, earlier) }
+
+  require if is_wrong {
+    after == flipped(before, broken) and syndrome == earlier ^ column
+  } else {
+    after == before and syndrome == earlier
+  }
+
+  claim is_syndrome(wiring, after, syndrome, wiring.checks.size)
+  claim is_restored(wiring, before, after, broken)
+
+  flips_syndrome(wiring, before, earlier, broken)
+  frames.flips_symptoms(wiring, before, broken)
+  frames.weighs_column(wiring, broken)
+  limbs.parity_adds_up(earlier, column)
+  if column != 0 and is_wrong { blame_is_spent(column, earlier) }
+  prove if column == 0 { not is_set(after, broken) } else { not is_to_blame(column, syndrome) }
+  prove every wire in no_wire..wiring.wires {
+    if wire != broken { not points_to(wiring, flipped(after, broken), wire) }
+  } by {
+    clears_of_blame(wiring, after, broken, syndrome, wire)
+  }
+}
+
+// The verdict on the frame with its broken wire restored is the verdict on the other wires.
+proof fn reaches_verdict_around(
+  wiring: Wiring,
+  received: [u64],
+  broken: Int,
+  restored: [u64],
+  marks: [u64],
+  word: [u64],
+  is_unexplained: Bool,
+  is_faulty: Bool,
+  wire: Int,
+) {
+  require can_ignore(wiring, broken),
+    is_row(received, wiring.wires),
+    word.size == wiring.word_limbs()
+  require is_restored(wiring, converted(received, wiring.resting), restored, broken)
+  require is_repaired(wiring, restored, marks, is_unexplained, wire)
+  require is_read(wiring, marks, word, is_faulty, wiring.groups.size)
+  claim if is_unexplained or is_faulty {
+    is_beyond_repair_around(wiring, received, broken)
+  } else {
+    explains_around(wiring, received, broken, wire, word)
+  }
+
+  if broken == no_wire {
+    reaches_verdict(wiring, received, marks, word, is_unexplained, is_faulty, wire)
+  } else {
+    limbs.stays_a_row(received, wiring.wires, broken)
+    limbs.flips_back(received, broken)
+    levels.keeps_wrong_wire(received, wiring.resting, wiring.wires, broken)
+    kept = if restored == converted(received, wiring.resting) {
+      received
+    } else {
+      flipped(received, broken)
+    }
+
+    prove converted(kept, wiring.resting) == restored
+    reaches_verdict(wiring, kept, marks, word, is_unexplained, is_faulty, wire)
+    verdict_covers_both_levels(wiring, kept, broken, wire, word)
+  }
+}
+
+proof fn verdict_covers_both_levels(
+  wiring: Wiring,
+  kept: [u64],
+  broken: Size,
+  wire: Int,
+  word: [u64],
+) {
+  spec marks = converted(kept, wiring.resting)
+
+  require is_row(kept, wiring.wires), broken < wiring.wires
+  require every other in no_wire..wiring.wires {
+    other == broken or not points_to(wiring, flipped(marks, broken), other)
+  }
+
+  claim if is_beyond_repair(wiring, kept) { is_beyond_repair(wiring, flipped(kept, broken)) }
+  claim if explains(wiring, kept, wire, word) { wire != broken }
+
+  dropped = flipped(kept, broken)
+  limbs.stays_a_row(kept, wiring.wires, broken)
+  limbs.flips_back(kept, broken)
+  levels.keeps_wrong_wire(kept, wiring.resting, wiring.wires, broken)
+  prove every other in no_wire..wiring.wires {
+    every rival: List<u64> {
+      if explains(wiring, dropped, other, rival) {
+        other == broken and explains(wiring, kept, no_wire, rival)
+      }
+    }
+  } by {
+    explains_marks(wiring, dropped, other, rival)
+  }
+
+  if explains(wiring, kept, broken, word) {
+    prove explains(wiring, dropped, no_wire, word)
+    explains_marks(wiring, dropped, no_wire, word)
+  }
+}
+
+pub proof fn loses_just_those_beyond_repair(
+  salvaged: Salvaged,
+  wiring: Wiring,
+  stream: [u64],
+  broken: Int,
+  count: Int,
+) {
+  require salvaged.accounts_for(wiring, stream, broken, count)
+  claim every index in 0..count {
+    is_listed(salvaged.lost, index)
+      == is_beyond_repair_around(wiring, row_at(stream, wiring.frame_limbs(), index), broken)
+  } by {
+    frame = row_at(stream, wiring.frame_limbs(), index)
+    word = row_at(salvaged.words, wiring.word_limbs(), index)
+    wire = wire_for(salvaged.repairs, index)
+    prove is_verdict(wiring, frame, broken, word, wire, is_listed(salvaged.lost, index))
+    prove if is_beyond_repair_around(wiring, frame, broken) {
+      not explains_around(wiring, frame, broken, wire, word)
+    }
+  }
+}
+
+// These are the lost frames before the limit that are dead.
+spec fn are_dead_among(
+  found: [Size],
+  wiring: Wiring,
+  stream: [u64],
+  broken: Int,
+  lost: [Size],
+  limit: Int,
+) -> Bool {
+  rise_below(found, limit) and every index in 0..limit {
+    is_listed(found, index)
+      == (is_listed(lost, index)
+        and is_dead(wiring, row_at(stream, wiring.frame_limbs(), index), broken))
+  }
+}
+
+// No word explains a dead frame, so looking among the lost ones misses none.
+proof fn dead_frames_are_lost(
+  wiring: Wiring,
+  stream: [u64],
+  broken: Int,
+  before: Salvaged,
+  after: Salvaged,
+  count: Size,
+) {
+  require can_ignore(wiring, broken), has_rows(stream, wiring.wires, count)
+  require before.accounts_for(wiring, stream, broken, count)
+  require after.words == before.words, after.repairs == before.repairs, after.lost == before.lost
+  require are_dead_among(after.dead, wiring, stream, broken, before.lost, count)
+  claim after.accounts_for(wiring, stream, broken, count)
+  claim after.names_the_dead(wiring, stream, broken, count)
+
+  step = wiring.frame_limbs()
+  prove every index in 0..count {
+    if is_dead(wiring, row_at(stream, step, index), broken) { is_listed(before.lost, index) }
+  } by {
+    frame = row_at(stream, step, index)
+    frames.flat_is_beyond_repair_around(
+      wiring,
+      frame,
+      broken,
+      frames.is_flat(wiring, frame, broken, true),
+    )
+    prove not explains_around(
+      wiring,
+      frame,
+      broken,
+      wire_for(before.repairs, index),
+      row_at(before.words, wiring.word_limbs(), index),
+    )
+  }
+}
