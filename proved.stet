@@ -114,7 +114,6 @@ pub proof fn no_frame_is_passed_off(bus: Bus, received: [u64], i: Size) {
       and bus.encode(salvaged.words) returns sent {
     wire = wire_for(salvaged.repairs, i)
     word = bus.word_at(salvaged.words, i)
-    prove salvaged.words.size / bus.wiring.word_limbs() == received.size / bus.wiring.frame_limbs()
     prove explains(bus.wiring, bus.frame_at(received, i), wire, word)
     has_one_frame(bus.wiring, bus.frame_at(sent, i), flipped(bus.frame_at(received, i), wire), word)
     limbs.flips_back(bus.frame_at(received, i), wire)
@@ -241,10 +240,6 @@ pub proof fn a_broken_wire_loses_nothing(
       not is_beyond_repair_around(bus.wiring, bus.frame_at(received, i), broken)
     }
 
-    if bus.mend_around(received, broken) returns mended {
-      gives_what_was_sent(bus, words, received, broken, wrong_wires, mended.words, mended.repairs)
-    }
-
     if bus.mend_lossy_around(received, broken) returns salvaged {
       mender.loses_just_those_beyond_repair(salvaged, bus.wiring, received, broken, count)
       prove if salvaged.lost.size > 0 { is_listed(salvaged.lost, salvaged.lost[0]) }
@@ -318,6 +313,5 @@ pub proof fn no_frame_is_passed_off_around(bus: Bus, received: [u64], broken: In
     kept = if explains(bus.wiring, frame, wire, word) { frame } else { flipped(frame, broken) }
     has_one_frame(bus.wiring, bus.frame_at(sent, i), flipped(kept, wire), word)
     limbs.flips_back(kept, wire)
-    limbs.flips_back(frame, broken)
   }
 }

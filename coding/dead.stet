@@ -45,7 +45,5 @@ pub fn level_of(wiring: Wiring, stream: [u64], index: Size, broken: Int) -> Leve
   }
 
   proof shows_a_level(wiring, frame, broken)
-  prove has_low == not is_flat(wiring, frame, broken, true)
-  prove has_high == not is_flat(wiring, frame, broken, false)
   if has_high { :high } else { :low }
 }

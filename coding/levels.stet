@@ -44,8 +44,6 @@ pub proof fn keeps_wrong_wire(row: [u64], resting: [u64], wires: Size, wire: Int
   require row.size == limbs.count(wires), is_row(resting, wires), wire < wires
   claim converted(flipped(row, wire), resting) == flipped(converted(row, resting), wire)
 
-  limbs.flips_that_bit(row, wire)
-  limbs.flips_that_bit(converted(row, resting), wire)
   inverts_high_wires(row, resting, wires)
   inverts_high_wires(flipped(row, wire), resting, wires)
   limbs.same_rows_are_equal(

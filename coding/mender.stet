@@ -142,8 +142,6 @@ pub simd fn mend(wiring: Wiring, frames: [u64], broken: Int) -> Salvaged fails B
   var marks = block.new(step), data = block.new(wiring.word_limbs())
   var wrong_wires: [Size; lanes] = [0; lanes]
   for first in 0..count by lanes {
-    invariant marks.size == step and data.size == wiring.word_limbs()
-
     // Every frame before this block has its verdict.
     invariant out.accounts_for(wiring, frames, broken, first) and out.dead.is_empty()
 
@@ -187,7 +185,6 @@ fn dead_among(wiring: Wiring, frames: [u64], broken: Int, lost: [Size]) -> List<
 
   var found = List<Size>()
   for at, frame in lost {
-    invariant found.size <= at
     invariant are_dead_among(
       found,
       wiring,
@@ -197,7 +194,6 @@ fn dead_among(wiring: Wiring, frames: [u64], broken: Int, lost: [Size]) -> List<
       if at < lost.size { lost[at] } else { count },
     )
 
-    prove frame < count
     if dead.level_of(wiring, frames, frame, broken) is not none { found.push(frame) }
   }
 
@@ -233,14 +229,9 @@ inline fn mend_block(
   }
 
   levels.convert(edit marks, wiring.resting)
-  spec received = marks
   var syndromes = find_syndromes(wiring, marks)
   if broken != no_wire { restore(wiring, broken, edit marks, edit syndromes) }
   spec restored = marks
-  prove every lane in 0..lanes {
-    is_syndrome(wiring, in_lane(restored, lane), syndromes[lane], wiring.checks.size)
-      and is_restored(wiring, in_lane(received, lane), in_lane(restored, lane), broken)
-  }
 
   symptoms = Symptoms { syndromes, marked_shields: find_marked_shields(wiring, marks) }
   Findings { suspects, unexplained } = repair(wiring, symptoms, edit marks, used, edit wrong_wires)
@@ -351,11 +342,9 @@ inline fn restore(wiring: Wiring, broken: Size, edit marks: [Limbs], edit syndro
     block.read_field(marks, broken, 1, edit wrong)
     prove every lane in 0..lanes { wrong[lane] == Int(is_set(in_lane(marks, lane), broken)) } by {
       limbs.field_fits(in_lane(marks, lane), broken, 1)
-      prove has_bit(wrong[lane], 0) == is_set(in_lane(marks, lane), broken)
     }
   } else {
     for lane in 0..lanes {
-      invariant every k in lane..lanes { syndromes[k] == (old syndromes)[k] }
       invariant every k in 0..lane {
         if is_to_blame(column, (old syndromes)[k]) {
           wrong[k] == 1 and syndromes[k] == (old syndromes)[k] ^ column
@@ -460,13 +449,7 @@ inline fn find_syndromes(wiring: Wiring, marks: [Limbs]) -> Limbs {
     }
 
     block.parity(marks, check.covers, edit parities)
-    spec before = syndromes
     for lane in 0..lanes { syndromes[lane] |= u64(parities[lane]) <<% index }
-    prove every lane in 0..lanes {
-      is_syndrome(wiring, in_lane(marks, lane), syndromes[lane], index + 1)
-    } by {
-      adds_parity(wiring, in_lane(marks, lane), before[lane], index, parities[lane])
-    }
   }
 
   syndromes

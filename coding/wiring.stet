@@ -325,13 +325,7 @@ fn rest_far_from_dead(edit resting: [u64], checks: [Check]) {
   second = if limbs.has_odd_parity(checks[1].covers, checks[1].covers) { 2 } else { 1 }
   for index, check in checks {
     invariant every done in 0..index { is_at_rest(resting, checks, done) }
-    invariant every wire: Int {
-      if is_set(resting, wire) != is_set(old resting, wire) {
-        is_check(checks, wire) or is_check(checks, wire + 1)
-      }
-    }
 
-    spec before = resting
     shield = check.wire - 1
     if limbs.get_bit(resting, shield) != (index % 2 == 1) { limbs.flip_bit(edit resting, shield) }
 
@@ -340,7 +334,6 @@ fn rest_far_from_dead(edit resting: [u64], checks: [Check]) {
     disagrees = limbs.has_odd_parity(resting, check.covers)
     if disagrees != (index == 0 or index == second) { limbs.flip_bit(edit resting, check.wire) }
     prove every done in 0..index + 1 { is_at_rest(resting, checks, done) } by {
-      limbs.parity_follows_bit(before, resting, checks[done].covers, check.wire)
       limbs.parity_follows_bit(between, resting, checks[done].covers, check.wire)
     }
   }
@@ -360,10 +353,6 @@ pub fn column_in(checks: [Check], wire: Size) -> u64 {
 
   var column = u64(0)
   for index, check in checks {
-    invariant every k in 0..64 {
-      has_bit(column, k) == (k < index and is_set(checks[k].covers, wire))
-    }
-
     if limbs.get_bit(check.covers, wire) { column |= u64(1) << index }
   }
 

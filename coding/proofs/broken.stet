@@ -16,10 +16,6 @@ spec fn is_restored(wiring: Wiring, before: [u64], after: [u64], broken: Int) ->
 proof fn syndrome_is_column(wiring: Wiring, marks: [u64], syndrome: u64, wire: Int) {
   require is_syndrome(wiring, marks, syndrome, wiring.checks.size)
   claim if points_to(wiring, marks, wire) { syndrome == column_of(wiring.checks, wire) }
-
-  if points_to(wiring, marks, wire) {
-    limbs.same_bits_are_equal(syndrome, column_of(wiring.checks, wire))
-  }
 }
 
 proof fn flips_syndrome(wiring: Wiring, marks: [u64], syndrome: u64, wire: Size) {
@@ -51,7 +47,6 @@ proof fn clears_of_blame(wiring: Wiring, marks: [u64], broken: Size, syndrome: u
     frames.weighs_column(wiring, wire)
     frames.flips_symptoms(wiring, marks, broken)
     prove not is_set(wiring.shields, broken)
-    flips_syndrome(wiring, marks, syndrome, broken)
     syndrome_is_column(wiring, flipped(marks, broken), syndrome ^ column, wire)
     limbs.parity_adds_up(syndrome, column)
     prove syndrome == 0
@@ -88,9 +83,7 @@ proof fn restores_wire(
   claim is_restored(wiring, before, after, broken)
 
   flips_syndrome(wiring, before, earlier, broken)
-  frames.flips_symptoms(wiring, before, broken)
   frames.weighs_column(wiring, broken)
-  limbs.parity_adds_up(earlier, column)
   if column != 0 and is_wrong { blame_is_spent(column, earlier) }
   prove if column == 0 { not is_set(after, broken) } else { not is_to_blame(column, syndrome) }
   prove every wire in no_wire..wiring.wires {
@@ -127,7 +120,6 @@ proof fn reaches_verdict_around(
   if broken == no_wire {
     reaches_verdict(wiring, received, marks, word, is_unexplained, is_faulty, wire)
   } else {
-    limbs.stays_a_row(received, wiring.wires, broken)
     limbs.flips_back(received, broken)
     levels.keeps_wrong_wire(received, wiring.resting, wiring.wires, broken)
     kept = if restored == converted(received, wiring.resting) {
@@ -136,7 +128,6 @@ proof fn reaches_verdict_around(
       flipped(received, broken)
     }
 
-    prove converted(kept, wiring.resting) == restored
     reaches_verdict(wiring, kept, marks, word, is_unexplained, is_faulty, wire)
     verdict_covers_both_levels(wiring, kept, broken, wire, word)
   }
@@ -160,7 +151,6 @@ proof fn verdict_covers_both_levels(
   claim if explains(wiring, kept, wire, word) { wire != broken }
 
   dropped = flipped(kept, broken)
-  limbs.stays_a_row(kept, wiring.wires, broken)
   limbs.flips_back(kept, broken)
   levels.keeps_wrong_wire(kept, wiring.resting, wiring.wires, broken)
   prove every other in no_wire..wiring.wires {
@@ -173,10 +163,7 @@ proof fn verdict_covers_both_levels(
     explains_marks(wiring, dropped, other, rival)
   }
 
-  if explains(wiring, kept, broken, word) {
-    prove explains(wiring, dropped, no_wire, word)
-    explains_marks(wiring, dropped, no_wire, word)
-  }
+  if explains(wiring, kept, broken, word) { prove explains(wiring, dropped, no_wire, word) }
 }
 
 pub proof fn loses_just_those_beyond_repair(
@@ -195,9 +182,6 @@ pub proof fn loses_just_those_beyond_repair(
     word = row_at(salvaged.words, wiring.word_limbs(), index)
     wire = wire_for(salvaged.repairs, index)
     prove is_verdict(wiring, frame, broken, word, wire, is_listed(salvaged.lost, index))
-    prove if is_beyond_repair_around(wiring, frame, broken) {
-      not explains_around(wiring, frame, broken, wire, word)
-    }
   }
 }
 

@@ -31,29 +31,12 @@ proof fn watches_limb(
     has_bit(watched & levels, wire - 64 * limb)
       == (wire < wiring.wires and wire != broken and is_set(frame, wire))
   }
-
-  prove every wire in 64 * limb..64 * limb + 64 {
-    has_bit(watched & ~levels, wire - 64 * limb)
-      == (wire < wiring.wires and wire != broken and not is_set(frame, wire))
-  }
-
-  high = 64 * limb + (watched & levels).trailing_zeros()
-  low = 64 * limb + (watched & ~levels).trailing_zeros()
-  prove if watched & levels != 0 {
-    high < 64 * limb + 64 and high < wiring.wires and high != broken and is_set(frame, high)
-  }
-
-  prove if watched & ~levels != 0 {
-    low < 64 * limb + 64 and low < wiring.wires and low != broken and not is_set(frame, low)
-  }
 }
 
 // Wires 0 and 1 can't both be the broken one, so no frame is dead at both levels.
 proof fn shows_a_level(wiring: Wiring, frame: [u64], broken: Int) {
   require wiring.kind is :strict
   claim not (is_flat(wiring, frame, broken, false) and is_flat(wiring, frame, broken, true))
-
-  prove wiring.checks.size >= 3 and wiring.checks[0].wire + 1 < wiring.checks[1].wire < wiring.wires
 
   wire = if broken == 0 { 1 } else { 0 }
   prove not is_flat(wiring, frame, broken, not is_set(frame, wire))

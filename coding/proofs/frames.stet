@@ -71,6 +71,7 @@ pub proof fn points_to_one_wire(wiring: Wiring, marks: [u64], a: Int, b: Int) {
   high = max(a, b)
   low = min(a, b)
   if low != high and not is_set(wiring.shields, high) {
+    // Some check tells the two apart.
     prove any check in wiring.checks { is_set(check.covers, high) != is_set(check.covers, low) }
   }
 }
@@ -88,7 +89,6 @@ pub proof fn explains_marks(wiring: Wiring, received: [u64], wire: Int, word: [u
   if no_wire <= wire < wiring.wires {
     clears_symptoms(wiring, marks, wire)
     limbs.flips_that_bit(received, wire)
-    levels.inverts_high_wires(received, wiring.resting, wiring.wires)
     levels.keeps_wrong_wire(received, wiring.resting, wiring.wires, wire)
   }
 }
@@ -116,7 +116,6 @@ pub proof fn has_one_explanation(
 
   marks = converted(received, wiring.resting)
   explains_marks(wiring, received, wire, word)
-  explains_marks(wiring, received, other_wire, other_word)
   points_to_one_wire(wiring, marks, wire, other_wire)
   spells_one_word(wiring, flipped(marks, wire), word, other_word)
 }

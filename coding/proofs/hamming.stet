@@ -65,10 +65,7 @@ pub proof fn strict_column_is_odd(column: u64, last: Int, whole: u64) {
 
   claim limbs.limb_parity(whole) == 1
 
-  prove not has_bit(column, last)
-
   if limbs.limb_parity(column) == 0 {
-    limbs.flips_one_bit(column, last)
     limbs.same_bits_are_equal(whole, column ^ (u64(1) << last))
     limbs.parity_adds_up(column, u64(1) << last)
     one_bit_is_odd(last)

@@ -102,8 +102,6 @@ pub proof fn flips_that_bit(row: [u64], bit: Int) {
 pub proof fn stays_a_row(row: [u64], width: Size, bit: Int) {
   require is_row(row, width), bit < width
   claim is_row(flipped(row, bit), width)
-
-  flips_that_bit(row, bit)
 }
 
 pub proof fn flips_back(row: [u64], bit: Int) {

@@ -73,12 +73,6 @@ spec fn is_repaired(
   }
 }
 
-proof fn adds_parity(wiring: Wiring, marks: [u64], syndrome: u64, index: Size, parity: u32) {
-  require index < wiring.checks.size, is_syndrome(wiring, marks, syndrome, index)
-  require parity == Int(is_odd(marks, wiring.checks[index].covers))
-  claim is_syndrome(wiring, marks, syndrome | u64(parity) <<% index, index + 1)
-}
-
 proof fn counts_marked_shields(wiring: Wiring, marks: [u64], limb: Size, marked: u64) {
   require marks.size == wiring.frame_limbs(),
     limb < marks.size,
@@ -295,8 +289,6 @@ proof fn reaches_verdict(
         faulty_marks_spell_nothing(wiring, marks, word, rival)
       }
     }
-  } else {
-    explains_marks(wiring, received, wire, word)
   }
 }
 

@@ -13,7 +13,6 @@ pub proof fn weighs_column(wiring: Wiring, wire: Int) {
 
   if wire == no_wire or is_set(wiring.shields, wire) {
     prove every check in wiring.checks { not is_set(check.covers, wire) }
-    limbs.same_bits_are_equal(column_of(wiring.checks, wire), 0)
   }
 }
 
@@ -27,14 +26,11 @@ pub proof fn flips_symptoms(wiring: Wiring, marks: [u64], wire: Int) {
     is_odd(flipped(marks, wire), check.covers)
       == (is_odd(marks, check.covers) != is_set(check.covers, wire))
   } by {
-    limbs.flips_that_bit(marks, wire)
     limbs.parity_follows_bit(marks, flipped(marks, wire), check.covers, wire)
   }
-
-  limbs.flips_that_bit(marks, wire)
 }
 
-// If inverting a wire leaves symptoms that point to another, the first symptoms were of two wires.
+// The symptoms can't point to one wire, and then to a third once a second is inverted.
 pub proof fn two_wires_never_look_like_one(wiring: Wiring, marks: [u64], a: Int, b: Int, c: Int) {
   require wiring.kind is :strict, marks.size == wiring.frame_limbs(), 0 <= b < wiring.wires
   require points_to(wiring, marks, a), points_to(wiring, flipped(marks, b), c)
@@ -42,10 +38,8 @@ pub proof fn two_wires_never_look_like_one(wiring: Wiring, marks: [u64], a: Int,
 
   flips_symptoms(wiring, marks, b)
   if a == no_wire {
-    prove points_to(wiring, flipped(marks, b), b)
     points_to_one_wire(wiring, flipped(marks, b), b, c)
   } else if c == no_wire {
-    prove points_to(wiring, marks, b)
     points_to_one_wire(wiring, marks, a, b)
   } else if a != b and c != b {
     prove not is_set(wiring.shields, b)
@@ -59,8 +53,9 @@ pub proof fn two_wires_never_look_like_one(wiring: Wiring, marks: [u64], a: Int,
 
     limbs.same_bits_are_equal(column_of(wiring.checks, c), first ^ second)
     limbs.parity_adds_up(first, second)
-    prove is_set(wiring.shields, a) == is_set(wiring.shields, c)
     prove if is_set(wiring.shields, a) { a == c }
+
+    // None is a shield, so all three are odd.
     weighs_column(wiring, a)
     weighs_column(wiring, b)
     weighs_column(wiring, c)
@@ -82,7 +77,6 @@ pub proof fn explanations_meet(
   require explains(wiring, flipped(received, broken), other_wire, other_word)
   claim wire == broken or other_wire == broken
 
-  limbs.stays_a_row(received, wiring.wires, broken)
   explains_marks(wiring, received, wire, word)
   explains_marks(wiring, flipped(received, broken), other_wire, other_word)
   levels.keeps_wrong_wire(received, wiring.resting, wiring.wires, broken)
@@ -110,7 +104,6 @@ pub proof fn has_one_explanation_around(
   require explains_around(wiring, received, broken, other_wire, other_word)
   claim wire == other_wire and word == other_word
 
-  limbs.stays_a_row(received, wiring.wires, broken)
   if explains(wiring, received, wire, word) {
     if explains(wiring, received, other_wire, other_word) {
       has_one_explanation(wiring, received, wire, word, other_wire, other_word)
@@ -131,16 +124,12 @@ pub proof fn two_wires_are_beyond_repair(wiring: Wiring, sent: [u64], word: [u64
 
   once = flipped(sent, a)
   twice = flipped(once, b)
-  limbs.stays_a_row(sent, wiring.wires, a)
   limbs.flips_back(sent, a)
-  limbs.flips_back(once, b)
-  prove explains(wiring, once, a, word)
   prove every wire in no_wire..wiring.wires {
     every rival: List<u64> { not explains(wiring, twice, wire, rival) }
   } by {
     if explains(wiring, twice, wire, rival) {
       explanations_meet(wiring, once, b, a, word, wire, rival)
-      prove explains(wiring, once, no_wire, rival)
       has_one_explanation(wiring, once, a, word, no_wire, rival)
     }
   }
@@ -189,7 +178,6 @@ proof fn low_cable_points_nowhere(wiring: Wiring, marks: [u64], but: Int, wire: 
   if points_to(wiring, marks, wire) {
     has_three_shields(wiring)
     shield = wiring.checks[1].wire - 1
-    prove but == shield or wire == shield
 
     // One of the two is spent on that shield, and the other can't account for the checks.
     other = if wire != shield {
@@ -204,7 +192,6 @@ proof fn low_cable_points_nowhere(wiring: Wiring, marks: [u64], but: Int, wire: 
       is_set(check.covers, other) == is_odd(wiring.resting, check.covers)
     } by {
       limbs.parity_follows_bit(marks, wiring.resting, check.covers, but)
-      prove not is_set(check.covers, no_wire) and not is_set(check.covers, shield)
     }
 
     no_wire_explains_low_checks(wiring, other)
@@ -222,17 +209,14 @@ proof fn high_cable_points_nowhere(wiring: Wiring, marks: [u64], but: Int, wire:
   if points_to(wiring, marks, wire) {
     has_three_shields(wiring)
 
-    // Both are spent on the two shields that rest low, and check 1 still disagrees.
+    // Both are spent on the two shields that rest low.
     first = wiring.checks[0].wire - 1
     third = wiring.checks[2].wire - 1
     prove (but == first and wire == third) or (but == third and wire == first)
-    covers = wiring.checks[1].covers
-    prove every other: Int {
-      if is_set(covers, other) { 0 <= other < wiring.wires and other != but }
-    }
 
+    // Check 1 still disagrees.
+    covers = wiring.checks[1].covers
     limbs.parity_of_inverse(marks, wiring.resting, covers)
-    prove is_odd(marks, covers)
   }
 }
 
@@ -266,8 +250,7 @@ pub proof fn flat_is_beyond_repair_around(
   require is_flat(wiring, frame, broken, is_high)
   claim is_beyond_repair_around(wiring, frame, broken)
 
+  // At either level of the broken wire, the frame is at most one wire from dead.
   flat_is_beyond_repair(wiring, frame, broken, is_high)
-  limbs.stays_a_row(frame, wiring.wires, broken)
-  limbs.flips_that_bit(frame, broken)
   flat_is_beyond_repair(wiring, flipped(frame, broken), broken, is_high)
 }

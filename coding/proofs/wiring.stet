@@ -213,9 +213,7 @@ proof fn column_is_odd(groups: [Group], checks: [Check], wires: Int, wire: Int) 
     prove every index in checks.size..64 { not has_bit(own, index) }
     hamming.strict_column_is_odd(own, checks.size - 1, column_of(checks, wire))
   } else if checks.find_where(check => check.wire == wire) is some(index) {
-    limbs.flips_one_bit(0, index)
     limbs.same_bits_are_equal(column_of(checks, wire), u64(1) << index)
-    hamming.one_bit_is_odd(index)
   }
 }
 
