@@ -1,6 +1,6 @@
 // Mending around a wire that's named as broken.
 
-import quietwires { BadStream, BeyondRepair, Bus, DeadFrame, Mended, Repair, Salvaged }
+import quietwires { BeyondRepair, Bus, DeadFrame, Mended, Repair, Salvaged }
 import random
 import ./plain { BudgetIndex, Width, bus_for }
 
@@ -99,4 +99,17 @@ test "only a strict bus can mend around a wire" {
   wire = each(0, 63, -1)
   expect bus.mend_around(frames, wire) fails :not_strict
   expect bus.mend_lossy_around(frames, wire) fails :not_strict
+}
+
+test "repeated repairs give away a stuck wire, and naming it saves the frame that was lost" {
+  bus = quietwires.plan(32, 64, 1024, :strict)
+  words = List.filled_by(100, n => u64(n) * 0x0101_0101)
+  var frames = bus.encode(words)
+  for edit frame in frames { frame |= 1 << 18 }
+  bus.flip(edit frames, 0, 40)
+
+  first_try = bus.mend_lossy(frames)
+  expect first_try.lost == [0]
+    and first_try.repairs.map(repair => repair.wire) == List.filled(76, 18)
+  expect bus.mend_around(frames, 18) == Mended { words, repairs: [Repair { frame: 0, wire: 40 }] }
 }
