@@ -1,7 +1,7 @@
 # Notes
 
 ## Open questions about the spec
-1. Is it enough that calls to a plain bus need no change, if two ways of taking their answers apart do? Both kinds are one `Bus`, so `mend` has one more failure, `DeadFrame`, and `Salvaged` one more field, `dead`. A plain bus never uses either. But Stet makes a `fails` list or a `match` that names all of `mend`'s failures name the new one too, and likewise a pattern that names all of `Salvaged`'s fields. To avoid that, a strict bus would need a type or mending calls of its own.
+1. Is it right that a few strict buses can't be grounded? They're those of 1 or 4 bits, and those of 11, 26, 57, 120… bits (2^n - n - 1) with a table budget under 8 bytes. Their groups are all of one bit and their checks have no outcome to spare, so once the shields are low, a cable that's all low is two wires from some word's frame, however the checks rest. Naming one of the two as broken would then break rule 12 or rule 13. Those rules outrank the ticket, so grounding is refused. To allow it, such a bus would need more wires, or to give up mending around a broken wire.
 
 ## Rules that must always hold
 1. No two neighboring wires ever switch in opposite directions from one word to the next, whatever the words are. That includes the check wires and the edges of groups.
@@ -10,13 +10,15 @@
 4. No supported grouping that fits my table budget needs fewer wires than the one I'm given.
 5. A layout never goes over my wire budget or my table budget, and I'm only refused when no layout fits both, or my word has more than 1,048,576 bits.
 6. The switching counts are what someone watching each wire would count.
-7. The same kind, width and table budget always give the same layout and the same frames, in every version and for every width up to the cap, so the two ends of a cable can plan apart.
+7. The same kind, width and table budget always give the same layout and the same frames, in every version and for every width up to the cap, so the two ends of a cable can plan apart. The same goes for a grounded bus, which both ends have to ask for.
 8. Whatever three numbers I give, I get a layout or a refusal, at no more cost than the widest allowed word takes.
 9. If a refusal names a table budget as enough, planning again with it succeeds, and with one byte less it's refused. If it says that none is enough, none is.
 10. A strict bus has the groups and table of the plain bus of that width and table budget, and exactly two more wires. Every rule above holds for it.
 11. On a strict bus with no broken wire named, two wrong wires are never read as a word.
 12. With a broken wire named, I get back the words that I sent, whatever that wire does, even if one other wire of each frame is wrong.
 13. A strict bus never reads a dead cable as a word, at any width, with or without a broken wire named.
+14. On a grounded bus, every shield is low in every frame that's encoded. Every rule above holds for it.
+15. A bus is only grounded if I ask. One that isn't keeps its layout, frames, answers and speed.
 
 ## Other rules
 - The table budget is in bytes, and counts the lookup table alone. It doesn't count the wiring: where each group lies, and which wires each check covers.
@@ -34,3 +36,7 @@
 - Refusals come in this order: no bits, more bits than wires, too many bits, no table that fits, and too few wires.
 - A plan with more data bits than wires is refused without a search, so that refusal doesn't say how many wires would do.
 - A refusal as `needs_table_bytes` or `needs_wires` also gives the least table budget that would be accepted with the same kind, width and wire budget, or none. Its text ends with "; a table budget of 32 bytes would be enough" or "; no table budget would be enough". It may take as long as a plan with the largest table budget, but a plan that succeeds does no work for it.
+- Grounding is asked of a bus that's already planned, so the budgets are judged first, and a refusal's table budget says nothing about grounding. Grounding a bus twice changes nothing.
+- A grounded bus has the wires, groups, table and diagram of the one that isn't, and its groups' wires are at the same levels. Its checks may rest at other levels. A shield that arrives high is a wrong wire like any other.
+- A grounded plain bus loses a frame whose wires are all low, except on the layouts where a strict one can't be grounded.
+- Encoding, mending, simulating a fault and counting take no longer on a grounded bus.
