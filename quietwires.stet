@@ -76,6 +76,7 @@ pub fn plan(data_bits: Int, wire_budget: Int, table_budget: Int, kind: Kind = :p
   claim if succeeds {
     sizes = result.wiring.groups.map(group => group.bits)
     result.wiring.kind == kind
+      and not result.wiring.is_grounded
       and result.wiring.data_bits == data_bits
       and fits(sizes, data_bits, table_budget)
       and result.wiring.wires == wires_for(sizes) + extra
@@ -141,6 +142,12 @@ pub fn plan(data_bits: Int, wire_budget: Int, table_budget: Int, kind: Kind = :p
 
   largest = sizes.max() else panic("a word has at least one group")
   Bus { wiring: wiring.lay_out(sizes, kind), codebook: Codebook.new(largest) }
+}
+
+// Returns the same bus with every shield low, so that the shields can be tied to ground. Its frames
+// differ, so both ends of a cable have to ask for it.
+pub fn Bus.grounded(take self) -> Bus {
+  Bus { wiring: wiring.ground(@wiring), codebook: @codebook }
 }
 
 pub spec fn Bus.word_at(self, words: [u64], index: Int) -> [u64] {

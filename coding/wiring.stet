@@ -31,6 +31,7 @@ pub table Kind | extra_checks: Size | extra_wires: Size {
 
 pub type Wiring {
   pub readonly kind: Kind,
+  pub readonly is_grounded: Bool,
   pub readonly data_bits: Size,
   pub readonly wires: Size,
   pub readonly groups: List<Group>,
@@ -47,6 +48,7 @@ pub type Wiring {
   claim cover_no_others(@checks, @groups)
   claim tell_wires_apart(@checks, @shields, @wires)
   claim is_row(@resting, @wires) and alternates_in_groups(@resting, @groups)
+  claim if @is_grounded { are_low(@shields, @resting) }
   claim if @kind is :strict {
     have_odd_columns(@checks, @shields, @wires) and rests_far_from_dead(@resting, @checks)
   }
@@ -145,6 +147,13 @@ pub spec fn alternates_in_groups(resting: [u64], groups: [Group]) -> Bool {
   }
 }
 
+// No shield is high in this frame.
+pub spec fn are_low(shields: [u64], frame: [u64]) -> Bool {
+  opaque
+
+  every wire: Int { not (is_set(shields, wire) and is_set(frame, wire)) }
+}
+
 // This has a bit for each check that covers the wire.
 pub spec fn column_of(checks: [Check], wire: Int) -> u64 {
   opaque
@@ -192,6 +201,7 @@ pub fn lay_out(sizes: [GroupBits], kind: Kind) -> Wiring {
   require not sizes.is_empty()
   claim result.groups.map(group => group.bits) == sizes and result.data_bits == sizes.sum()
   claim result.kind == kind and result.wires == grouping.wires_for(sizes) + kind.extra_wires
+  claim not result.is_grounded
 
   var groups = List<Group>(), data_bits: Size = 0, span: Size = 0
   for at, bits in sizes {
@@ -228,7 +238,7 @@ pub fn lay_out(sizes: [GroupBits], kind: Kind) -> Wiring {
     rest_far_from_dead(edit resting, checks)
   }
 
-  Wiring { kind, data_bits, wires, groups, checks, shields, resting }
+  Wiring { kind, is_grounded: false, data_bits, wires, groups, checks, shields, resting }
 }
 
 fn new_check(
@@ -337,6 +347,15 @@ fn rest_far_from_dead(edit resting: [u64], checks: [Check]) {
       limbs.parity_follows_bit(between, resting, checks[done].covers, check.wire)
     }
   }
+}
+
+// Returns the same wiring with every shield resting low.
+pub fn ground(take wiring: Wiring) -> Wiring {
+  require wiring.kind is :plain
+
+  resting =
+    List.filled_by(wiring.resting.size, limb => wiring.resting[limb] & ~wiring.shields[limb])
+  Wiring { ..wiring, is_grounded: true, resting }
 }
 
 // How many u64s a word takes in a stream.

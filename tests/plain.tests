@@ -1,6 +1,6 @@
 // A slow model of the cable that works a wire at a time, and helpers for the tests that use it. It
-// takes only the kind and the groups' sizes from the package, and layout.tests works those sizes
-// out for itself.
+// takes only the kind, the grounding and the groups' sizes from the package, and layout.tests works
+// those sizes out for itself.
 
 import quietwires { Bus, Kind }
 import random
@@ -66,7 +66,24 @@ pub fn frame(bus: Bus, word: [Bool]) -> List<Bool> {
     }
   }
 
+  if bus.wiring.is_grounded {
+    for wire in shields(bus) { levels[wire] = false }
+  }
+
   levels
+}
+
+// A shield follows each group, and each check but the last.
+pub fn shields(bus: Bus) -> List<Size> {
+  var found = List<Size>(), wire: Size = 0
+  for group in bus.wiring.groups {
+    wire += weights(group.bits).size
+    found.push(wire)
+    wire += 1
+  }
+
+  for shield in wire + 1..bus.wiring.wires by 2 { found.push(shield) }
+  found
 }
 
 // The last check makes the marks of the whole frame even.
