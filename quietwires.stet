@@ -144,10 +144,21 @@ pub fn plan(data_bits: Int, wire_budget: Int, table_budget: Int, kind: Kind = :p
   Bus { wiring: wiring.lay_out(sizes, kind), codebook: Codebook.new(largest) }
 }
 
+// The bus is strict, its groups are all of one bit, and its checks have no outcome to spare. With
+// its shields low, a dead cable would be only two wires from a word's frame.
+pub data CantGround {}
+
+CantGround is Shown {
+  fn text(self) -> Text {
+    "this strict bus can't be grounded, since a dead cable could then be read as a word"
+  }
+}
+
 // Returns the same bus with every shield low, so that the shields can be tied to ground. Its frames
 // differ, so both ends of a cable have to ask for it.
-pub fn Bus.grounded(take self) -> Bus {
-  Bus { wiring: wiring.ground(@wiring), codebook: @codebook }
+pub fn Bus.grounded(take self) -> Bus fails CantGround {
+  low = wiring.ground(@wiring) else fail CantGround {}
+  Bus { wiring: low, codebook: @codebook }
 }
 
 pub spec fn Bus.word_at(self, words: [u64], index: Int) -> [u64] {

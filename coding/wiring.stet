@@ -349,13 +349,48 @@ fn rest_far_from_dead(edit resting: [u64], checks: [Check]) {
   }
 }
 
-// Returns the same wiring with every shield resting low.
-pub fn ground(take wiring: Wiring) -> Wiring {
-  require wiring.kind is :plain
+// Returns the same wiring with every shield resting low. No shield then gives away a cable that's
+// all low, so the checks rest at levels that do. It returns none for a strict bus if no levels put
+// such a cable three wires from every frame.
+pub fn ground(take wiring: Wiring) -> Wiring? {
+  // With every wire low, a group's odd wires are marked. If the checks blame an even one beside
+  // them, that repair leaves two marks side by side, which no word has.
+  syndrome = if wiring.groups.first_where(group => group.wires > 1) is some(group) {
+    column_in(wiring.checks, group.first_wire + group.first_wire % 2)
+  } else {
+    // Any marks spell a word here, so the checks have to blame no wire at all. If a wire has even
+    // the last column, none is spare, and every frame is within two wires of a word's.
+    last = last_column(wiring.checks.size, wiring.kind)
+    if wiring.kind is :strict and is_a_column(wiring.checks, wiring.wires, last) { return none }
+    last
+  }
 
-  resting =
-    List.filled_by(wiring.resting.size, limb => wiring.resting[limb] & ~wiring.shields[limb])
+  var resting = List.filled_by(wiring.resting.size, at => wiring.resting[at] & ~wiring.shields[at])
+  rest_checks(edit resting, wiring.checks, syndrome)
   Wiring { ..wiring, is_grounded: true, resting }
+}
+
+// The last column that a code wire could be given, which is under every check that a plain bus has.
+fn last_column(checks: Size, kind: Kind) -> u64 {
+  all = (u64(1) << checks) - 1
+  if kind is :strict and limb_parity(all) == 0 { all >> 1 } else { all }
+}
+
+fn is_a_column(checks: [Check], wires: Size, column: u64) -> Bool {
+  for wire in 0..wires {
+    if column_in(checks, wire) == column { return true }
+  }
+
+  false
+}
+
+// Sets the checks' resting levels so that, with every wire low, just those in the syndrome
+// disagree.
+fn rest_checks(edit resting: [u64], checks: [Check], syndrome: u64) {
+  for index, check in checks {
+    disagrees = limbs.has_odd_parity(resting, check.covers)
+    if disagrees != ((syndrome >> index) & 1 == 1) { limbs.flip_bit(edit resting, check.wire) }
+  }
 }
 
 // How many u64s a word takes in a stream.

@@ -1,6 +1,6 @@
 // What only a grounded bus does.
 
-import quietwires { BeyondRepair, Bus, Mended, Repair, Switching }
+import quietwires { BeyondRepair, Bus, CantGround, Kind, Mended, Repair, Salvaged, Switching }
 import ./plain { BudgetIndex, Width, bus_for }
 
 const three_words: List<u64> = [0x5555_5555, 0xaaaa_aaaa, 0xcafe_f00d]
@@ -49,8 +49,28 @@ test "grounding changes no counts" {
   expect bus.grounded().compare(three_words) == bus.compare(three_words)
 }
 
-fn refusal(data_bits: Int, wire_budget: Int, table_budget: Int) -> Text {
-  _ = quietwires.plan(data_bits, wire_budget, table_budget).grounded() catch e { return "{e}" }
+test "a grounded strict bus, with a shield stuck high" {
+  bus = quietwires.plan(32, 64, 256, :strict).grounded()
+  expect bus.wiring.wires == 64
+  expect_shields_low(bus, [1, 6, 17, 28, 39, 50, 52, 54, 56, 58, 60, 62], three_words)
+
+  var frames = bus.encode(three_words)
+  for edit frame in frames { frame |= 1 << 17 }
+  bus.flip(edit frames, 1, 40)
+  expect bus.mend_around(frames, broken_wire: 17)
+    == Mended { words: three_words, repairs: [Repair { frame: 1, wire: 40 }] }
+  expect bus.mend_lossy(frames) == Salvaged {
+    words: [0x5555_5555, 0, 0xcafe_f00d],
+    repairs: [Repair { frame: 0, wire: 17 }, Repair { frame: 2, wire: 17 }],
+    lost: [1],
+  }
+}
+
+fn refusal(data_bits: Int, wire_budget: Int, table_budget: Int, kind: Kind = :plain) -> Text {
+  _ = quietwires.plan(data_bits, wire_budget, table_budget, kind).grounded() catch e {
+    return "{e}"
+  }
+
   "grounded"
 }
 
@@ -66,7 +86,12 @@ test "grounding makes the shields low, and keeps the layout and the groups' leve
   budget: BudgetIndex,
   seed: u32,
 ) {
-  before = bus_for(width, budget)
+  before = bus_for(width, budget, each(Kind.all))
+  if before.wiring.kind is :strict and plain.is_full(width, budget) {
+    expect before.grounded() fails CantGround {}
+    return
+  }
+
   bus = before.grounded()
   expect bus.wiring.is_grounded and bus.grounded() == bus
   expect bus.wiring.groups == before.wiring.groups and bus.codebook == before.codebook
@@ -80,4 +105,43 @@ test "grounding makes the shields low, and keeps the layout and the groups' leve
       if bus.wiring.role(wire) is :code { expect frame[wire] == level }
     }
   }
+}
+
+test "just the full layouts can't be grounded if strict, and read a low cable as a word if plain" {
+  set_time_limit(120s)
+  budget = each(0..plain.table_budgets.size)
+  for width in List.filled_by(130, at => at + 1) + [246, 247, 248] {
+    is_full = plain.is_full(width, budget)
+    expect (bus_for(width, budget, :strict).grounded() fails CantGround {}) == is_full
+
+    bus = bus_for(width, budget).grounded()
+    expect bus.mend_lossy(List.filled(bus.wiring.frame_limbs(), u64(0))).lost.is_empty() == is_full
+  }
+}
+
+test "a bus that can't be grounded says why" {
+  expect refusal(4, 15, 1024, :strict)
+    == "this strict bus can't be grounded, since a dead cable could then be read as a word"
+  expect refusal(11, 64, 8, :strict) == "grounded"
+}
+
+// So the refusal is needed. A resting level only inverts its wire in every frame.
+test "on a full strict layout, no levels of the checks keep a low cable three wires away" {
+  width = each(1, 4, 11)
+  bus = bus_for(width, 0, :strict)
+  frames = bus.encode(List.filled_by(1 << width, n => u64(n)))
+  for choice in 0..1 << bus.wiring.checks.size {
+    var inverted = u64(0)
+    for index, check in bus.wiring.checks { inverted |= u64((choice >> index) & 1) << check.wire }
+    expect frames.any(frame => ((frame ^ inverted) & ~bus.wiring.shields[0]).count_ones() <= 2)
+  }
+}
+
+test "grounded strict frames for two bits, worked by hand" {
+  bus = bus_for(2, 0, :strict).grounded()
+  expect bus.wiring.diagram() == "d|d|C|C|C|C"
+
+  // The first three checks rest high. The two bits are under checks 0, 1 and 3, and 0, 2 and 3.
+  expect bus.encode([0, 1, 2, 3])
+    == [0b001_0101_0000, 0b101_0000_0001, 0b100_0100_0100, 0b000_0001_0101]
 }

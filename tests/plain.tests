@@ -17,6 +17,12 @@ pub fn bus_for(data_bits: Int, budget: BudgetIndex, kind: Kind = :plain) -> Bus 
   quietwires.plan(data_bits, Int.max_value(), table_budgets[budget], kind)
 }
 
+// Whether the layout has only groups of one bit, and as many as its checks can guard. README.md
+// lists these.
+pub fn is_full(data_bits: Int, budget: BudgetIndex) -> Bool {
+  data_bits is 1 | 4 or (data_bits is 11 | 26 | 57 | 120 | 247 and table_budgets[budget] < 8)
+}
+
 pub fn pack(rows: [List<Bool>]) -> List<u64> {
   var stream = List<u64>()
   for row in rows {
@@ -68,9 +74,38 @@ pub fn frame(bus: Bus, word: [Bool]) -> List<Bool> {
 
   if bus.wiring.is_grounded {
     for wire in shields(bus) { levels[wire] = false }
+    resting = grounded_resting(bus)
+    for index, mark in checks_on(bus, code_marks) {
+      levels[levels.size + 1 - 2 * (resting.size - index)] = mark != resting[index]
+    }
   }
 
   levels
+}
+
+fn checks_on(bus: Bus, marks: [Bool]) -> List<Bool> {
+  if bus.wiring.kind is :strict { strict_checks(marks) } else { hamming_checks(marks) }
+}
+
+// The level that each check of a grounded bus rests at. With every wire low, the checks blame the
+// first even wire of a group that has more than one. If there's no such group, all the plain checks
+// disagree, and an odd number do on a strict bus.
+fn grounded_resting(bus: Bus) -> List<Bool> {
+  var marks = List<Bool>(), first = 0, is_blamed = false
+  for group in bus.wiring.groups {
+    wires = weights(group.bits).size
+    for wire in first..first + wires {
+      blames = wires > 1 and wire % 2 == 0 and not is_blamed
+      marks.push(wire % 2 == 1 or blames)
+      is_blamed = is_blamed or blames
+    }
+
+    first += wires + 1
+  }
+
+  if is_blamed { return checks_on(bus, marks) }
+  all = hamming_checks(marks).map(_ => true)
+  if bus.wiring.kind is :strict { all + [all.size % 2 == 0] } else { all }
 }
 
 // A shield follows each group, and each check but the last.

@@ -48,24 +48,29 @@ test "two wrong wires are lost, wherever they are" (bits: u8, budget: BudgetInde
   expect_every_pair_is_lost(bus_for(width, budget, :strict), word)
 }
 
+fn expect_dead_cable_is_lost(bus: Bus) {
+  for level in Level.all {
+    dead = plain.pack([List.filled(bus.wiring.wires, level is :high)])
+    expect bus.mend(dead) fails DeadFrame { frame: 0, level: seen } and seen == level
+    for wire in 0..bus.wiring.wires {
+      var frame = copy dead
+      bus.flip(edit frame, 0, wire)
+      expect bus.mend(frame) fails BeyondRepair { frame: 0 }
+      for stream in [dead, frame] {
+        expect bus.mend_around(stream, wire) fails DeadFrame { frame: 0, level: seen }
+          and seen == level
+      }
+    }
+  }
+}
+
 test "at any width, a dead cable is called dead, and a frame one wire from dead is lost" {
   set_time_limit(120s)
   budget = each(0..plain.table_budgets.size)
   for width in 1..=130 {
     bus = bus_for(width, budget, :strict)
-    for level in Level.all {
-      dead = plain.pack([List.filled(bus.wiring.wires, level is :high)])
-      expect bus.mend(dead) fails DeadFrame { frame: 0, level: seen } and seen == level
-      for wire in 0..bus.wiring.wires {
-        var frame = copy dead
-        bus.flip(edit frame, 0, wire)
-        expect bus.mend(frame) fails BeyondRepair { frame: 0 }
-        for stream in [dead, frame] {
-          expect bus.mend_around(stream, wire) fails DeadFrame { frame: 0, level: seen }
-            and seen == level
-        }
-      }
-    }
+    expect_dead_cable_is_lost(bus)
+    if not plain.is_full(width, budget) { expect_dead_cable_is_lost(bus.grounded()) }
   }
 }
 
