@@ -2,7 +2,7 @@
 
 import quietwires { BeyondRepair, Bus, DeadFrame, Mended, Repair, Salvaged }
 import random
-import ./plain { BudgetIndex, Width, bus_for }
+import ./plain { BudgetIndex, Width, bus_for, each_bus }
 
 // Sends one word once for each wire, with that wire wrong, and then holds the broken wire at one
 // level. So the frame with the broken wire's own number has nothing else wrong.
@@ -24,7 +24,8 @@ fn expect_mended_around(bus: Bus, word: [Bool], broken: Size, is_high: Bool) {
 
 test "every 8-bit word comes back with any wire stuck, and any other wrong" {
   set_time_limit(120s)
-  bus = quietwires.plan(8, 22, 256, :strict)
+  planned = quietwires.plan(8, 22, 256, :strict)
+  bus = each(planned, planned.grounded())
   broken = each(0..22)
   for word in plain.unpack(List.filled_by(256, n => u64(n)), 8) {
     for is_high in [false, true] { expect_mended_around(bus, word, broken, is_high) }
@@ -36,7 +37,7 @@ test "on any bus, a word comes back with one wire stuck and another wrong" (
   budget: BudgetIndex,
   seed: u32,
 ) {
-  bus = bus_for(width, budget, :strict)
+  bus = each_bus(width, budget, :strict)
   var rng = random.new(seed)
   word = plain.random_words(width, 1, seed)[0]
   expect_mended_around(bus, word, rng.below(bus.wiring.wires), each(false, true))
@@ -45,7 +46,7 @@ test "on any bus, a word comes back with one wire stuck and another wrong" (
 test "on a narrow bus, a frame is lost just when two of the other wires must be wrong" {
   set_time_limit(120s)
   (width, budget) = each((1, 0), (2, 0), (3, 0), (3, 2), (4, 0))
-  bus = bus_for(width, budget, :strict)
+  bus = each_bus(width, budget, :strict)
   wires = bus.wiring.wires
   sent = plain.unpack(List.filled_by(1 << width, n => u64(n)), width)
     .map(word => plain.pack([plain.frame(bus, word)])[0])

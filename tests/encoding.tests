@@ -1,5 +1,5 @@
 import quietwires { Bus, Kind }
-import ./plain { BudgetIndex, Width, bus_for }
+import ./plain { BudgetIndex, Width, bus_for, each_bus }
 
 test "frames for two bits, worked by hand" {
   bus = bus_for(2, 0)
@@ -18,7 +18,7 @@ test "strict frames for one bit, worked by hand" {
 }
 
 test "frames match the plain model" (width: Width, budget: BudgetIndex, count: u8, seed: u32) {
-  bus = bus_for(width, budget, each(Kind.all))
+  bus = each_bus(width, budget, each(Kind.all))
   words = plain.random_words(width, count, seed)
   expect bus.encode(plain.pack(words)) == plain.pack(words.map(word => plain.frame(bus, word)))
 }
@@ -53,7 +53,7 @@ test "the published wiring and table are enough to build the frames" (
   budget: BudgetIndex,
   seed: u32,
 ) {
-  bus = bus_for(width, budget, each(Kind.all))
+  bus = each_bus(width, budget, each(Kind.all))
   for word in plain.random_words(width, 5, seed) {
     expect bus.encode(plain.pack([word])) == plain.pack([frame_built_elsewhere(bus, word)])
   }
@@ -61,7 +61,7 @@ test "the published wiring and table are enough to build the frames" (
 
 test "on a narrow bus, no word can follow another with neighbors opposed" {
   width = each(1..=6)
-  bus = bus_for(width, each(0..6), each(Kind.all))
+  bus = each_bus(width, each(0..6), each(Kind.all))
   frames = plain.unpack(bus.encode(List.filled_by(1 << width, n => u64(n))), bus.wiring.wires)
   for before in frames {
     for after in frames {
@@ -77,7 +77,7 @@ test "on any bus, no pair of neighbors is seen both ways round" (
   budget: BudgetIndex,
   seed: u32,
 ) {
-  bus = bus_for(width, budget, each(Kind.all))
+  bus = each_bus(width, budget, each(Kind.all))
   words = plain.pack(plain.random_words(width, 100, seed))
   frames = plain.unpack(bus.encode(words), bus.wiring.wires)
   for wire in 0..bus.wiring.wires - 1 {
@@ -101,7 +101,7 @@ test "every call names the first row that's too wide" (
   first: u8,
   spare: u8,
 ) {
-  bus = bus_for(width, budget, each(Kind.all))
+  bus = each_bus(width, budget, each(Kind.all))
   wires = bus.wiring.wires
   if too_wide_from(first, width, spare) is some(words) {
     expect bus.encode(words) fails :too_wide(at) and at == first

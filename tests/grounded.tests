@@ -1,4 +1,4 @@
-// What only a grounded bus does.
+// What only a grounded bus does. The other files try it too, on the rules that all buses share.
 
 import quietwires { BeyondRepair, Bus, CantGround, Kind, Mended, Repair, Salvaged, Switching }
 import ./plain { BudgetIndex, Width, bus_for }

@@ -80,3 +80,13 @@ test "strict frames that cables already carry" {
   expect bus_for(64, 15, :strict).encode([0x0123_4567_89ab_cdef])
     == [0xafe2_0b8e_ba03_800f, 0x7232_2aa3_8080]
 }
+
+test "grounded frames that cables already carry" {
+  expect bus_for(9, 2).grounded().encode([0x155, 0x1c7]) == [0x10_6a11, 0x11_7a95]
+  expect bus_for(32, 8).grounded().encode([0xcafe_f00d]) == [0x441_ae06_081a_a00a]
+  expect bus_for(11, 0).grounded().encode([0x4d2]) == [0x1150_5104]
+  expect bus_for(9, 2, :strict).grounded().encode([0x155, 0x1c7]) == [0x10_6a11, 0x11_7a95]
+  expect bus_for(12, 0, :strict).grounded().encode([0x4d2]) == [0x1_4510_5104]
+  expect bus_for(64, 15, :strict).grounded().encode([0x0123_4567_89ab_cdef])
+    == [0xafc2_0b86_ba01_800f, 0x1004_2aa3_8080]
+}

@@ -1,6 +1,6 @@
 import quietwires { BeyondRepair, Bus, Kind, Repair, Salvaged }
 import random
-import ./plain { BudgetIndex, Width, bus_for }
+import ./plain { BudgetIndex, Width, bus_for, each_bus }
 
 // Sends one word once for each wire, with that wire wrong.
 fn expect_every_wire_is_mended(bus: Bus, word: [Bool]) {
@@ -15,7 +15,7 @@ fn expect_every_wire_is_mended(bus: Bus, word: [Bool]) {
 }
 
 test "a clean stream needs no repairs" (width: Width, budget: BudgetIndex, count: u8, seed: u32) {
-  bus = bus_for(width, budget, each(Kind.all))
+  bus = each_bus(width, budget, each(Kind.all))
   words = plain.pack(plain.random_words(width, count, seed))
   mended = bus.mend(bus.encode(words))
   expect mended.words == words and mended.repairs.is_empty()
@@ -23,7 +23,7 @@ test "a clean stream needs no repairs" (width: Width, budget: BudgetIndex, count
 
 test "any one wrong wire is corrected and named" (width: Width, budget: BudgetIndex, seed: u32) {
   expect_every_wire_is_mended(
-    bus_for(width, budget, each(Kind.all)),
+    each_bus(width, budget, each(Kind.all)),
     plain.random_words(width, 1, seed)[0],
   )
 }
@@ -40,7 +40,7 @@ test "every wire of every layout of up to 70 bits can be mended" {
 
 test "on a narrow bus, just the frames within one wire of a word's frame are accepted" {
   (width, budget) = each((1, 0), (2, 0), (3, 0), (3, 2), (4, 0), (5, 1), (5, 2), (5, 4))
-  bus = bus_for(width, budget, each(Kind.all))
+  bus = each_bus(width, budget, each(Kind.all))
   wires = bus.wiring.wires
   sent = plain.unpack(List.filled_by(1 << width, n => u64(n)), width)
     .map(word => plain.pack([plain.frame(bus, word)])[0])
@@ -70,7 +70,7 @@ test "under heavy noise, a word is only given if its frame is within one wire of
   budget: BudgetIndex,
   seed: u32,
 ) {
-  bus = bus_for(width, budget, each(Kind.all))
+  bus = each_bus(width, budget, each(Kind.all))
   wires = bus.wiring.wires
   words = plain.random_words(width, 100, seed)
   var rng = random.new(seed), frames = bus.encode(plain.pack(words))

@@ -17,6 +17,13 @@ pub fn bus_for(data_bits: Int, budget: BudgetIndex, kind: Kind = :plain) -> Bus 
   quietwires.plan(data_bits, Int.max_value(), table_budgets[budget], kind)
 }
 
+// The test runs once with the bus as it's planned, and once with it grounded if it can be.
+pub fn each_bus(data_bits: Int, budget: BudgetIndex, kind: Kind) -> Bus {
+  bus = bus_for(data_bits, budget, kind)
+  if kind is :strict and is_full(data_bits, budget) { return bus }
+  if each(false, true) { bus.grounded() } else { bus }
+}
+
 // Whether the layout has only groups of one bit, and as many as its checks can guard. README.md
 // lists these.
 pub fn is_full(data_bits: Int, budget: BudgetIndex) -> Bool {

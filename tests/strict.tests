@@ -1,7 +1,7 @@
 // What only a strict bus does. The other files try both kinds on the rules that they share.
 
 import quietwires { BeyondRepair, Bus, DeadFrame, Level, Mended, Repair, Salvaged }
-import ./plain { BudgetIndex, Width, bus_for }
+import ./plain { BudgetIndex, Width, bus_for, each_bus }
 
 test "a strict bus has the plain one's groups and table, and one more check and shield" (
   width: Width,
@@ -45,7 +45,7 @@ test "for every 8-bit word, one wrong wire is corrected and named, and two are l
 test "two wrong wires are lost, wherever they are" (bits: u8, budget: BudgetIndex, seed: u32) {
   width = Int(bits) % 130 + 1
   word = plain.pack(plain.random_words(width, 1, seed))
-  expect_every_pair_is_lost(bus_for(width, budget, :strict), word)
+  expect_every_pair_is_lost(each_bus(width, budget, :strict), word)
 }
 
 fn expect_dead_cable_is_lost(bus: Bus) {

@@ -1,5 +1,5 @@
 import quietwires { Kind, Switching, count_switching }
-import ./plain { BudgetIndex, Width, bus_for }
+import ./plain { BudgetIndex, Width, each_bus }
 
 // Watches each wire, and each pair of neighbors, at each step.
 fn watch(rows: [List<Bool>], wires: Size) -> Switching {
@@ -42,7 +42,7 @@ test "a comparison is what watching both cables shows" (
   count: u8,
   seed: u32,
 ) {
-  bus = bus_for(width, budget, each(Kind.all))
+  bus = each_bus(width, budget, each(Kind.all))
   words = plain.random_words(width, count, seed)
   comparison = bus.compare(plain.pack(words))
   expect comparison.uncoded == watch(words, width)
