@@ -39,4 +39,4 @@
 - Grounding is asked of a bus that's already planned, so the budgets are judged first, and a refusal's table budget says nothing about grounding. Grounding a bus twice changes nothing.
 - A grounded bus has the wires, groups, table and diagram of the one that isn't, and its groups' wires are at the same levels. Its checks may rest at other levels. A shield that arrives high is a wrong wire like any other.
 - A grounded plain bus loses a frame whose wires are all low, except on the layouts where a strict one can't be grounded.
-- Encoding, mending, simulating a fault and counting take no longer on a grounded bus.
+- Encoding, mending, simulating a fault and counting take no longer on a grounded bus, with the same wires wrong. A frame that's all low has no wrong shield to give it away there, so it takes about as long as a repair.

@@ -26,3 +26,46 @@ pub fn best_time<E>(count: Size, work: fn() -> Bool fails E) -> F64 fails E {
 
   best * 1e9 / F64(count)
 }
+
+// The wires that are wrong in every frame. A strict bus is told of the broken one.
+pub data Faults { name: Text, wrong: List<Size> = [], broken: Size? = none }
+
+// The search for a wrong wire starts at wire 0, so these try both ends of the groups.
+pub fn faults_for(bus: Bus) -> List<Faults> {
+  last = bus.wiring.checks[0].wire - 2
+  shield = last + 1
+  [
+    Faults { name: "no faults" },
+    Faults { name: "one wrong", wrong: [last] },
+    Faults { name: "two wrong, first", wrong: [0, 2] },
+    Faults { name: "two wrong, last", wrong: [last - 2, last] },
+    Faults { name: "broken but right", broken: 0 },
+    Faults { name: "broken", wrong: [0], broken: 0 },
+    Faults { name: "broken and one wrong", wrong: [last - 2, last], broken: last },
+    Faults { name: "broken shield, one wrong", wrong: [shield, last], broken: shield },
+  ]
+}
+
+pub fn time_mending(bus: Bus, words: [u64], faults: Faults) -> F64 {
+  count = words.size / bus.wiring.word_limbs()
+  var frames = bus.encode(words)
+  for frame in 0..count {
+    for wire in faults.wrong { bus.flip(edit frames, frame, wire) }
+  }
+
+  if bus.wiring.kind is :strict and faults.broken is some(wire) {
+    best_time(count, () => bus.mend_lossy_around(frames, wire).lost.is_empty())
+  } else {
+    best_time(count, () => bus.mend_lossy(frames).words.size == words.size)
+  }
+}
+
+pub fn time_dead(bus: Bus, count: Size) -> F64 {
+  frames = List.filled(count * bus.wiring.frame_limbs(), u64(0))
+  best_time(count, () => bus.mend_lossy(frames).words.size > 0)
+}
+
+pub fn show(name: Str, first: F64, second: F64) {
+  cells = [first, second, second / first].map(number => number.to_fixed(1).pad_start(8))
+  Console.print("  {name.pad_end(26)}{cells.join("")}")
+}

@@ -1,5 +1,6 @@
 // Runs a long stream and a very wide bus through the package, with a wrong wire in every frame,
-// and plans the widest word that's allowed. A strict bus gets a broken wire too.
+// and plans the widest word that's allowed. A strict bus gets a broken wire too. Each bus is
+// also tried grounded.
 
 import quietwires { Bus, Kind }
 import random
@@ -10,6 +11,8 @@ fn main() {
     round_trip(data_bits: 64 * 2048, table_budget: 196_608, count: 100, kind)
     round_trip(data_bits: 1_048_576, table_budget: 196_608, count: 10, kind)
   }
+
+  round_trip(data_bits: 1_048_576, table_budget: 2, count: 10, kind: :strict)
 
   expect_widest(1_572_907, 49_152, "a bus of 1572907 wires", :strict)
   expect_widest(1_572_905, 49_152, "a bus of 1572905 wires")
@@ -39,8 +42,13 @@ fn plan_widest(wire_budget: Int, table_budget: Int, kind: Kind) -> Text {
 }
 
 fn round_trip(data_bits: Size, table_budget: Size, count: Size, kind: Kind) {
-  start = Clock.monotonic()
   bus = quietwires.plan(data_bits, Int.max_value(), table_budget, kind)
+  send_words(bus, count)
+  send_words(bus.grounded(), count)
+}
+
+fn send_words(bus: Bus, count: Size) {
+  start = Clock.monotonic()
   var rng = random.new(1)
   words = List.filled_by(count * bus.wiring.word_limbs(), _ => rng.next())
   wrong_wires = List.filled_by(count, _ => rng.below(bus.wiring.wires))
@@ -50,7 +58,7 @@ fn round_trip(data_bits: Size, table_budget: Size, count: Size, kind: Kind) {
   mended = bus.mend(frames)
   if mended.words != words { panic("the words didn't come back") }
   if mended.repairs.map(repair => repair.wire) != wrong_wires { panic("the repairs were wrong") }
-  if kind is :strict {
+  if bus.wiring.kind is :strict {
     break_a_wire(bus, words, frames, wrong_wires, rng.below(bus.wiring.wires))
   }
 
