@@ -157,6 +157,19 @@ CantGround is Shown {
 // Returns the same bus with every shield low, so that the shields can be tied to ground. Its frames
 // differ, so both ends of a cable have to ask for it.
 pub fn Bus.grounded(take self) -> Bus fails CantGround {
+  claim if succeeds {
+    result.wiring.is_grounded
+      and result.wiring.has_layout_of(@wiring)
+      and result.codebook == @codebook
+  }
+
+  claim if fails {
+    @wiring.kind is :strict and every group in @wiring.groups { group.bits == 1 }
+  }
+
+  claim terminates
+  claim never panics
+
   low = wiring.ground(@wiring) else fail CantGround {}
   Bus { wiring: low, codebook: @codebook }
 }

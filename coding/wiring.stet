@@ -50,7 +50,16 @@ pub type Wiring {
   claim is_row(@resting, @wires) and alternates_in_groups(@resting, @groups)
   claim if @is_grounded { are_low(@shields, @resting) }
   claim if @kind is :strict {
-    have_odd_columns(@checks, @shields, @wires) and rests_far_from_dead(@resting, @checks)
+    @checks.size >= 3
+      and have_odd_columns(@checks, @shields, @wires)
+      and if @is_grounded {
+        any syndrome: u64 {
+          has_syndrome(@resting, @checks, syndrome)
+            and is_hopeless(syndrome, @checks, @groups, @wires)
+        }
+      } else {
+        rests_far_from_dead(@resting, @checks)
+      }
   }
 
 pub spec fn Group.has_data_bit(self, bit: Int) -> Bool { @first_bit <= bit < @first_bit + @bits }
@@ -195,6 +204,26 @@ pub spec fn is_at_rest(resting: [u64], checks: [Check], index: Int) -> Bool {
   second = if is_odd(checks[1].covers, checks[1].covers) { 2 } else { 1 }
   is_set(resting, checks[index].wire - 1) == (index % 2 == 1)
     and is_odd(resting, checks[index].covers) == (index == 0 or index == second)
+}
+
+// Just the checks in the syndrome disagree with these marks.
+pub spec fn has_syndrome(marks: [u64], checks: [Check], syndrome: u64) -> Bool {
+  opaque
+
+  every k in 0..64 {
+    has_bit(syndrome, k) == (k < checks.size and is_odd(marks, checks[k].covers))
+  }
+}
+
+// An odd number of checks disagree. If they blame a wire, it's an even one in a group of several.
+pub spec fn is_hopeless(syndrome: u64, checks: [Check], groups: [Group], wires: Int) -> Bool {
+  opaque
+
+  limb_parity(syndrome) == 1 and every wire in 0..wires {
+    if column_of(checks, wire) == syndrome {
+      wire % 2 == 0 and any group in groups { group.has_wire(wire) and group.wires > 1 }
+    }
+  }
 }
 
 pub fn lay_out(sizes: [GroupBits], kind: Kind) -> Wiring {
@@ -349,14 +378,34 @@ fn rest_far_from_dead(edit resting: [u64], checks: [Check]) {
   }
 }
 
+// The two differ only in where their shields and checks rest.
+pub spec fn Wiring.has_layout_of(self, other: Wiring) -> Bool {
+  @kind == other.kind
+    and @data_bits == other.data_bits
+    and @wires == other.wires
+    and @groups == other.groups
+    and @checks == other.checks
+    and @shields == other.shields
+}
+
 // Returns the same wiring with every shield resting low. No shield then gives away a cable that's
 // all low, so the checks rest at levels that do. It returns none for a strict bus if no levels put
 // such a cable three wires from every frame.
 pub fn ground(take wiring: Wiring) -> Wiring? {
+  claim if result is some(grounded) { grounded.is_grounded and grounded.has_layout_of(wiring) }
+  claim if result is none {
+    wiring.kind is :strict and every group in wiring.groups { group.bits == 1 }
+  }
+
+  claim never panics
+  claim terminates
+
   // With every wire low, a group's odd wires are marked. If the checks blame an even one beside
   // them, that repair leaves two marks side by side, which no word has.
   syndrome = if wiring.groups.first_where(group => group.wires > 1) is some(group) {
-    column_in(wiring.checks, group.first_wire + group.first_wire % 2)
+    wire = group.first_wire + group.first_wire % 2
+    proof even_wire_is_hopeless(wiring, group, wire)
+    column_in(wiring.checks, wire)
   } else {
     // Any marks spell a word here, so the checks have to blame no wire at all. If a wire has even
     // the last column, none is spare, and every frame is within two wires of a word's.
@@ -366,17 +415,30 @@ pub fn ground(take wiring: Wiring) -> Wiring? {
   }
 
   var resting = List.filled_by(wiring.resting.size, at => wiring.resting[at] & ~wiring.shields[at])
+  prove every wire: Int {
+    is_set(resting, wire) == (is_set(wiring.resting, wire) and not is_set(wiring.shields, wire))
+  }
+
+  proof keeps_checks_apart(wiring)
   rest_checks(edit resting, wiring.checks, syndrome)
   Wiring { ..wiring, is_grounded: true, resting }
 }
 
 // The last column that a code wire could be given, which is under every check that a plain bus has.
 fn last_column(checks: Size, kind: Kind) -> u64 {
+  proved require 1 <= checks < 64
+  claim every k in checks..64 { not has_bit(result, k) }
+  claim if kind is :strict { limb_parity(result) == 1 } by bits
+
   all = (u64(1) << checks) - 1
   if kind is :strict and limb_parity(all) == 0 { all >> 1 } else { all }
 }
 
 fn is_a_column(checks: [Check], wires: Size, column: u64) -> Bool {
+  proved require checks.size < 64, every check in checks { check.covers.size == limbs.count(wires) }
+  claim result == any wire in 0..wires { column_of(checks, wire) == column }
+  claim never panics
+
   for wire in 0..wires {
     if column_in(checks, wire) == column { return true }
   }
@@ -387,9 +449,28 @@ fn is_a_column(checks: [Check], wires: Size, column: u64) -> Bool {
 // Sets the checks' resting levels so that, with every wire low, just those in the syndrome
 // disagree.
 fn rest_checks(edit resting: [u64], checks: [Check], syndrome: u64) {
+  proved require checks.size < 64, stand_alone(checks, resting.size)
+  proved require every k in checks.size..64 { not has_bit(syndrome, k) }
+  claim has_syndrome(resting, checks, syndrome)
+  claim every wire: Int {
+    if is_set(resting, wire) != is_set(old resting, wire) { is_check(checks, wire) }
+  }
+
+  claim never panics
+
   for index, check in checks {
+    invariant every done in 0..index {
+      is_odd(resting, checks[done].covers) == has_bit(syndrome, done)
+    }
+
+    spec before = resting
     disagrees = limbs.has_odd_parity(resting, check.covers)
     if disagrees != ((syndrome >> index) & 1 == 1) { limbs.flip_bit(edit resting, check.wire) }
+    prove every done in 0..index + 1 {
+      is_odd(resting, checks[done].covers) == has_bit(syndrome, done)
+    } by {
+      limbs.parity_follows_bit(before, resting, checks[done].covers, check.wire)
+    }
   }
 }
 

@@ -135,13 +135,14 @@ pub proof fn two_wires_are_beyond_repair(wiring: Wiring, sent: [u64], word: [u64
   }
 }
 
-// The first three checks have shields before them, of which just the second rests high.
+// The first three checks have shields before them, of which just the second rests high. On a
+// grounded bus, none does.
 proof fn has_three_shields(wiring: Wiring) {
   require wiring.kind is :strict
   claim wiring.checks.size >= 3 and every index in 0..3 {
     shield = wiring.checks[index].wire - 1
     is_set(wiring.shields, shield)
-      and is_set(wiring.resting, shield) == (index == 1)
+      and is_set(wiring.resting, shield) == (index == 1 and not wiring.is_grounded)
       and every check in wiring.checks { not is_set(check.covers, shield) }
   }
 
@@ -152,7 +153,7 @@ proof fn has_three_shields(wiring: Wiring) {
 
 // With every wire low, just two checks disagree, and no wire is under just two.
 proof fn no_wire_explains_low_checks(wiring: Wiring, wire: Int) {
-  require wiring.kind is :strict, no_wire <= wire < wiring.wires
+  require wiring.kind is :strict, not wiring.is_grounded, no_wire <= wire < wiring.wires
   claim any check in wiring.checks {
     is_set(check.covers, wire) != is_odd(wiring.resting, check.covers)
   }
@@ -168,7 +169,7 @@ proof fn no_wire_explains_low_checks(wiring: Wiring, wire: Int) {
 }
 
 proof fn low_cable_points_nowhere(wiring: Wiring, marks: [u64], but: Int, wire: Int) {
-  require wiring.kind is :strict, no_wire <= but < wiring.wires
+  require wiring.kind is :strict, not wiring.is_grounded, no_wire <= but < wiring.wires
   require every other: Int {
     other == but or is_set(marks, other) == is_set(wiring.resting, other)
   }
@@ -198,6 +199,83 @@ proof fn low_cable_points_nowhere(wiring: Wiring, marks: [u64], but: Int, wire: 
   }
 }
 
+// On a grounded bus with every wire low, an odd number of checks disagree. So two wires can't
+// explain that, and the only one that could would have to be marked beside a marked neighbor.
+proof fn grounded_low_cable_is_no_word(
+  wiring: Wiring,
+  marks: [u64],
+  word: [u64],
+  a: Int,
+  b: Int,
+  syndrome: u64,
+) {
+  require wiring.kind is :strict, no_wire <= a < wiring.wires, no_wire <= b < wiring.wires
+  require has_syndrome(wiring.resting, wiring.checks, syndrome)
+  require is_hopeless(syndrome, wiring.checks, wiring.groups, wiring.wires)
+  require marks == flipped(flipped(wiring.resting, a), b)
+  claim not (is_clean(wiring, marks) and spells_word(wiring, marks, word))
+
+  if is_clean(wiring, marks) and spells_word(wiring, marks, word) {
+    flips_symptoms(wiring, wiring.resting, a)
+    flips_symptoms(wiring, flipped(wiring.resting, a), b)
+    first = column_of(wiring.checks, a)
+    second = column_of(wiring.checks, b)
+    prove every check in wiring.checks {
+      is_odd(wiring.resting, check.covers) == (is_set(check.covers, a) != is_set(check.covers, b))
+    }
+
+    limbs.same_bits_are_equal(syndrome, first ^ second)
+    limbs.parity_adds_up(first, second)
+    weighs_column(wiring, a)
+    weighs_column(wiring, b)
+
+    // So just one of the two is under any check.
+    (wire, other) = if first == 0 { (b, a) } else { (a, b) }
+    prove wire >= 0 and column_of(wiring.checks, wire) == syndrome
+    prove other == no_wire or is_set(wiring.shields, other)
+    prove wire % 2 == 0 and any group in wiring.groups { group.has_wire(wire) and group.wires > 1 }
+    if wiring.groups.first_where(group => group.has_wire(wire) and group.wires > 1) is some(group) {
+      low = if group.has_wire(wire + 1) { wire } else { wire - 1 }
+      prove is_code(wiring.groups, low) and is_code(wiring.groups, low + 1)
+      prove 0 <= low < wiring.wires - 1
+      prove is_set(marks, low) and is_set(marks, low + 1)
+      marks_are_spaced(wiring, marks, word, low)
+    }
+  }
+}
+
+proof fn grounded_low_cable_is_unexplained(
+  wiring: Wiring,
+  frame: [u64],
+  but: Int,
+  wire: Int,
+  word: [u64],
+) {
+  require wiring.kind is :strict, wiring.is_grounded, no_wire <= but < wiring.wires
+  require is_row(frame, wiring.wires), is_flat(wiring, frame, but, false)
+  claim not explains(wiring, frame, wire, word)
+
+  if explains(wiring, frame, wire, word) {
+    marks = converted(frame, wiring.resting)
+    levels.inverts_high_wires(frame, wiring.resting, wiring.wires)
+    explains_marks(wiring, frame, wire, word)
+    clears_symptoms(wiring, marks, wire)
+
+    high = if is_set(frame, but) { but } else { no_wire }
+    limbs.flips_that_bit(wiring.resting, high)
+    limbs.same_rows_are_equal(marks, flipped(wiring.resting, high))
+    prove every syndrome: u64 {
+      not (has_syndrome(wiring.resting, wiring.checks, syndrome)
+        and is_hopeless(syndrome, wiring.checks, wiring.groups, wiring.wires))
+    } by {
+      if has_syndrome(wiring.resting, wiring.checks, syndrome)
+          and is_hopeless(syndrome, wiring.checks, wiring.groups, wiring.wires) {
+        grounded_low_cable_is_no_word(wiring, flipped(marks, wire), word, high, wire, syndrome)
+      }
+    }
+  }
+}
+
 proof fn high_cable_points_nowhere(wiring: Wiring, marks: [u64], but: Int, wire: Int) {
   require wiring.kind is :strict
   require every other in 0..wiring.wires {
@@ -209,7 +287,7 @@ proof fn high_cable_points_nowhere(wiring: Wiring, marks: [u64], but: Int, wire:
   if points_to(wiring, marks, wire) {
     has_three_shields(wiring)
 
-    // Both are spent on the two shields that rest low.
+    // Both are spent on two shields that rest low, and a grounded bus has a third.
     first = wiring.checks[0].wire - 1
     third = wiring.checks[2].wire - 1
     prove (but == first and wire == third) or (but == third and wire == first)
@@ -234,6 +312,8 @@ pub proof fn flat_is_beyond_repair(wiring: Wiring, frame: [u64], but: Int, is_hi
     explains_marks(wiring, frame, wire, word)
     if is_high {
       high_cable_points_nowhere(wiring, marks, but, wire)
+    } else if wiring.is_grounded {
+      grounded_low_cable_is_unexplained(wiring, frame, but, wire, word)
     } else {
       low_cable_points_nowhere(wiring, marks, but, wire)
     }

@@ -250,3 +250,27 @@ proof fn checks_stand_alone(groups: [Group], checks: [Check], wires: Size) {
 
   groups_are_in_order(groups)
 }
+
+proof fn keeps_checks_apart(wiring: Wiring) {
+  claim stand_alone(wiring.checks, wiring.shields.size)
+
+  prove any group in wiring.groups { group.has_data_bit(0) }
+}
+
+// No other wire has this one's column.
+proof fn even_wire_is_hopeless(wiring: Wiring, group: Group, wire: Int) {
+  require wiring.groups.has(group), group.wires > 1, group.has_wire(wire), wire % 2 == 0
+  claim wire < wiring.wires
+  claim if wiring.kind is :strict {
+    is_hopeless(column_of(wiring.checks, wire), wiring.checks, wiring.groups, wiring.wires)
+  }
+
+  prove is_code(wiring.groups, wire) and wire < wiring.wires and not is_set(wiring.shields, wire)
+  prove every other in 0..wiring.wires {
+    if other != wire {
+      column_of(wiring.checks, other) != column_of(wiring.checks, wire)
+    }
+  } by {
+    prove any check in wiring.checks { is_set(check.covers, wire) != is_set(check.covers, other) }
+  }
+}
