@@ -8,6 +8,7 @@ import ./coding/frames {
 import ./coding/limbs { flipped, has_rows, is_set }
 import ./coding/mender { Repair, is_listed, wire_for }
 import ./coding/switching { is_quiet }
+import ./coding/wiring { is_code }
 import ./quietwires { Bus, Kind, plan }
 
 // Planning again succeeds with the table budget that a refusal names, or a larger one, and with no
@@ -313,5 +314,27 @@ pub proof fn no_frame_is_passed_off_around(bus: Bus, received: [u64], broken: In
     kept = if explains(bus.wiring, frame, wire, word) { frame } else { flipped(frame, broken) }
     has_one_frame(bus.wiring, bus.frame_at(sent, i), flipped(kept, wire), word)
     limbs.flips_back(kept, wire)
+  }
+}
+
+// Grounding a bus leaves the groups' wires at the levels that they had, for every word.
+pub proof fn grounding_keeps_the_groups_levels(bus: Bus, words: [u64], i: Size, wire: Size) {
+  require i < words.size / bus.wiring.word_limbs(), is_code(bus.wiring.groups, wire)
+  claim if bus.grounded() returns grounded
+      and bus.encode(words) returns before
+      and grounded.encode(words) returns after {
+    is_set(bus.frame_at(before, i), wire) == is_set(grounded.frame_at(after, i), wire)
+  }
+
+  if bus.grounded() returns grounded
+      and bus.encode(words) returns before
+      and grounded.encode(words) returns after {
+    frames.groups_keep_levels(
+      bus.wiring,
+      grounded.wiring,
+      bus.frame_at(before, i),
+      grounded.frame_at(after, i),
+      bus.word_at(words, i),
+    )
   }
 }

@@ -15,7 +15,7 @@ import ./coding/grouping { can_plan, fits, max_data_bits, wires_for }
 import ./coding/limbs { flipped, has_rows, row_at }
 import ./coding/mender { rise_below, wire_for }
 import ./coding/switching { is_quiet }
-import ./coding/wiring
+import ./coding/wiring { are_low }
 
 pub type Codebook = codebook.Codebook
 pub type GroupBits = codebook.GroupBits
@@ -200,6 +200,11 @@ pub fn Bus.encode(self, words: [u64]) -> List<u64> fails BadStream {
         is_quiet(@frame_at(result, i), @frame_at(result, j), @wiring.wires)
       }
     }
+  }
+
+  // A grounded bus never drives a shield high.
+  claim if succeeds and @wiring.is_grounded {
+    every i in 0..count { are_low(@wiring.shields, @frame_at(result, i)) }
   }
 
   // It only panics if no list could hold the frames.

@@ -50,6 +50,17 @@ pub proof fn any_frames_are_quiet(
   }
 }
 
+// A shield is never marked, so it stays where it rests.
+pub proof fn grounded_shields_are_low(wiring: Wiring, frame: [u64], word: [u64]) {
+  about is_frame_for(wiring, frame, word)
+
+  require wiring.is_grounded, is_frame_for(wiring, frame, word)
+
+  claim are_low(wiring.shields, frame)
+
+  levels.inverts_high_wires(frame, wiring.resting, wiring.wires)
+}
+
 // Inverting a wire clears the symptoms just if they point to it.
 pub proof fn clears_symptoms(wiring: Wiring, marks: [u64], wire: Int) {
   require marks.size == wiring.frame_limbs(), no_wire <= wire < wiring.wires
@@ -153,4 +164,16 @@ pub proof fn has_one_frame(wiring: Wiring, a: [u64], b: [u64], word: [u64]) {
   levels.inverts_high_wires(a, wiring.resting, wiring.wires)
   levels.inverts_high_wires(b, wiring.resting, wiring.wires)
   marks_follow_word(wiring, converted(a, wiring.resting), converted(b, wiring.resting), word)
+}
+
+// A word has the same marks on both wirings, and their groups rest at the same levels.
+pub proof fn groups_keep_levels(wiring: Wiring, other: Wiring, a: [u64], b: [u64], word: [u64]) {
+  require other.has_layout_of(wiring), is_frame_for(wiring, a, word), is_frame_for(other, b, word)
+  claim every wire: Int {
+    if is_code(wiring.groups, wire) { is_set(a, wire) == is_set(b, wire) }
+  }
+
+  levels.inverts_high_wires(a, wiring.resting, wiring.wires)
+  levels.inverts_high_wires(b, other.resting, other.wires)
+  marks_follow_word(wiring, converted(a, wiring.resting), converted(b, other.resting), word)
 }

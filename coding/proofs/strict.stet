@@ -231,6 +231,7 @@ proof fn grounded_low_cable_is_no_word(
 
     // So just one of the two is under any check.
     (wire, other) = if first == 0 { (b, a) } else { (a, b) }
+    prove limb_parity(0) == 0 and (first == 0) != (second == 0)
     prove wire >= 0 and column_of(wiring.checks, wire) == syndrome
     prove other == no_wire or is_set(wiring.shields, other)
     prove wire % 2 == 0 and any group in wiring.groups { group.has_wire(wire) and group.wires > 1 }
