@@ -459,6 +459,7 @@ fn rest_checks(edit resting: [u64], checks: [Check], syndrome: u64) {
   claim never panics
 
   for index, check in checks {
+    // A check's wire is under no other check, so setting it leaves the earlier ones as they were.
     invariant every done in 0..index {
       is_odd(resting, checks[done].covers) == has_bit(syndrome, done)
     }

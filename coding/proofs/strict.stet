@@ -288,9 +288,10 @@ proof fn high_cable_points_nowhere(wiring: Wiring, marks: [u64], but: Int, wire:
   if points_to(wiring, marks, wire) {
     has_three_shields(wiring)
 
-    // Both are spent on two shields that rest low, and a grounded bus has a third.
     first = wiring.checks[0].wire - 1
     third = wiring.checks[2].wire - 1
+
+    // Both are spent on two shields that rest low, and a grounded bus has a third.
     prove (but == first and wire == third) or (but == third and wire == first)
 
     // Check 1 still disagrees.
