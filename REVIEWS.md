@@ -32,3 +32,38 @@ I added the package to a separate program, and compared the built code with a mo
 - **Planning:** every width of up to 400 bits with every size of table, at the exact wire budget and one less, against a separate search. That included each refusal's text.
 - **Edges:** the least and greatest Ints as budgets, empty, cut and too-wide streams, and grounded round trips at 1,048,576 bits. The widest plan took about 1.2 s.
 - **README.md:** its three examples, the demo, its table of wires and the three benchmarks.
+
+## 2027-01-09, a second look (b3ec662)
+I looked where the review above didn't. I found no new answer that the rules forbid, and one small bug in speed. The code hasn't changed, so the bug above is still open. The first gap below could hurt a user more than this one.
+
+### Bug: a wide strict bus can take over three times as long as a plain one
+Plan both kinds with a table budget of 12,288, and encode the same random words. In every frame, flip the first check and the shield before it, which are wires 768 and 769 at 512 bits. Time `mend_lossy` on the plain bus against `mend_lossy_around` on the strict one, with that shield named as broken. That's how bench/strict.stet compares them, but it never makes a check wrong.
+
+| Data bits | Plain, in ns a word | Strict | Ratio, over two runs |
+|-:|-:|-:|-|
+| 64 | 9 | 22 | 2.4 to 2.6 |
+| 256 | 24 | 85 | 2.9 to 3.5 |
+| 512 | 45 | 159 | 3.1 to 3.5 |
+| 2,048 | 176 | 645 | 3.4 to 3.7 |
+
+**The right answer** is "at most about twice as long as a plain one, on the same words and faults", which NOTES.md takes from the owner's ticket, and README.md repeats. Flipping the first two checks and naming the first takes 2.3 to 3.2 times as long, from 512 bits up to the widest word with a table budget of 256 or more. The strict bus does recover these words, and the plain one doesn't. If the second wrong wire is picked at random, the ratio was at most 2.2.
+
+### Known gaps that could hurt a user, for the owner to decide
+1. **Grounding takes away most of a strict bus's protection against a partly unplugged cable.** Take `plan(32, 64, 1024, :strict)`, and let some wires at one edge read low, as README.md advises for unplugged wires. These are the shares of 5,000 random words that came out as *another word*:
+
+   | Wires that read low | Not grounded | Grounded |
+   |-|-:|-:|
+   | 0 to 7 | 0% | 34% |
+   | 47 to 62 | 0% | 20% |
+
+   With wires 47 to 62 low, the grounded frame for 0xcafef00d arrives as 0x2e06_081a_a00a, and `mend` gives 0x82fef2ad and a repair of wire 14. At 64 bits with 12,288 bytes, the first 8 wires give 2% against 23%, and the last 16 give 0% against 20%. On the plain 32-bit bus, the first 8 give 3% against 59%. A cable that's off by two pins shows it too: 40 of the 256 words come out wrong on the grounded `plan(8, 22, 32, :strict)`, and none if it isn't grounded. README.md allows this, since three or more wires are wrong, but it doesn't say that grounding makes it so much likelier.
+2. **With a broken wire named, a dead cable with one more wire high can be read as a word.** On that grounded bus, `mend_around([0x8], broken_wire: 1)` gives 0xbc5e2f0d and a repair of wire 50. There's such a frame for 32 of its 63 choices of broken wire, and for none on the bus that isn't grounded. The rule on frames one wire from dead leaves out named wires.
+3. **NOTES.md's list of the plain buses that read a dead cable as a word misses two,** of the 819 layouts of up to 130 bits. `plan(3, 10, 8)` reads all low as 5, and `plan(9, 23, 8)` reads all high as 487.
+
+### What I tried
+All of this was right:
+- **Wide plans:** 13,542 plans of up to 1,048,576 bits, against a separate search, down to the table and the order of the groups. They include every width over 400 bits at which saving a check beats or ties the shortest span. The widest plan took at most 1.9 s and 78 MB.
+- **Other builds:** 53,098 frames on 604 buses, with up to three wrong wires, broken wires and dead frames mixed in one stream, and lengths on both sides of a block of 64. A release, `--dev`, `--min`, `--no-avx512`, JavaScript and Wasm all gave the same frames, counts and verdicts.
+- **As a dependency:** `stet prove`, `stet prove deps` and `stet release` pass in a program that adds the package, and eight tasks can share a bus.
+- **Mismatched kinds:** a plain end and a strict one gave no wrong word, on four layouts. Nor did a reversed or inverted strict cable, or one that's off by one pin.
+- **Speed:** 16 kinds of fault or call, at eight widths up to the cap and three table budgets, on both kinds of bus, grounded and not. Only the bug above and the known cost of an all-low frame stood out.
