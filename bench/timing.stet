@@ -1,4 +1,4 @@
-// What the benchmarks share.
+// What the benchmarks share with each other.
 
 import quietwires { Bus }
 import random
@@ -46,13 +46,18 @@ pub fn faults_for(bus: Bus) -> List<Faults> {
   ]
 }
 
-pub fn time_mending(bus: Bus, words: [u64], faults: Faults) -> F64 {
-  count = words.size / bus.wiring.word_limbs()
+pub fn damaged_frames(bus: Bus, words: [u64], faults: Faults) -> List<u64> {
   var frames = bus.encode(words)
-  for frame in 0..count {
+  for frame in 0..words.size / bus.wiring.word_limbs() {
     for wire in faults.wrong { bus.flip(edit frames, frame, wire) }
   }
 
+  frames
+}
+
+pub fn time_mending(bus: Bus, words: [u64], faults: Faults) -> F64 {
+  count = words.size / bus.wiring.word_limbs()
+  frames = damaged_frames(bus, words, faults)
   if bus.wiring.kind is :strict and faults.broken is some(wire) {
     best_time(count, () => bus.mend_lossy_around(frames, wire).lost.is_empty())
   } else {
