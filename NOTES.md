@@ -21,7 +21,7 @@
 15. A bus is only grounded if I ask. One that isn't keeps its layout, frames, answers and speed.
 
 ## Other rules
-- The table budget is in bytes, and counts the lookup table alone. It doesn't count the wiring: where each group lies, and which wires each check covers.
+- The table budget is in bytes, and counts the lookup table alone. It doesn't count the wiring: where each group lies, which wires each check covers, and which wire each outcome of the checks blames.
 - The supported groupings are any mix of groups of 1 to 16 bits.
 - On a plain bus, two or more wrong wires can be read as another word, unnoticed. At 8, 32 and 64 bits, that's 14 to 19% of frames with two wrong wires, and 16 to 23% if the two are neighbors. That's an accepted limit, since refusing them would change the frames.
 - So is reading a dead cable as a word, and a plain bus never calls a frame dead. Unless it's grounded, that happens as follows. With every wire low, an 8-bit bus with a table budget of 32 bytes or more gives one. With every wire high, so do most buses with a table budget under 8 bytes, and at 64 bits no repair is reported.
@@ -29,7 +29,7 @@
 - A frame is dead if all its wires are at one level, leaving out a named broken wire. With none named, a frame one wire from dead is lost too, but isn't called dead.
 - A named broken wire is never listed as a repair, and its level is ignored. It may be a check or a shield.
 - Naming a broken wire is refused on a plain bus, and then if the cable has no such wire, which includes a negative number. Both come before any refusal of the stream.
-- A strict bus takes at most about twice as long as a plain one, on the same words and faults.
+- A strict bus takes at most about twice as long as a plain one, on the same words and faults, whichever wires are wrong or named as broken.
 - Of the layouts with the fewest wires, one with the smallest table is chosen. Further ties go to the fewest wires before the checks, then the fewest code wires, and then the smallest groups first. So groups lie in rising order of size.
 - A wrong shield counts as a wrong wire. One is reported as a repair. One with a second wrong wire makes the frame beyond repair, even if the data is intact, since that's how a burst across neighbors shows up.
 - A word or frame with a bit set beyond its width is refused, and never trimmed. So is a stream that ends partway through one.

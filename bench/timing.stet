@@ -30,7 +30,7 @@ pub fn best_time<E>(count: Size, work: fn() -> Bool fails E) -> F64 fails E {
 // The wires that are wrong in every frame. A strict bus is told of the broken one.
 pub data Faults { name: Text, wrong: List<Size> = [], broken: Size? = none }
 
-// The search for a wrong wire starts at wire 0, so these try both ends of the groups.
+// These try both ends of the groups, a shield and a check.
 pub fn faults_for(bus: Bus) -> List<Faults> {
   last = bus.wiring.checks[0].wire - 2
   shield = last + 1
@@ -43,6 +43,7 @@ pub fn faults_for(bus: Bus) -> List<Faults> {
     Faults { name: "broken", wrong: [0], broken: 0 },
     Faults { name: "broken and one wrong", wrong: [last - 2, last], broken: last },
     Faults { name: "broken shield, one wrong", wrong: [shield, last], broken: shield },
+    Faults { name: "broken shield, bad check", wrong: [shield, shield + 1], broken: shield },
   ]
 }
 

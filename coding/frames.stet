@@ -7,7 +7,9 @@ import ./codebook { spells }
 import ./levels { converted }
 import ./limbs { field, flipped, is_odd, is_row, is_set, limb_parity }
 import ./switching { is_quiet }
-import ./wiring { Wiring, are_low, column_of, has_syndrome, is_check, is_code, is_hopeless }
+import ./wiring {
+  Wiring, are_low, column_of, has_syndrome, is_check, is_code, is_hopeless, weighs_column,
+}
 
 // The levels in the frame are those that send the word.
 pub spec fn is_frame_for(wiring: Wiring, frame: [u64], word: [u64]) -> Bool {

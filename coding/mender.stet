@@ -13,7 +13,7 @@ import ./frames {
 }
 import ./levels { converted }
 import ./limbs { BadStream, field, flipped, has_rows, is_odd, is_row, is_set, limb_parity, row_at }
-import ./wiring { Wiring, column_in, column_of }
+import ./wiring { Wiring, column_in, column_of, weighs_column, wire_with_column }
 
 pub data Repair { frame: Size, wire: Size }
 
@@ -496,7 +496,7 @@ inline fn wrong_wire(wiring: Wiring, marks: [Limbs], lane: Size, symptoms: Sympt
       == if syndrome == 0 {
         is_only_marked_shield(wiring, row, wire)
       } else {
-        symptoms.marked_shields[lane] == 0 and has_column(wiring, wire, syndrome, 0)
+        symptoms.marked_shields[lane] == 0 and column_of(wiring.checks, wire) == syndrome
       }
   } by {
     reads_symptoms(wiring, row, syndrome, wire)
@@ -504,39 +504,7 @@ inline fn wrong_wire(wiring: Wiring, marks: [Limbs], lane: Size, symptoms: Sympt
 
   if syndrome == 0 { return only_marked_shield(wiring, marks, lane) }
   if symptoms.marked_shields[lane] != 0 { return none }
-
-  // Two wrong wires on a strict bus match no column, so there's no need to search the whole cable.
-  if wiring.kind is :strict and limb_parity(syndrome) == 0 {
-    prove every wire in 0..wiring.wires { not points_to(wiring, row, wire) } by {
-      syndrome_is_column(wiring, row, syndrome, wire)
-      frames.weighs_column(wiring, wire)
-    }
-
-    return none
-  }
-
-  // The wire is under each check that disagrees, and under none of the others. Columns rise along
-  // the cable, so the last checks rule out most limbs soonest.
-  for limb in 0..marks.size {
-    invariant every wire in 0..64 * limb { not has_column(wiring, wire, syndrome, 0) }
-
-    var matching = u64.max_value()
-    for index, check in reverse wiring.checks {
-      invariant are_matches(wiring, limb, syndrome, index, matching)
-
-      proof narrows_matches(wiring, limb, syndrome, index, matching)
-      matching &= check.covers[limb] ^ (((syndrome >> index) & 1) -% 1)
-      if matching == 0 {
-        proof rules_out_limb(wiring, limb, syndrome, index)
-        break
-      }
-    }
-
-    proof finds_match(wiring, row, limb, syndrome, matching)
-    if matching != 0 { return 64 * limb + matching.trailing_zeros() }
-  }
-
-  none
+  wire_with_column(wiring, syndrome)
 }
 
 inline fn only_marked_shield(wiring: Wiring, marks: [Limbs], lane: Size) -> Size? {

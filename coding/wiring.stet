@@ -12,7 +12,7 @@ import ./codebook { GroupBits, GroupWires, group_wires }
 import ./grouping
 import ./hamming
 import ./levels
-import ./limbs { is_odd, is_row, is_set, limb_parity }
+import ./limbs { is_odd, is_row, is_set, limb_parity, low_bits }
 
 // The bits of a word that a group carries, and the wires that it carries them on.
 pub data Group { first_bit: Size, bits: GroupBits, first_wire: Size, wires: GroupWires }
@@ -36,8 +36,9 @@ pub type Wiring {
   pub readonly wires: Size,
   pub readonly groups: List<Group>,
   pub readonly checks: List<Check>,
-  pub readonly shields: List<u64>,  // This is a mask of a frame.
-  pub readonly resting: List<u64>,  // This is the frame with no marks.
+  pub readonly shields: List<u64>,          // This is a mask of a frame.
+  pub readonly resting: List<u64>,          // This is the frame with no marks.
+  pub readonly wires_by_column: List<u32>,  // A column's bit for the strict check is left out.
 }
   claim 1 <= @data_bits <= @wires and 1 <= @checks.size < 64
   claim @shields.size == limbs.count(@wires)
@@ -47,6 +48,7 @@ pub type Wiring {
   claim are_the_other_wires(@shields, @groups, @checks, @wires)
   claim cover_no_others(@checks, @groups)
   claim tell_wires_apart(@checks, @shields, @wires)
+  claim lists_wires(@wires_by_column, @checks, @kind, @wires)
   claim is_row(@resting, @wires) and alternates_in_groups(@resting, @groups)
   claim if @is_grounded { are_low(@shields, @resting) }
   claim if @kind is :strict {
@@ -183,6 +185,22 @@ pub spec fn column_of(checks: [Check], wire: Int) -> u64 {
   column
 }
 
+// The list has an entry for each wire's column, and each entry is a wire with that column. The
+// first entry is only for the strict check's wire, and a plain bus never reads it.
+pub spec fn lists_wires(by_column: [u32], checks: [Check], kind: Kind, wires: Int) -> Bool {
+  opaque
+
+  hamming_checks = checks.size - kind.extra_checks
+  (every wire in 0..wires {
+    low_bits(column_of(checks, wire), hamming_checks) < by_column.size
+  })
+    and every at, wire in by_column {
+      wire < wires
+        and column_of(checks, wire) != 0
+        and if at > 0 or kind is :strict { low_bits(column_of(checks, wire), hamming_checks) == at }
+    }
+}
+
 // Each wire but a shield is under an odd number of checks.
 pub spec fn have_odd_columns(checks: [Check], shields: [u64], wires: Int) -> Bool {
   opaque
@@ -228,13 +246,16 @@ pub spec fn is_hopeless(syndrome: u64, checks: [Check], groups: [Group], wires: 
 
 pub fn lay_out(sizes: [GroupBits], kind: Kind) -> Wiring {
   require not sizes.is_empty()
+  proved require sizes.sum() <= grouping.max_data_bits
   claim result.groups.map(group => group.bits) == sizes and result.data_bits == sizes.sum()
   claim result.kind == kind and result.wires == grouping.wires_for(sizes) + kind.extra_wires
   claim not result.is_grounded
+  claim never panics
+  claim terminates
 
   var groups = List<Group>(), data_bits: Size = 0, span: Size = 0
   for at, bits in sizes {
-    invariant span == grouping.span_of(sizes[..at]) and data_bits <= span
+    invariant span == grouping.span_of(sizes[..at]) and data_bits <= span <= 2 * data_bits
     invariant are_in_a_row(groups)
       and data_bits == bits_before(groups, at)
       and span == wires_before(groups, at)
@@ -267,7 +288,18 @@ pub fn lay_out(sizes: [GroupBits], kind: Kind) -> Wiring {
     rest_far_from_dead(edit resting, checks)
   }
 
-  Wiring { kind, is_grounded: false, data_bits, wires, groups, checks, shields, resting }
+  wires_by_column = list_by_column(groups, checks, kind, wires)
+  Wiring {
+    kind,
+    is_grounded: false,
+    data_bits,
+    wires,
+    groups,
+    checks,
+    shields,
+    resting,
+    wires_by_column,
+  }
 }
 
 fn new_check(
@@ -311,6 +343,35 @@ fn new_check(
   }
 
   Check { wire: own_wire, covers }
+}
+
+// The checks' own wires have the powers of two, and the groups' wires have the other columns in
+// order. The strict check's wire is under no Hamming check, so it comes first.
+fn list_by_column(groups: [Group], checks: [Check], kind: Kind, wires: Size) -> List<u32> {
+  proved require are_checks_for(checks, groups, wires), wires < 1 << 32
+  proved require checks.size == plain_checks_for(groups) + kind.extra_checks
+  claim lists_wires(result, checks, kind, wires)
+  claim never panics
+
+  var by_column: List<u32> = [u32(checks[checks.size - 1].wire), u32(checks[0].wire)]
+  proof checks_spell_column(groups, checks, wires, checks[0].wire)
+  for at, group in groups {
+    invariant by_column.size == hamming.column_of(wires_before(groups, at) - at) + 1
+    invariant are_in_column_order(by_column, groups, checks)
+
+    for wire in group.first_wire..group.first_wire + group.wires {
+      invariant by_column.size == hamming.column_of(wire - at) + 1
+      invariant are_in_column_order(by_column, groups, checks)
+
+      next = u64(by_column.size)
+      proof comes_next(groups, checks, wires, at, wire, next)
+      if next.is_power_of_two() { by_column.push(u32(checks[next.trailing_zeros()].wire)) }
+      by_column.push(u32(wire))
+    }
+  }
+
+  proof lists_every_wire(by_column, groups, checks, kind, wires)
+  by_column
 }
 
 // There's a shield just before every group and check but the first group.
@@ -493,6 +554,30 @@ pub fn column_in(checks: [Check], wire: Size) -> u64 {
   }
 
   column
+}
+
+// Returns the wire that's under just the checks in the syndrome, if there is one.
+pub inline fn wire_with_column(wiring: Wiring, syndrome: u64) -> Size? {
+  require syndrome != 0, syndrome >> wiring.checks.size == 0
+  claim if result is some(wire) {
+    wire < wiring.wires and column_of(wiring.checks, wire) == syndrome
+  } else {
+    every wire in 0..wiring.wires { column_of(wiring.checks, wire) != syndrome }
+  }
+
+  prove every wire in 0..wiring.wires {
+    column = column_of(wiring.checks, wire)
+    wiring.kind is :plain or column == 0 or limb_parity(column) == 1
+  } by {
+    if wiring.kind is :strict { weighs_column(wiring, wire) }
+  }
+
+  // A strict bus's columns are all odd, so the other checks settle the last one's bit.
+  if wiring.kind is :strict and limb_parity(syndrome) == 0 { return none }
+  hamming_checks = wiring.checks.size - wiring.kind.extra_checks
+  wire = try wiring.wires_by_column.get(Int(syndrome & ((u64(1) << hamming_checks) - 1)))
+  proof low_bits_settle_column(wiring, Size(wire), syndrome)
+  Size(wire)
 }
 
 pub fn Wiring.role(self, wire: Size) -> Role {

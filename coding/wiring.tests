@@ -42,3 +42,14 @@ test "every wire but a shield has a column of its own" (first: GroupBits, others
     seen.add(column)
   }
 }
+
+test "a column is traced to its wire, and any other syndrome to none" (
+  first: GroupBits,
+  others: List<GroupBits>,
+) {
+  wiring = lay_out(others + [first], each(Kind.all))
+  owners = Map.of_pairs(List.filled_by(wiring.wires, wire => (wiring.column(wire), wire)))
+  for syndrome in 1..1 << wiring.checks.size {
+    expect wire_with_column(wiring, u64(syndrome)) == owners.get(syndrome)
+  }
+}

@@ -43,8 +43,8 @@ proof fn clears_of_blame(wiring: Wiring, marks: [u64], broken: Size, syndrome: u
   claim not points_to(wiring, flipped(marks, broken), wire)
 
   if points_to(wiring, flipped(marks, broken), wire) {
-    frames.weighs_column(wiring, broken)
-    frames.weighs_column(wiring, wire)
+    weighs_column(wiring, broken)
+    weighs_column(wiring, wire)
     frames.flips_symptoms(wiring, marks, broken)
     prove not is_set(wiring.shields, broken)
     syndrome_is_column(wiring, flipped(marks, broken), syndrome ^ column, wire)
@@ -83,7 +83,7 @@ proof fn restores_wire(
   claim is_restored(wiring, before, after, broken)
 
   flips_syndrome(wiring, before, earlier, broken)
-  frames.weighs_column(wiring, broken)
+  weighs_column(wiring, broken)
   if column != 0 and is_wrong { blame_is_spent(column, earlier) }
   prove if column == 0 { not is_set(after, broken) } else { not is_to_blame(column, syndrome) }
   prove every wire in no_wire..wiring.wires {

@@ -2,7 +2,7 @@
 
 part of hamming
 
-proof fn lies_between_powers(n: Int) {
+pub proof fn lies_between_powers(n: Int) {
   require n >= 1
   claim fewest_checks(n) >= 2
   claim 1 << (fewest_checks(n) - 1) < column_of(n) < 1 << fewest_checks(n)
@@ -16,7 +16,7 @@ pub proof fn is_no_power(n: Int, check: Int) {
   claim column_of(n) != 1 << check
 }
 
-proof fn column_steps(n: Int, column: u64) {
+pub proof fn column_steps(n: Int, column: u64) {
   require n >= 0
   claim if column == column_of(n) and column < u64.max_value() {
     column_of(n + 1) == column + if (column + 1).is_power_of_two() { 2 } else { 1 }

@@ -35,23 +35,6 @@ spec fn Symptoms.describe(self, wiring: Wiring, marks: [u64], lane: Int) -> Bool
     and (@marked_shields[lane] == 0) == has_clear_shields(wiring, marks, marks.size)
 }
 
-// The checks from this one on cover the wire just where the syndrome has a bit.
-spec fn has_column(wiring: Wiring, wire: Int, syndrome: u64, first: Int) -> Bool {
-  opaque
-
-  every index in max(first, 0)..wiring.checks.size {
-    is_set(wiring.checks[index].covers, wire) == has_bit(syndrome, index)
-  }
-}
-
-spec fn are_matches(wiring: Wiring, limb: Size, syndrome: u64, first: Int, matching: u64) -> Bool {
-  opaque
-
-  every k in 0..64 {
-    has_bit(matching, k) == has_column(wiring, 64 * limb + k, syndrome, first)
-  }
-}
-
 spec fn named_wire(repaired: u64, wrong_wires: [Size; lanes], lane: Int) -> Int {
   if has_bit(repaired, lane) { wrong_wires[lane] } else { no_wire }
 }
@@ -120,53 +103,16 @@ proof fn reads_symptoms(wiring: Wiring, marks: [u64], syndrome: u64, wire: Int) 
     } else if syndrome == 0 {
       is_only_marked_shield(wiring, marks, wire)
     } else {
-      is_clear and has_column(wiring, wire, syndrome, 0)
+      is_clear and column_of(wiring.checks, wire) == syndrome
     }
 
   clear_shields_are_unmarked(wiring, marks, marks.size)
+  syndrome_is_column(wiring, marks, syndrome, wire)
 
   if wire == no_wire or is_set(wiring.shields, wire) {
     prove every check in wiring.checks { not is_set(check.covers, wire) }
   } else {
     prove any check in wiring.checks { is_set(check.covers, wire) != is_set(check.covers, no_wire) }
-  }
-}
-
-proof fn narrows_matches(wiring: Wiring, limb: Size, syndrome: u64, index: Size, matching: u64) {
-  require limb < wiring.frame_limbs(),
-    index < wiring.checks.size,
-    are_matches(wiring, limb, syndrome, index + 1, matching)
-
-  spec covers = wiring.checks[index].covers
-  spec narrowed = matching & (covers[limb] ^ (((syndrome >> index) & 1) -% 1))
-  claim are_matches(wiring, limb, syndrome, index, narrowed)
-
-  prove every k in 0..64 {
-    has_bit(narrowed, k)
-      == (has_bit(matching, k) and has_bit(covers[limb], k) == has_bit(syndrome, index))
-  }
-
-  prove every k in 0..64 { has_bit(covers[limb], k) == is_set(covers, 64 * limb + k) }
-}
-
-proof fn rules_out_limb(wiring: Wiring, limb: Size, syndrome: u64, index: Size) {
-  require are_matches(wiring, limb, syndrome, index, 0)
-  claim are_matches(wiring, limb, syndrome, 0, 0)
-}
-
-proof fn finds_match(wiring: Wiring, marks: [u64], limb: Size, syndrome: u64, matching: u64) {
-  require syndrome != 0, is_syndrome(wiring, marks, syndrome, wiring.checks.size)
-  require are_matches(wiring, limb, syndrome, 0, matching)
-
-  spec first = 64 * limb + matching.trailing_zeros()
-  claim if matching == 0 {
-    every wire in 64 * limb..64 * limb + 64 { not has_column(wiring, wire, syndrome, 0) }
-  } else {
-    first < wiring.wires and has_column(wiring, first, syndrome, 0)
-  }
-
-  if matching != 0 {
-    prove is_set(wiring.checks[syndrome.trailing_zeros()].covers, first)
   }
 }
 

@@ -2,20 +2,6 @@
 
 part of frames
 
-// A shield is under no check. On a strict bus, any other wire is under an odd number.
-pub proof fn weighs_column(wiring: Wiring, wire: Int) {
-  require wiring.kind is :strict, no_wire <= wire < wiring.wires
-  claim if wire == no_wire or is_set(wiring.shields, wire) {
-    column_of(wiring.checks, wire) == 0
-  } else {
-    limb_parity(column_of(wiring.checks, wire)) == 1
-  }
-
-  if wire == no_wire or is_set(wiring.shields, wire) {
-    prove every check in wiring.checks { not is_set(check.covers, wire) }
-  }
-}
-
 pub proof fn flips_symptoms(wiring: Wiring, marks: [u64], wire: Int) {
   require marks.size == wiring.frame_limbs(), no_wire <= wire < wiring.wires
   claim every other in 0..wiring.wires {

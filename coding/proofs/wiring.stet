@@ -229,6 +229,127 @@ proof fn columns_are_odd(groups: [Group], checks: [Check], shields: [u64], wires
   }
 }
 
+// The first entry is the last check's wire, and each of the others has the column of its place.
+spec fn are_in_column_order(by_column: [u32], groups: [Group], checks: [Check]) -> Bool {
+  by_column.size >= 1
+    and checks.size >= 1
+    and by_column[0] == checks[checks.size - 1].wire
+    and every at in 1..by_column.size { column(groups, checks, by_column[at]) == at }
+}
+
+// The next column is this code wire's, unless it's a check's, and then the one after it is.
+proof fn comes_next(groups: [Group], checks: [Check], wires: Int, at: Int, wire: Int, next: u64) {
+  require are_checks_for(checks, groups, wires), 0 <= at < groups.size, groups[at].has_wire(wire)
+  require next == hamming.column_of(wire - at) + 1, next >= 2
+  claim wire < wires and column(groups, checks, wire) == hamming.column_of(wire - at + 1)
+  claim column(groups, checks, wire) == next + Int(next.is_power_of_two())
+  claim if next.is_power_of_two() {
+    next.trailing_zeros() < checks.size
+      and column(groups, checks, checks[next.trailing_zeros()].wire) == next
+  }
+
+  groups_are_in_order(groups)
+  code_column_fits(groups, checks, wires, at, wire)
+  hamming.column_steps(wire - at, next - 1)
+  if next.is_power_of_two() {
+    prove next == u64(1) << next.trailing_zeros()
+    prove next.trailing_zeros() < checks.size
+    checks_spell_column(groups, checks, wires, checks[next.trailing_zeros()].wire)
+  }
+}
+
+// Leaving out the strict check, no wire's column is beyond the last code wire's.
+proof fn hamming_column(groups: [Group], checks: [Check], wires: Int, wire: Int) {
+  require are_checks_for(checks, groups, wires)
+
+  spec count = plain_checks_for(groups)
+  spec low = low_bits(column_of(checks, wire), count)
+  claim low <= hamming.column_of(wires_before(groups, groups.size) - groups.size) < 1 << count
+  claim low
+    == if column(groups, checks, wire) < 1 << count { column(groups, checks, wire) } else { 0 }
+  claim if column(groups, checks, wire) != 0 { 0 <= wire < wires and column_of(checks, wire) != 0 }
+
+  groups_are_in_order(groups)
+  checks_spell_column(groups, checks, wires, wire)
+  own = column(groups, checks, wire)
+  limbs.same_bits_are_equal(low, low_bits(own, count))
+
+  code_wires = wires_before(groups, groups.size) - groups.size
+  comes_before(groups, 0, groups.size)
+  hamming.lies_between_powers(code_wires)
+  if groups.find_where(group => group.has_wire(wire)) is some(at) {
+    code_column_fits(groups, checks, wires, at, wire)
+    comes_before(groups, at, groups.size)
+    if wire - at + 1 < code_wires { hamming.columns_rise(wire - at + 1, code_wires) }
+  } else if checks.find_where(check => check.wire == wire) is some(index) {
+    prove own == u64(1) << index and has_bit(column_of(checks, wire), index)
+    prove low == if index < count { own } else { 0 }
+  }
+}
+
+proof fn lists_every_wire(
+  by_column: [u32],
+  groups: [Group],
+  checks: [Check],
+  kind: Kind,
+  wires: Int,
+) {
+  require are_checks_for(checks, groups, wires), are_in_column_order(by_column, groups, checks)
+  require checks.size == plain_checks_for(groups) + kind.extra_checks
+  require by_column.size == hamming.column_of(wires_before(groups, groups.size) - groups.size) + 1
+  claim lists_wires(by_column, checks, kind, wires)
+
+  count = plain_checks_for(groups)
+  prove every wire in 0..wires { low_bits(column_of(checks, wire), count) < by_column.size } by {
+    hamming_column(groups, checks, wires, wire)
+  }
+
+  prove every at, wire in by_column {
+    wire < wires
+      and column_of(checks, wire) != 0
+      and if at > 0 or kind is :strict { low_bits(column_of(checks, wire), count) == at }
+  } by {
+    checks_spell_column(groups, checks, wires, wire)
+    hamming_column(groups, checks, wires, wire)
+  }
+}
+
+// A shield is under no check. On a strict bus, any other wire is under an odd number.
+pub proof fn weighs_column(wiring: Wiring, wire: Int) {
+  require wiring.kind is :strict, wire < wiring.wires
+  claim if wire < 0 or is_set(wiring.shields, wire) {
+    column_of(wiring.checks, wire) == 0
+  } else {
+    limb_parity(column_of(wiring.checks, wire)) == 1
+  }
+
+  if wire < 0 or is_set(wiring.shields, wire) {
+    prove every check in wiring.checks { not is_set(check.covers, wire) }
+  }
+}
+
+// Two odd columns can't differ in the strict check's bit alone.
+proof fn low_bits_settle_column(wiring: Wiring, wire: Size, syndrome: u64) {
+  spec count = wiring.checks.size - wiring.kind.extra_checks
+  spec own = column_of(wiring.checks, wire)
+
+  require every k in wiring.checks.size..64 { not has_bit(syndrome, k) }
+  require if wiring.kind is :strict { limb_parity(own) == 1 and limb_parity(syndrome) == 1 }
+
+  claim if low_bits(own, count) == low_bits(syndrome, count) { own == syndrome }
+
+  if low_bits(own, count) == low_bits(syndrome, count) {
+    prove every k in 0..count { has_bit(own, k) == has_bit(syndrome, k) }
+    if has_bit(own, count) == has_bit(syndrome, count) {
+      limbs.same_bits_are_equal(own, syndrome)
+    } else {
+      limbs.same_bits_are_equal(own, syndrome ^ (u64(1) << count))
+      limbs.parity_adds_up(syndrome, u64(1) << count)
+      hamming.one_bit_is_odd(count)
+    }
+  }
+}
+
 // Each check's wire is under that check alone, and the shield before it is under none.
 spec fn stand_alone(checks: [Check], limb_count: Int) -> Bool {
   every j, own in checks {
