@@ -77,6 +77,7 @@ pub fn plan(data_bits: Int, wire_budget: Int, table_budget: Int, kind: Kind = :p
     sizes = result.wiring.groups.map(group => group.bits)
     result.wiring.kind == kind
       and not result.wiring.is_grounded
+      and not result.wiring.floats_high
       and result.wiring.data_bits == data_bits
       and fits(sizes, data_bits, table_budget)
       and result.wiring.wires == wires_for(sizes) + extra
@@ -159,10 +160,12 @@ CantGround is Shown {
 pub fn Bus.grounded(take self) -> Bus fails CantGround {
   claim if succeeds {
     result.wiring.is_grounded
+      and result.wiring.floats_high == @wiring.floats_high
       and result.wiring.has_layout_of(@wiring)
       and result.codebook == @codebook
   }
 
+  claim if @wiring.is_grounded { succeeds and result == self }
   claim if fails {
     @wiring.kind is :strict and every group in @wiring.groups { group.bits == 1 }
   }
@@ -172,6 +175,36 @@ pub fn Bus.grounded(take self) -> Bus fails CantGround {
 
   low = wiring.ground(@wiring) else fail CantGround {}
   Bus { wiring: low, codebook: @codebook }
+}
+
+// The bus is plain, or its table has 8 bytes or less.
+pub data CantFloatHigh {}
+
+CantFloatHigh is Shown {
+  fn text(self) -> Text {
+    "only a strict bus whose table has more than 8 bytes can float high"
+  }
+}
+
+// Like grounded, for a strict bus whose other wires float high when the cable is out. Its checks
+// may rest at other levels, so both ends of a cable have to ask for it.
+pub fn Bus.grounded_floating_high(take self) -> Bus fails CantFloatHigh {
+  claim if succeeds {
+    result.wiring.is_grounded
+      and result.wiring.floats_high
+      and result.wiring.has_layout_of(@wiring)
+      and result.codebook == @codebook
+  }
+
+  claim if @wiring.kind is :plain or @codebook.table.size <= 8 { fails }
+  claim terminates
+  claim never panics
+
+  // With so small a table, whether the checks can tell a floating cable from a word varies from one
+  // width to the next. They're all refused, so that a user can tell which will be.
+  if @wiring.kind is :plain or @codebook.table.size <= 8 { fail CantFloatHigh {} }
+  floating = wiring.float_high(@wiring) else fail CantFloatHigh {}
+  Bus { wiring: floating, codebook: @codebook }
 }
 
 pub spec fn Bus.word_at(self, words: [u64], index: Int) -> [u64] {

@@ -32,6 +32,7 @@ pub table Kind | extra_checks: Size | extra_wires: Size {
 pub type Wiring {
   pub readonly kind: Kind,
   pub readonly is_grounded: Bool,
+  pub readonly floats_high: Bool,
   pub readonly data_bits: Size,
   pub readonly wires: Size,
   pub readonly groups: List<Group>,
@@ -51,6 +52,7 @@ pub type Wiring {
   claim lists_wires(@wires_by_column, @checks, @kind, @wires)
   claim is_row(@resting, @wires) and alternates_in_groups(@resting, @groups)
   claim if @is_grounded { are_low(@shields, @resting) }
+  claim if @floats_high { @is_grounded and @kind is :strict }
   claim if @kind is :strict {
     @checks.size >= 3
       and have_odd_columns(@checks, @shields, @wires)
@@ -249,7 +251,7 @@ pub fn lay_out(sizes: [GroupBits], kind: Kind) -> Wiring {
   proved require sizes.sum() <= grouping.max_data_bits
   claim result.groups.map(group => group.bits) == sizes and result.data_bits == sizes.sum()
   claim result.kind == kind and result.wires == grouping.wires_for(sizes) + kind.extra_wires
-  claim not result.is_grounded
+  claim not result.is_grounded and not result.floats_high
   claim never panics
   claim terminates
 
@@ -292,6 +294,7 @@ pub fn lay_out(sizes: [GroupBits], kind: Kind) -> Wiring {
   Wiring {
     kind,
     is_grounded: false,
+    floats_high: false,
     data_bits,
     wires,
     groups,
@@ -454,12 +457,16 @@ pub spec fn Wiring.has_layout_of(self, other: Wiring) -> Bool {
 // such a cable three wires from every frame.
 pub fn ground(take wiring: Wiring) -> Wiring? {
   claim if result is some(grounded) { grounded.is_grounded and grounded.has_layout_of(wiring) }
+  claim if result is some(grounded) { grounded.floats_high == wiring.floats_high }
+  claim if wiring.is_grounded { result == some(wiring) }
   claim if result is none {
     wiring.kind is :strict and every group in wiring.groups { group.bits == 1 }
   }
 
   claim never panics
   claim terminates
+
+  if wiring.is_grounded { return wiring }
 
   // With every wire low, a group's odd wires are marked. If the checks blame an even one beside
   // them, that repair leaves two marks side by side, which no word has.
@@ -483,6 +490,17 @@ pub fn ground(take wiring: Wiring) -> Wiring? {
   proof keeps_checks_apart(wiring)
   rest_checks(edit resting, wiring.checks, syndrome)
   Wiring { ..wiring, is_grounded: true, resting }
+}
+
+// Returns the same strict wiring, grounded, for a cable whose other wires float high when it's out.
+pub fn float_high(take wiring: Wiring) -> Wiring? {
+  proved require wiring.kind is :strict
+  claim if result is some(floating) { floating.floats_high and floating.has_layout_of(wiring) }
+  claim never panics
+  claim terminates
+
+  grounded = try ground(wiring)
+  Wiring { ..grounded, floats_high: true }
 }
 
 // The last column that a code wire could be given, which is under every check that a plain bus has.

@@ -1,0 +1,55 @@
+// What only a bus that floats high does.
+
+import quietwires { Bus, CantFloatHigh, Kind, Mended, Repair }
+import ./plain { BudgetIndex, Width, bus_for }
+
+fn eight_bits() -> Bus { quietwires.plan(8, 22, 32, :strict).grounded_floating_high() }
+
+test "a bus of 8 bits that floats high" {
+  bus = eight_bits()
+  expect bus.wiring.floats_high and bus.wiring.is_grounded
+  expect bus.wiring.wires == 22 and bus.wiring.diagram() == "dddd|ddddddd|C|C|C|C|C"
+  expect bus.encode([163])[0] % (1 << 12) == 0xfee
+  for frame in plain.unpack(bus.encode(List.filled_by(256, n => u64(n))), 22) {
+    expect not [4, 12, 14, 16, 18, 20].any(wire => frame[wire])
+  }
+}
+
+test "a bus only floats high if that's asked for" {
+  planned = quietwires.plan(8, 22, 32, :strict)
+  bus = planned.grounded()
+  expect not planned.wiring.floats_high and not bus.wiring.floats_high
+  expect bus.encode([163]) == [0x2a_afee]
+  expect bus.mend([0x2a_afef]) == Mended { words: [163], repairs: [Repair { frame: 0, wire: 0 }] }
+}
+
+test "floating high keeps the layout, whether it's asked for before grounding or after" (
+  width: Width,
+  budget: BudgetIndex,
+) {
+  planned = bus_for(width, budget, :strict)
+  if planned.codebook.table.size <= 8 {
+    expect planned.grounded_floating_high() fails CantFloatHigh {}
+    return
+  }
+
+  bus = planned.grounded_floating_high()
+  expect bus.wiring.groups == planned.wiring.groups and bus.codebook == planned.codebook
+  expect bus.wiring.diagram() == planned.wiring.diagram()
+  expect planned.grounded().grounded_floating_high() == bus
+  expect bus.grounded() == bus and bus.grounded_floating_high() == bus
+}
+
+test "a plain bus can't float high, and nor can one with a small table" {
+  (data_bits, wire_budget, table_budget, kind) = each(
+    (8, 20, 32, Kind.plain),
+    (3, 13, 2, Kind.strict),
+    (4, 99, 1024, Kind.strict),
+    (32, 77, 2, Kind.strict),
+  )
+
+  bus = quietwires.plan(data_bits, wire_budget, table_budget, kind)
+  expect bus.grounded_floating_high() fails CantFloatHigh(e)
+    and "{e}" == "only a strict bus whose table has more than 8 bytes can float high"
+  expect (bus.grounded() succeeds) == (data_bits != 4)
+}
