@@ -53,3 +53,7 @@ test "a plain bus can't float high, and nor can one with a small table" {
     and "{e}" == "only a strict bus whose table has more than 8 bytes can float high"
   expect (bus.grounded() succeeds) == (data_bits != 4)
 }
+
+test "an unplugged cable of 8 bits isn't read as a word" {
+  expect eight_bits().mend([0x2a_afef]) fails
+}
