@@ -172,6 +172,19 @@ pub proof fn a_dead_cable_is_lost(bus: Bus, received: [u64], i: Size, but: Size,
   }
 }
 
+// On a bus that floats high, the same goes for a cable that's high but for its shields.
+pub proof fn a_floating_cable_is_lost(bus: Bus, received: [u64], i: Size, but: Size) {
+  require bus.wiring.floats_high, but < bus.wiring.wires
+  require i < received.size / bus.wiring.frame_limbs()
+  require every wire in 0..bus.wiring.wires {
+    wire == but or is_set(bus.frame_at(received, i), wire) != is_set(bus.wiring.shields, wire)
+  }
+
+  claim bus.mend(received) fails and bus.mend_around(received, but) fails
+  claim if bus.mend_lossy(received) returns salvaged { is_listed(salvaged.lost, i) }
+  claim if bus.mend_lossy_around(received, but) returns salvaged { is_listed(salvaged.lost, i) }
+}
+
 // What was received is the frame that was sent, but for this wire, which may be no_wire, and
 // perhaps the broken one.
 pub spec fn differs_at(received: [u64], sent: [u64], broken: Int, wire: Int) -> Bool {

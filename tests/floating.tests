@@ -57,3 +57,28 @@ test "a plain bus can't float high, and nor can one with a small table" {
 test "an unplugged cable of 8 bits isn't read as a word" {
   expect eight_bits().mend([0x2a_afef]) fails
 }
+
+// The frame, and then the same with each wire in turn inverted.
+fn with_neighbors(bus: Bus, levels: List<Bool>) -> List<u64> {
+  frame = plain.pack([levels])
+  var frames = copy frame
+  for wire in 0..bus.wiring.wires {
+    frames.extend(frame)
+    bus.flip(edit frames, wire + 1, wire)
+  }
+
+  frames
+}
+
+test "at any width, no unplugged cable is read as a word, and nor is a frame one wire from it" {
+  set_time_limit(120s)
+  budget = each(0..plain.table_budgets.size)
+  for width in 1..=130 {
+    planned = bus_for(width, budget, :strict)
+    if planned.codebook.table.size <= 8 { continue }
+    bus = planned.grounded_floating_high()
+    for levels in plain.unplugged(bus) {
+      expect bus.mend_lossy(with_neighbors(bus, levels)).lost.size == bus.wiring.wires + 1
+    }
+  }
+}

@@ -128,6 +128,14 @@ pub fn shields(bus: Bus) -> List<Size> {
   found
 }
 
+// What an unplugged cable can read: all low, all high, and high but for its shields.
+pub fn unplugged(bus: Bus) -> List<List<Bool>> {
+  high = List.filled(bus.wiring.wires, true)
+  var floating = copy high
+  for wire in shields(bus) { floating[wire] = false }
+  [List.filled(bus.wiring.wires, false), high, floating]
+}
+
 // The last check makes the marks of the whole frame even.
 fn strict_checks(marks: [Bool]) -> List<Bool> {
   checks = hamming_checks(marks)
