@@ -62,6 +62,19 @@ pub spec fn spells(pattern: u32, value: u32) -> Bool {
   is_spaced(pattern) and pattern < 1 << max_group_wires and worth(pattern) == value
 }
 
+pub spec fn is_in_codebook(pattern: u32, bits: GroupBits) -> Bool {
+  opaque
+
+  is_spaced(pattern) and value_of(pattern) < 1 << bits
+}
+
+// Whether this is the pattern of some value of this many bits.
+pub fn has_pattern(pattern: u32, bits: GroupBits) -> Bool {
+  claim result == is_in_codebook(pattern, bits)
+
+  pattern & (pattern >> 1) == 0 and value_of(pattern) < 1 << bits
+}
+
 // The table has the pattern of each value in turn, in entry_bytes bytes with the lowest first.
 pub type Codebook {
   pub readonly bits: GroupBits,

@@ -98,6 +98,27 @@ pub fn flip_bit(edit row: [u64], bit: Size) {
   row[bit / 64] ^= u64(1) << (bit % 64)
 }
 
+pub fn with_flipped(take row: List<u64>, bit: Size) -> List<u64> {
+  claim result == flipped(old row, bit)
+
+  flip_bit(edit row, bit)
+  row
+}
+
+pub fn get_field(row: [u64], first: Size, width: Size) -> u32 {
+  require width < 32
+  claim result == field(row, first, width)
+
+  var value = u32(0)
+  for at in 0..width {
+    invariant every k in 0..32 { has_bit(value, k) == (k < at and is_set(row, first + k)) }
+
+    if get_bit(row, first + at) { value |= u32(1) << at }
+  }
+
+  value
+}
+
 // This is 1 if the limb has an odd number of bits set, and otherwise 0.
 pub inline fn limb_parity(limb: u64) -> u32 {
   var bits = u32.wrap(limb ^ (limb >> 32))

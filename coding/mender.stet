@@ -5,7 +5,7 @@ part proofs/mender, proofs/broken
 
 import cost
 import ./block { Fields, Limbs, adds_field, in_lane, lanes }
-import ./codebook { GroupBits, is_spaced, spells, value_of }
+import ./codebook { GroupBits, is_in_codebook, spells, value_of }
 import ./dead { is_dead }
 import ./frames {
   explains, explains_around, explains_marks, is_beyond_repair, is_beyond_repair_around, no_wire,

@@ -6,13 +6,13 @@
 // A shield is never marked, so the marks of a whole frame are as spaced as those of one group. The
 // checks leave the shields out, since a wrong one gives itself away. That can save a check.
 
-part proofs/wiring
+part floating, proofs/wiring
 
-import ./codebook { GroupBits, GroupWires, group_wires }
+import ./codebook { GroupBits, GroupWires, group_wires, is_in_codebook }
 import ./grouping
 import ./hamming
 import ./levels
-import ./limbs { is_odd, is_row, is_set, limb_parity, low_bits }
+import ./limbs { field, flipped, is_odd, is_row, is_set, limb_parity, low_bits }
 
 // The bits of a word that a group carries, and the wires that it carries them on.
 pub data Group { first_bit: Size, bits: GroupBits, first_wire: Size, wires: GroupWires }
@@ -56,7 +56,12 @@ pub type Wiring {
   claim if @kind is :strict {
     @checks.size >= 3
       and have_odd_columns(@checks, @shields, @wires)
-      and if @is_grounded {
+      and if @floats_high {
+        is_far_from_words(@resting, @checks, @groups, @wires) and any marks: List<u64> {
+          are_floating_marks(marks, @resting, @shields, @wires)
+            and is_far_from_words(marks, @checks, @groups, @wires)
+        }
+      } else if @is_grounded {
         any syndrome: u64 {
           has_syndrome(@resting, @checks, syndrome)
             and is_hopeless(syndrome, @checks, @groups, @wires)
@@ -482,25 +487,18 @@ pub fn ground(take wiring: Wiring) -> Wiring? {
     last
   }
 
-  var resting = List.filled_by(wiring.resting.size, at => wiring.resting[at] & ~wiring.shields[at])
-  prove every wire: Int {
-    is_set(resting, wire) == (is_set(wiring.resting, wire) and not is_set(wiring.shields, wire))
-  }
-
+  var resting = with_shields_low(wiring)
   proof keeps_checks_apart(wiring)
   rest_checks(edit resting, wiring.checks, syndrome)
   Wiring { ..wiring, is_grounded: true, resting }
 }
 
-// Returns the same strict wiring, grounded, for a cable whose other wires float high when it's out.
-pub fn float_high(take wiring: Wiring) -> Wiring? {
-  proved require wiring.kind is :strict
-  claim if result is some(floating) { floating.floats_high and floating.has_layout_of(wiring) }
-  claim never panics
-  claim terminates
+fn with_shields_low(wiring: Wiring) -> List<u64> {
+  claim result.size == wiring.resting.size and every wire: Int {
+    is_set(result, wire) == (is_set(wiring.resting, wire) and not is_set(wiring.shields, wire))
+  }
 
-  grounded = try ground(wiring)
-  Wiring { ..grounded, floats_high: true }
+  List.filled_by(wiring.resting.size, at => wiring.resting[at] & ~wiring.shields[at])
 }
 
 // The last column that a code wire could be given, which is under every check that a plain bus has.

@@ -116,12 +116,6 @@ proof fn reads_symptoms(wiring: Wiring, marks: [u64], syndrome: u64, wire: Int) 
   }
 }
 
-spec fn is_in_codebook(pattern: u32, bits: GroupBits) -> Bool {
-  opaque
-
-  is_spaced(pattern) and value_of(pattern) < 1 << bits
-}
-
 proof fn notes_fault(faults: u32, pattern: u32, value: u32, bits: GroupBits) {
   require value == value_of(pattern)
   claim (faults | ((pattern & (pattern >> 1)) | (value >> bits)) == 0)

@@ -1,0 +1,128 @@
+// Rests the checks of a grounded strict bus whose other wires float high when the cable is out.
+//
+// A cable that's all low marks the odd wires of each group, and one that floats high marks the even
+// ones. Both have to be three wires from every word's frame, and the checks' levels settle the
+// syndrome of both at once. So this tries one syndrome after another.
+//
+// The search is short. In a group of 4 bits or more, one of those two patterns adds up to more than
+// any value. Three such patterns in one frame take three wires to mend, whatever the checks say. So
+// on all but a narrow bus, only the other frame needs their help.
+
+part of wiring
+
+// Some check disagrees with these marks, or some group has no value's pattern.
+pub spec fn is_no_word(marks: [u64], checks: [Check], groups: [Group]) -> Bool {
+  opaque
+
+  (any check in checks { is_odd(marks, check.covers) })
+    or any group in groups { is_misspelled(marks, group) }
+}
+
+pub spec fn is_misspelled(marks: [u64], group: Group) -> Bool {
+  not is_in_codebook(field(marks, group.first_wire, group.wires), group.bits)
+}
+
+// Inverting up to two wires never makes these marks a word's. There's no wire -1 to invert.
+pub spec fn is_far_from_words(marks: [u64], checks: [Check], groups: [Group], wires: Int) -> Bool {
+  opaque
+
+  every a in -1..wires {
+    every b in -1..wires { is_no_word(flipped(flipped(marks, a), b), checks, groups) }
+  }
+}
+
+// A cable that's high but for its grounded shields marks the other wires that rest low.
+pub spec fn are_floating_marks(marks: [u64], resting: [u64], shields: [u64], wires: Size) -> Bool {
+  marks.size == resting.size and every wire: Int {
+    is_set(marks, wire)
+      == (0 <= wire < wires and not is_set(shields, wire) and not is_set(resting, wire))
+  }
+}
+
+// Returns the same wiring, grounded, with a cable that's all low and one that floats high both
+// three wires from every word's frame. It returns none if it finds no such levels for the checks.
+pub fn float_high(take wiring: Wiring) -> Wiring? {
+  proved require wiring.kind is :strict
+  claim if result is some(floating) { floating.floats_high and floating.has_layout_of(wiring) }
+  claim never panics
+  claim terminates
+
+  var resting = with_shields_low(wiring)
+  proof keeps_checks_apart(wiring)
+  for low_syndrome in 0..u64(1) << wiring.checks.size {
+    invariant is_row(resting, wiring.wires)
+      and alternates_in_groups(resting, wiring.groups)
+      and are_low(wiring.shields, resting)
+
+    rest_checks(edit resting, wiring.checks, low_syndrome)
+    if takes_three_wires(wiring, resting)
+        and takes_three_wires(wiring, floating_marks(wiring, resting)) {
+      return Wiring { ..wiring, is_grounded: true, floats_high: true, resting }
+    }
+  }
+
+  none
+}
+
+fn floating_marks(wiring: Wiring, resting: [u64]) -> List<u64> {
+  proved require resting.size == wiring.frame_limbs()
+  claim are_floating_marks(result, resting, wiring.shields, wiring.wires)
+
+  List.filled_by(
+    resting.size,
+    at => limbs.mask(wiring.wires, at) & ~(wiring.shields[at] | resting[at]),
+  )
+}
+
+// If this is true, no two wires make these marks a word's.
+fn takes_three_wires(wiring: Wiring, marks: [u64]) -> Bool {
+  proved require wiring.kind is :strict, marks.size == wiring.frame_limbs()
+  claim if result {
+    is_far_from_words(marks, wiring.checks, wiring.groups, wiring.wires)
+  }
+
+  claim never panics
+
+  // With no misspelled group to narrow down the pairs, this leaves it to the checks. If an odd
+  // number of them disagree, it takes an odd number of wires to put them right.
+  group = first_misspelled(wiring.groups, marks)
+    else return limb_parity(syndrome_of(wiring.checks, marks)) == 1
+      and takes_two_wires(wiring, marks)
+
+  // One of the two wires would have to be in that group.
+  for wire in group.first_wire..group.first_wire + group.wires {
+    if not takes_two_wires(wiring, limbs.with_flipped(marks, wire)) { return false }
+  }
+
+  true
+}
+
+// If this is true, no one wire makes these marks a word's.
+fn takes_two_wires(wiring: Wiring, marks: [u64]) -> Bool {
+  proved require wiring.kind is :strict, marks.size == wiring.frame_limbs()
+  claim never panics
+
+  syndrome = syndrome_of(wiring.checks, marks)
+  if syndrome == 0 { return first_misspelled(wiring.groups, marks) is not none }
+  wire = wire_with_column(wiring, syndrome) else return true
+  first_misspelled(wiring.groups, limbs.with_flipped(marks, wire)) is not none
+}
+
+fn first_misspelled(groups: [Group], marks: [u64]) -> Group? {
+  for group in groups {
+    pattern = limbs.get_field(marks, group.first_wire, group.wires)
+    if not codebook.has_pattern(pattern, group.bits) { return group }
+  }
+
+  none
+}
+
+// Returns a bit for each check that disagrees with these marks.
+fn syndrome_of(checks: [Check], marks: [u64]) -> u64 {
+  var syndrome = u64(0)
+  for index, check in checks {
+    if limbs.has_odd_parity(marks, check.covers) { syndrome |= u64(1) << index }
+  }
+
+  syndrome
+}
