@@ -258,12 +258,17 @@ BeyondRepair is Shown {
   fn text(self) -> Text { "frame {@frame} has more than one wrong wire" }
 }
 
-// The frame at this index has every wire at one level. Only a strict bus tells this apart from
-// BeyondRepair.
+// The frame at this index has every wire at one level or, on a bus that floats high, every wire but
+// the shields high. Only a strict bus tells this apart from BeyondRepair.
 pub data DeadFrame { frame: Size, level: Level }
 
 DeadFrame is Shown {
-  fn text(self) -> Text { "frame {@frame} is dead: every wire is {@level.name}" }
+  fn text(self) -> Text {
+    match @level {
+      :low | :high => "frame {@frame} is dead: every wire is {@level.name}"
+      :floating => "frame {@frame} is dead: every wire but the shields is high"
+    }
+  }
 }
 
 // This is the stream's first frame that has two or more wrong wires besides the broken one.

@@ -90,6 +90,15 @@ pub spec fn is_flat(wiring: Wiring, frame: [u64], but: Int, is_high: Bool) -> Bo
   every wire in 0..wiring.wires { wire == but or is_set(frame, wire) == is_high }
 }
 
+// Leaving out this wire, which may be no_wire, the shields are low and every other wire is high.
+pub spec fn is_floating(wiring: Wiring, frame: [u64], but: Int) -> Bool {
+  opaque
+
+  every wire in 0..wiring.wires {
+    wire == but or is_set(frame, wire) != is_set(wiring.shields, wire)
+  }
+}
+
 // The checks and shields show just what this wrong wire would cause.
 pub spec fn points_to(wiring: Wiring, marks: [u64], wire: Int) -> Bool {
   opaque

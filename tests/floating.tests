@@ -1,6 +1,8 @@
 // What only a bus that floats high does.
 
-import quietwires { Bus, CantFloatHigh, Kind, Mended, Repair }
+import quietwires {
+  BeyondRepair, Bus, CantFloatHigh, DeadFrame, Kind, Level, Mended, Repair, Salvaged,
+}
 import ./plain { BudgetIndex, Width, bus_for }
 
 fn eight_bits() -> Bus { quietwires.plan(8, 22, 32, :strict).grounded_floating_high() }
@@ -55,7 +57,52 @@ test "a plain bus can't float high, and nor can one with a small table" {
 }
 
 test "an unplugged cable of 8 bits isn't read as a word" {
-  expect eight_bits().mend([0x2a_afef]) fails
+  bus = eight_bits()
+  expect bus.mend([0x2a_afef]) fails DeadFrame(e)
+    and "{e}" == "frame 0 is dead: every wire but the shields is high"
+  expect bus.mend([0x2a_afee]) fails BeyondRepair { frame: 0 }
+  expect bus.mend_lossy([0x2a_afef, 0, 0x3f_ffff, 0x2a_afee])
+    == Salvaged { words: [0, 0, 0, 0], repairs: [], lost: [0, 1, 2, 3], dead: [0, 1, 2] }
+}
+
+fn expect_dead_around_any_wire(bus: Bus, dead: List<u64>, level: Level) {
+  expect bus.mend(dead) fails DeadFrame { frame: 0, level: seen } and seen == level
+  for wire in 0..bus.wiring.wires {
+    var frames = dead + dead
+    bus.flip(edit frames, 1, wire)
+    expect bus.mend_lossy_around(frames, wire).dead == [0, 1]
+    expect bus.mend_around(frames[dead.size..], wire) fails DeadFrame { frame: 0, level: seen }
+      and seen == level
+  }
+}
+
+test "unplugged cables of 32 and 64 bits are dead, whichever wire is named as broken" {
+  narrow = quietwires.plan(32, 64, 12_288, :strict).grounded_floating_high()
+  expect_dead_around_any_wire(narrow, [0x2aaa_ffff_bfff_effd], :floating)
+
+  wide = quietwires.plan(64, 112, 12_288, :strict).grounded_floating_high()
+  expect_dead_around_any_wire(wide, [0xefff_fbff_feff_ffbd, 0xaaaa_ffff_bfff], :floating)
+}
+
+test "on any bus that floats high, each way to be unplugged is told from the others" (
+  width: Width,
+  budget: BudgetIndex,
+) {
+  planned = bus_for(width, budget, :strict)
+  if planned.codebook.table.size <= 8 { return }
+  bus = planned.grounded_floating_high()
+  for at, levels in plain.unplugged(bus) {
+    expect_dead_around_any_wire(bus, plain.pack([levels]), [Level.low, :high, :floating][at])
+  }
+}
+
+test "a bus that doesn't float high never calls a floating cable dead" (
+  width: Width,
+  budget: BudgetIndex,
+) {
+  if plain.is_full(width, budget) { return }
+  bus = bus_for(width, budget, :strict).grounded()
+  expect bus.mend_lossy(plain.pack([plain.unplugged(bus)[2]])).dead.is_empty()
 }
 
 // The frame, and then the same with each wire in turn inverted.
@@ -78,7 +125,8 @@ test "at any width, no unplugged cable is read as a word, and nor is a frame one
     if planned.codebook.table.size <= 8 { continue }
     bus = planned.grounded_floating_high()
     for levels in plain.unplugged(bus) {
-      expect bus.mend_lossy(with_neighbors(bus, levels)).lost.size == bus.wiring.wires + 1
+      salvaged = bus.mend_lossy(with_neighbors(bus, levels))
+      expect salvaged.lost.size == bus.wiring.wires + 1 and salvaged.dead == [0]
     }
   }
 }

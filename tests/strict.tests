@@ -49,7 +49,7 @@ test "two wrong wires are lost, wherever they are" (bits: u8, budget: BudgetInde
 }
 
 fn expect_dead_cable_is_lost(bus: Bus) {
-  for level in Level.all {
+  for level in [Level.low, Level.high] {
     dead = plain.pack([List.filled(bus.wiring.wires, level is :high)])
     expect bus.mend(dead) fails DeadFrame { frame: 0, level: seen } and seen == level
     for wire in 0..bus.wiring.wires {
