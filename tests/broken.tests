@@ -25,7 +25,7 @@ fn expect_mended_around(bus: Bus, word: [Bool], broken: Size, is_high: Bool) {
 test "every 8-bit word comes back with any wire stuck, and any other wrong" {
   set_time_limit(120s)
   planned = quietwires.plan(8, 22, 256, :strict)
-  bus = each(planned, planned.grounded())
+  bus = each(planned, planned.grounded(), planned.grounded_floating_high())
   broken = each(0..22)
   for word in plain.unpack(List.filled_by(256, n => u64(n)), 8) {
     for is_high in [false, true] { expect_mended_around(bus, word, broken, is_high) }

@@ -1,4 +1,5 @@
-// What only a bus that floats high does.
+// What only a bus that floats high does. The other files try it too, on the rules that all buses
+// share.
 
 import quietwires {
   BeyondRepair, Bus, CantFloatHigh, DeadFrame, Kind, Level, Mended, Repair, Salvaged,
@@ -38,6 +39,7 @@ test "floating high keeps the layout, whether it's asked for before grounding or
   bus = planned.grounded_floating_high()
   expect bus.wiring.groups == planned.wiring.groups and bus.codebook == planned.codebook
   expect bus.wiring.diagram() == planned.wiring.diagram()
+  expect bus.wiring.shields == planned.wiring.shields and bus.wiring.checks == planned.wiring.checks
   expect planned.grounded().grounded_floating_high() == bus
   expect bus.grounded() == bus and bus.grounded_floating_high() == bus
 }
@@ -128,5 +130,62 @@ test "at any width, no unplugged cable is read as a word, and nor is a frame one
       salvaged = bus.mend_lossy(with_neighbors(bus, levels))
       expect salvaged.lost.size == bus.wiring.wires + 1 and salvaged.dead == [0]
     }
+  }
+}
+
+// The checks that disagree with a cable that's all low, as the bits of a number.
+fn low_syndrome(bus: Bus) -> Int {
+  var syndrome = 0
+  for index, check in bus.wiring.checks {
+    var marks = 0
+    for at, limb in check.covers { marks += (limb & bus.wiring.resting[at]).count_ones() }
+    syndrome += (marks % 2) << index
+  }
+
+  syndrome
+}
+
+// Each end of a cable works its levels out for itself, so they must never change. Resting a check
+// at the other level is the same as inverting it in what arrives, so this bus can judge its rivals.
+test "the checks rest at the first levels that would do" {
+  set_time_limit(120s)
+  budget = each(0..plain.table_budgets.size)
+  for width in 1..=130 {
+    planned = bus_for(width, budget, :strict)
+    if planned.codebook.table.size <= 8 { continue }
+    bus = planned.grounded_floating_high()
+    chosen = low_syndrome(bus)
+    for rival in 0..chosen {
+      var cables = plain.unplugged(bus)
+      for index, check in bus.wiring.checks {
+        if ((rival ^ chosen) >> index) % 2 == 0 { continue }
+        for edit levels in cables { levels[check.wire] = not levels[check.wire] }
+      }
+
+      expect cables.any(levels => {
+        bus.mend_lossy(with_neighbors(bus, levels)).lost.size <= bus.wiring.wires
+      })
+    }
+  }
+}
+
+test "some frames, worked out apart from the package" {
+  expect eight_bits().encode([0, 163]) == [0x22_2aaa, 0x08_afee]
+  expect quietwires.plan(32, 64, 12_288, :strict).grounded_floating_high().encode([0xcafe_f00d])
+    == [0x2a28_3afe_03af_ea8d]
+}
+
+test "just the strict buses that README.md lists can't float high" {
+  set_time_limit(120s)
+  budget = each(0..plain.table_budgets.size)
+  bytes = plain.table_budgets[budget]
+  for width in 1..=300 {
+    is_refused = bytes < 32
+      or width is 1 | 2 | 3 | 4 | 6 | 9
+      or (width is 7 | 12 and bytes < 256)
+      or (width == 20 and bytes < 4096)
+    bus = bus_for(width, budget, :strict)
+    expect (bus.grounded_floating_high() fails) == is_refused
+    expect (bus.codebook.table.size <= 8) == is_refused
   }
 }

@@ -45,6 +45,7 @@ test "on a narrow bus, just the frames within one wire of a word's frame are acc
   sent = plain.unpack(List.filled_by(1 << width, n => u64(n)), width)
     .map(word => plain.pack([plain.frame(bus, word)])[0])
 
+  floating = plain.pack([plain.unplugged(bus)[2]])[0]
   var expected = Salvaged { words: [], repairs: [], lost: [] }
   received = List.filled_by(1 << wires, n => u64(n))
   for frame, levels in received {
@@ -59,7 +60,8 @@ test "on a narrow bus, just the frames within one wire of a word's frame are acc
       expected.lost.push(frame)
     }
 
-    if bus.wiring.kind is :strict and levels.count_ones() % wires == 0 { expected.dead.push(frame) }
+    is_flat = bus.wiring.kind is :strict and levels.count_ones() % wires == 0
+    if is_flat or (bus.wiring.floats_high and levels == floating) { expected.dead.push(frame) }
   }
 
   expect bus.mend_lossy(received) == expected

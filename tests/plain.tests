@@ -1,6 +1,7 @@
 // A slow model of the cable that works a wire at a time, and helpers for the tests that use it. It
 // takes only the kind, the grounding and the groups' sizes from the package, and layout.tests works
-// those sizes out for itself.
+// those sizes out for itself. If the bus floats high, it takes the checks' resting levels too, and
+// floating.tests judges those.
 
 import quietwires { Bus, Kind }
 import random
@@ -17,11 +18,13 @@ pub fn bus_for(data_bits: Int, budget: BudgetIndex, kind: Kind = :plain) -> Bus 
   quietwires.plan(data_bits, Int.max_value(), table_budgets[budget], kind)
 }
 
-// The test runs once with the bus as it's planned, and once with it grounded if it can be.
+// The test runs with the bus as it's planned, and then grounded and floating high, if it can be.
 pub fn each_bus(data_bits: Int, budget: BudgetIndex, kind: Kind) -> Bus {
   bus = bus_for(data_bits, budget, kind)
   if kind is :strict and is_full(data_bits, budget) { return bus }
-  if each(false, true) { bus.grounded() } else { bus }
+  if each(true, false) { return bus }
+  can_float = kind is :strict and bus.codebook.table.size > 8
+  if can_float and each(false, true) { bus.grounded_floating_high() } else { bus.grounded() }
 }
 
 // Whether the layout has only groups of one bit, and as many as its checks can guard. README.md
@@ -81,7 +84,7 @@ pub fn frame(bus: Bus, word: [Bool]) -> List<Bool> {
 
   if bus.wiring.is_grounded {
     for wire in shields(bus) { levels[wire] = false }
-    resting = grounded_resting(bus)
+    resting = if bus.wiring.floats_high { published_resting(bus) } else { grounded_resting(bus) }
     for index, mark in checks_on(bus, code_marks) {
       levels[levels.size + 1 - 2 * (resting.size - index)] = mark != resting[index]
     }
@@ -113,6 +116,11 @@ fn grounded_resting(bus: Bus) -> List<Bool> {
   if is_blamed { return checks_on(bus, marks) }
   all = hamming_checks(marks).map(_ => true)
   if bus.wiring.kind is :strict { all + [all.size % 2 == 0] } else { all }
+}
+
+fn published_resting(bus: Bus) -> List<Bool> {
+  levels = unpack(bus.wiring.resting, bus.wiring.wires)[0]
+  bus.wiring.checks.map(check => levels[check.wire])
 }
 
 // A shield follows each group, and each check but the last.

@@ -31,7 +31,8 @@ fn expect_every_pair_is_lost(bus: Bus, word: [u64]) {
 }
 
 test "for every 8-bit word, one wrong wire is corrected and named, and two are lost" {
-  bus = quietwires.plan(8, 22, 256, :strict)
+  planned = quietwires.plan(8, 22, 256, :strict)
+  bus = each(planned, planned.grounded_floating_high())
   word = u64(each(0..256))
   for wire in 0..22 {
     var frames = bus.encode([word])
