@@ -8,13 +8,17 @@ fn main() {
   for (data_bits, table_budget) in [(8, 256), (32, 1024), (64, 2), (512, 12_288), (8192, 2)] {
     for kind in Kind.all {
       Console.print("{data_bits} bits, {kind.name}".pad_end(28) + "  before   after   ratio")
-      time_both(quietwires.plan(data_bits, Int.max_value(), table_budget, kind))
+      bus = quietwires.plan(data_bits, Int.max_value(), table_budget, kind)
+      time_both(bus, bus.grounded())
+      if kind is :strict and table_budget > 8 {
+        Console.print("{data_bits} bits, floating high")
+        time_both(bus, bus.grounded_floating_high())
+      }
     }
   }
 }
 
-fn time_both(bus: Bus) {
-  grounded = bus.grounded()
+fn time_both(bus: Bus, grounded: Bus) {
   words = random_words(bus)
   count = words.size / bus.wiring.word_limbs()
 

@@ -1,6 +1,6 @@
 // Runs a long stream and a very wide bus through the package, with a wrong wire in every frame,
 // and plans the widest word that's allowed. A strict bus gets a broken wire too. Each bus is
-// also tried grounded.
+// also tried grounded, and floating high if it can be.
 
 import quietwires { Bus, Kind }
 import random
@@ -45,6 +45,7 @@ fn round_trip(data_bits: Size, table_budget: Size, count: Size, kind: Kind) {
   bus = quietwires.plan(data_bits, Int.max_value(), table_budget, kind)
   send_words(bus, count)
   send_words(bus.grounded(), count)
+  if kind is :strict and table_budget > 8 { send_words(bus.grounded_floating_high(), count) }
 }
 
 fn send_words(bus: Bus, count: Size) {
