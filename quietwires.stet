@@ -327,7 +327,8 @@ fn Bus.stop_at_lost(self, take salvaged: Salvaged, frames: [u64], broken: Int) -
   proof mender.loses_just_those_beyond_repair(salvaged, @wiring, frames, broken, count)
   Salvaged { words, repairs, lost, dead: _ } = take salvaged
   if lost.first() is some(frame) {
-    level = dead.level_of(@wiring, frames, frame, broken) else fail BeyondRepair { frame }
+    watched = dead.watched_wires(@wiring, broken)
+    level = dead.level_of(@wiring, frames, frame, watched, broken) else fail BeyondRepair { frame }
     fail DeadFrame { frame, level }
   }
 

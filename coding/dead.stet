@@ -24,54 +24,65 @@ pub spec fn is_dead(wiring: Wiring, frame: [u64], broken: Int) -> Bool {
     or is_dead_at(wiring, frame, broken, :floating)
 }
 
-// If the frame at this index is dead, returns the level of every wire but the broken one, which may
-// be no_wire.
-pub fn level_of(wiring: Wiring, stream: [u64], index: Size, broken: Int) -> Level? {
-  proved require (index + 1) * wiring.frame_limbs() <= stream.size
+// The mask has every wire but the broken one, which may be no_wire.
+pub spec fn watches(mask: [u64], wiring: Wiring, broken: Int) -> Bool {
+  mask.size == wiring.frame_limbs() and every wire: Int {
+    is_set(mask, wire) == (0 <= wire < wiring.wires and wire != broken)
+  }
+}
+
+pub fn watched_wires(wiring: Wiring, broken: Int) -> List<u64> {
+  claim watches(result, wiring, broken)
+  claim never panics
+
+  var watched = List.filled_by(wiring.frame_limbs(), limb => limbs.mask(wiring.wires, limb))
+  if 0 <= broken < wiring.wires { limbs.flip_bit(edit watched, broken) }
+  watched
+}
+
+// If the frame at this index is dead, returns the level of the watched wires.
+pub inline fn level_of(
+  wiring: Wiring,
+  stream: [u64],
+  index: Size,
+  watched: [u64],
+  _broken: Int,
+) -> Level? {
+  proved require (index + 1) * wiring.frame_limbs() <= stream.size,
+    watches(watched, wiring, _broken)
 
   spec frame = row_at(stream, wiring.frame_limbs(), index)
-  claim (result == some(Level.low)) == is_dead_at(wiring, frame, broken, :low)
-  claim (result == some(Level.high)) == is_dead_at(wiring, frame, broken, :high)
-  claim (result == some(Level.floating)) == is_dead_at(wiring, frame, broken, :floating)
+  claim (result == some(Level.low)) == is_dead_at(wiring, frame, _broken, :low)
+  claim (result == some(Level.high)) == is_dead_at(wiring, frame, _broken, :high)
+  claim (result == some(Level.floating)) == is_dead_at(wiring, frame, _broken, :floating)
   claim never panics
 
   if wiring.kind is :plain { return none }
 
-  step = wiring.frame_limbs()
-  row = stream[index * step..(index + 1) * step]
-  var has_low = false, has_high = false
-  for limb, levels in row {
-    invariant has_low == shows(wiring, frame, broken, false, limb)
-    invariant has_high == shows(wiring, frame, broken, true, limb)
-    invariant not (has_low and has_high)
-
-    watched = watched_in(wiring, broken, limb)
-    proof watches_limb(wiring, frame, broken, limb, levels, watched)
-    has_low = has_low or watched & ~levels != 0
-    has_high = has_high or watched & levels != 0
-    if has_low and has_high {
-      return if wiring.floats_high and floats(wiring, row, broken) { :floating } else { none }
-    }
-  }
-
-  proof shows_a_level(wiring, frame, broken)
-  if has_high { :high } else { :low }
+  row = stream[index * watched.size..(index + 1) * watched.size]
+  prove row == frame
+  proof has_one_level(wiring, frame, _broken)
+  if reads_as(wiring, row, watched, :low) { return :low }
+  if reads_as(wiring, row, watched, :high) { return :high }
+  if wiring.floats_high and reads_as(wiring, row, watched, :floating) { :floating } else { none }
 }
 
-fn floats(wiring: Wiring, frame: [u64], broken: Int) -> Bool {
-  proved require frame.size == wiring.frame_limbs()
-  claim result == is_floating(wiring, frame, broken)
+inline fn reads_as(wiring: Wiring, frame: [u64], watched: [u64], level: Level) -> Bool {
+  proved require frame.size == watched.size, watched.size == wiring.frame_limbs()
+  claim result == agrees(wiring, frame, watched, level, watched.size)
 
-  for limb, levels in frame {
-    if watched_in(wiring, broken, limb) & ~(levels ^ wiring.shields[limb]) != 0 { return false }
+  for limb, wires in watched {
+    invariant agrees(wiring, frame, watched, level, limb)
+
+    expected = match level {
+      :low => 0
+      :high => u64.max_value()
+      :floating => ~wiring.shields[limb]
+    }
+
+    proof compares_limb(wiring, frame, watched, level, limb, expected)
+    if (frame[limb] ^ expected) & wires != 0 { return false }
   }
 
   true
-}
-
-// The bits of a limb that are wires, besides the broken one.
-inline fn watched_in(wiring: Wiring, broken: Int, limb: Size) -> u64 {
-  var watched = limbs.mask(wiring.wires, limb)
-  if 64 * limb <= broken < 64 * limb + 64 { watched &= ~(u64(1) << (broken % 64)) }
-  watched
 }

@@ -91,7 +91,7 @@ fn takes_three_wires(wiring: Wiring, marks: [u64]) -> Bool {
 
   // One of the two wires would have to be in that group.
   for wire in group.first_wire..group.first_wire + group.wires {
-    if not takes_two_wires(wiring, limbs.with_flipped(marks, wire)) { return false }
+    if not takes_two_wires(wiring, limbs.with_flipped(copy marks, wire)) { return false }
   }
 
   true

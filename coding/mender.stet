@@ -172,7 +172,10 @@ pub simd fn mend(wiring: Wiring, frames: [u64], broken: Int) -> Salvaged fails B
   }
 
   spec mended = out
-  if wiring.kind is :strict { out.dead = dead_among(wiring, frames, broken, out.lost) }
+  if wiring.kind is :strict and not out.lost.is_empty() {
+    out.dead = dead_among(wiring, frames, broken, out.lost)
+  }
+
   proof dead_frames_are_lost(wiring, frames, broken, mended, out, count)
 
   out
@@ -184,6 +187,7 @@ fn dead_among(wiring: Wiring, frames: [u64], broken: Int, lost: [Size]) -> List<
   claim are_dead_among(result, wiring, frames, broken, lost, count)
   claim never panics
 
+  watched = dead.watched_wires(wiring, broken)
   var found = List<Size>()
   for at, frame in lost {
     invariant are_dead_among(
@@ -195,7 +199,7 @@ fn dead_among(wiring: Wiring, frames: [u64], broken: Int, lost: [Size]) -> List<
       if at < lost.size { lost[at] } else { count },
     )
 
-    if dead.level_of(wiring, frames, frame, broken) is not none { found.push(frame) }
+    if dead.level_of(wiring, frames, frame, watched, broken) is not none { found.push(frame) }
   }
 
   found

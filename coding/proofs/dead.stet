@@ -2,42 +2,55 @@
 
 part of dead
 
-// In the first limbs, some wire besides the broken one is at this level.
-spec fn shows(wiring: Wiring, frame: [u64], broken: Int, is_high: Bool, count: Int) -> Bool {
+spec fn is_high_at(wiring: Wiring, wire: Int, level: Level) -> Bool {
+  level is :high or (level is :floating and not is_set(wiring.shields, wire))
+}
+
+// In the first limbs, each watched wire is as it would be on this dead cable.
+spec fn agrees(wiring: Wiring, frame: [u64], watched: [u64], level: Level, count: Int) -> Bool {
   opaque
 
-  any wire in 0..min(wiring.wires, 64 * count) { wire != broken and is_set(frame, wire) == is_high }
+  every wire in 0..64 * count {
+    if is_set(watched, wire) { is_set(frame, wire) == is_high_at(wiring, wire, level) }
+  }
 }
 
-proof fn watches_limb(
+proof fn compares_limb(
   wiring: Wiring,
   frame: [u64],
-  broken: Int,
+  watched: [u64],
+  level: Level,
   limb: Size,
-  levels: u64,
-  watched: u64,
+  expected: u64,
 ) {
-  require limb < frame.size, levels == frame[limb]
+  require limb < frame.size, limb < watched.size
   require every k in 0..64 {
-    has_bit(watched, k) == (64 * limb + k < wiring.wires and 64 * limb + k != broken)
+    has_bit(expected, k) == is_high_at(wiring, 64 * limb + k, level)
   }
 
-  claim shows(wiring, frame, broken, false, limb + 1)
-    == (shows(wiring, frame, broken, false, limb) or watched & ~levels != 0)
-  claim shows(wiring, frame, broken, true, limb + 1)
-    == (shows(wiring, frame, broken, true, limb) or watched & levels != 0)
+  spec wrong = (frame[limb] ^ expected) & watched[limb]
+  claim agrees(wiring, frame, watched, level, limb + 1)
+    == (agrees(wiring, frame, watched, level, limb) and wrong == 0)
 
   prove every wire in 64 * limb..64 * limb + 64 {
-    has_bit(watched & levels, wire - 64 * limb)
-      == (wire < wiring.wires and wire != broken and is_set(frame, wire))
+    has_bit(wrong, wire - 64 * limb)
+      == (is_set(watched, wire) and is_set(frame, wire) != is_high_at(wiring, wire, level))
   }
+
+  if wrong != 0 { prove is_set(watched, 64 * limb + wrong.trailing_zeros()) }
 }
 
-// Wires 0 and 1 can't both be the broken one, so no frame is dead at both levels.
-proof fn shows_a_level(wiring: Wiring, frame: [u64], broken: Int) {
+// Some check and its shield are both unbroken, and no two dead cables agree on the pair.
+proof fn has_one_level(wiring: Wiring, frame: [u64], broken: Int) {
   require wiring.kind is :strict
   claim not (is_flat(wiring, frame, broken, false) and is_flat(wiring, frame, broken, true))
+  claim if is_floating(wiring, frame, broken) {
+    not is_flat(wiring, frame, broken, false) and not is_flat(wiring, frame, broken, true)
+  }
 
-  wire = if broken == 0 { 1 } else { 0 }
-  prove not is_flat(wiring, frame, broken, not is_set(frame, wire))
+  prove any group in wiring.groups { group.has_data_bit(0) }
+
+  wire = wiring.checks[if broken <= wiring.checks[0].wire { 1 } else { 0 }].wire
+  prove 1 <= wire < wiring.wires and wire != broken and wire - 1 != broken
+  prove is_set(wiring.shields, wire - 1) and not is_set(wiring.shields, wire)
 }
