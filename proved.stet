@@ -182,7 +182,14 @@ pub proof fn a_floating_cable_is_lost(bus: Bus, received: [u64], i: Size, but: S
 
   claim bus.mend(received) fails and bus.mend_around(received, but) fails
   claim if bus.mend_lossy(received) returns salvaged { is_listed(salvaged.lost, i) }
-  claim if bus.mend_lossy_around(received, but) returns salvaged { is_listed(salvaged.lost, i) }
+  claim if bus.mend_lossy_around(received, but) returns salvaged {
+    is_listed(salvaged.lost, i) and is_listed(salvaged.dead, i)
+  }
+
+  if has_rows(received, bus.wiring.wires, received.size / bus.wiring.frame_limbs()) {
+    prove frames.is_floating(bus.wiring, bus.frame_at(received, i), but)
+    frames.floating_is_beyond_repair_around(bus.wiring, bus.frame_at(received, i), but)
+  }
 }
 
 // What was received is the frame that was sent, but for this wire, which may be no_wire, and
@@ -347,6 +354,28 @@ pub proof fn grounding_keeps_the_groups_levels(bus: Bus, words: [u64], i: Size, 
       grounded.wiring,
       bus.frame_at(before, i),
       grounded.frame_at(after, i),
+      bus.word_at(words, i),
+    )
+  }
+}
+
+// So does grounding it as floating high.
+pub proof fn floating_high_keeps_the_groups_levels(bus: Bus, words: [u64], i: Size, wire: Size) {
+  require i < words.size / bus.wiring.word_limbs(), is_code(bus.wiring.groups, wire)
+  claim if bus.grounded_floating_high() returns floating
+      and bus.encode(words) returns before
+      and floating.encode(words) returns after {
+    is_set(bus.frame_at(before, i), wire) == is_set(floating.frame_at(after, i), wire)
+  }
+
+  if bus.grounded_floating_high() returns floating
+      and bus.encode(words) returns before
+      and floating.encode(words) returns after {
+    frames.groups_keep_levels(
+      bus.wiring,
+      floating.wiring,
+      bus.frame_at(before, i),
+      floating.frame_at(after, i),
       bus.word_at(words, i),
     )
   }

@@ -31,6 +31,14 @@ pub spec fn is_far_from_words(marks: [u64], checks: [Check], groups: [Group], wi
   }
 }
 
+spec fn needs_two_wires(wiring: Wiring, marks: [u64]) -> Bool {
+  opaque
+
+  every wire in -1..wiring.wires {
+    is_no_word(flipped(marks, wire), wiring.checks, wiring.groups)
+  }
+}
+
 // A cable that's high but for its grounded shields marks the other wires that rest low.
 pub spec fn are_floating_marks(marks: [u64], resting: [u64], shields: [u64], wires: Size) -> Bool {
   marks.size == resting.size and every wire: Int {
@@ -85,31 +93,58 @@ fn takes_three_wires(wiring: Wiring, marks: [u64]) -> Bool {
 
   // With no misspelled group to narrow down the pairs, this leaves it to the checks. If an odd
   // number of them disagree, it takes an odd number of wires to put them right.
-  group = first_misspelled(wiring.groups, marks)
-    else return limb_parity(syndrome_of(wiring.checks, marks)) == 1
-      and takes_two_wires(wiring, marks)
+  group = first_misspelled(wiring, marks) else {
+    syndrome = syndrome_of(wiring, marks)
+    proof odd_syndrome_is_far(wiring, marks, syndrome)
+    return limb_parity(syndrome) == 1 and takes_two_wires(wiring, marks)
+  }
 
   // One of the two wires would have to be in that group.
   for wire in group.first_wire..group.first_wire + group.wires {
+    invariant every tried in group.first_wire..wire {
+      needs_two_wires(wiring, flipped(marks, tried))
+    }
+
     if not takes_two_wires(wiring, limbs.with_flipped(copy marks, wire)) { return false }
   }
 
+  proof misspelled_group_is_far(wiring, marks, group)
   true
 }
 
 // If this is true, no one wire makes these marks a word's.
 fn takes_two_wires(wiring: Wiring, marks: [u64]) -> Bool {
   proved require wiring.kind is :strict, marks.size == wiring.frame_limbs()
+  claim if result { needs_two_wires(wiring, marks) }
   claim never panics
 
-  syndrome = syndrome_of(wiring.checks, marks)
-  if syndrome == 0 { return first_misspelled(wiring.groups, marks) is not none }
-  wire = wire_with_column(wiring, syndrome) else return true
-  first_misspelled(wiring.groups, limbs.with_flipped(marks, wire)) is not none
+  syndrome = syndrome_of(wiring, marks)
+  if syndrome == 0 {
+    proof only_blamed_wire_mends(wiring, marks, syndrome, -1)
+    return first_misspelled(wiring, marks) is not none
+  }
+
+  wire = wire_with_column(wiring, syndrome) else {
+    prove every other in -1..wiring.wires {
+      is_no_word(flipped(marks, other), wiring.checks, wiring.groups)
+    } by {
+      weighs_column(wiring, other)
+      checks_still_disagree(wiring, marks, syndrome, other)
+    }
+
+    return true
+  }
+
+  proof only_blamed_wire_mends(wiring, marks, syndrome, wire)
+  first_misspelled(wiring, limbs.with_flipped(marks, wire)) is not none
 }
 
-fn first_misspelled(groups: [Group], marks: [u64]) -> Group? {
-  for group in groups {
+fn first_misspelled(wiring: Wiring, marks: [u64]) -> Group? {
+  proved require marks.size == wiring.frame_limbs()
+  claim if result is some(group) { wiring.groups.has(group) and is_misspelled(marks, group) }
+  claim never panics
+
+  for group in wiring.groups {
     pattern = limbs.get_field(marks, group.first_wire, group.wires)
     if not codebook.has_pattern(pattern, group.bits) { return group }
   }
@@ -118,9 +153,17 @@ fn first_misspelled(groups: [Group], marks: [u64]) -> Group? {
 }
 
 // Returns a bit for each check that disagrees with these marks.
-fn syndrome_of(checks: [Check], marks: [u64]) -> u64 {
+fn syndrome_of(wiring: Wiring, marks: [u64]) -> u64 {
+  proved require marks.size == wiring.frame_limbs()
+  claim has_syndrome(marks, wiring.checks, result) and result >> wiring.checks.size == 0
+  claim never panics
+
   var syndrome = u64(0)
-  for index, check in checks {
+  for index, check in wiring.checks {
+    invariant every k in 0..64 {
+      has_bit(syndrome, k) == (k < index and is_odd(marks, wiring.checks[k].covers))
+    }
+
     if limbs.has_odd_parity(marks, check.covers) { syndrome |= u64(1) << index }
   }
 

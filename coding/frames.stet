@@ -8,7 +8,8 @@ import ./levels { converted }
 import ./limbs { field, flipped, is_odd, is_row, is_set, limb_parity }
 import ./switching { is_quiet }
 import ./wiring {
-  Wiring, are_low, column_of, has_syndrome, is_check, is_code, is_hopeless, weighs_column,
+  Wiring, are_floating_marks, is_far_from_words, is_misspelled, is_no_word, are_low, column_of,
+  has_syndrome, is_check, is_code, is_hopeless, weighs_column,
 }
 
 // The levels in the frame are those that send the word.

@@ -6,7 +6,7 @@
 // A shield is never marked, so the marks of a whole frame are as spaced as those of one group. The
 // checks leave the shields out, since a wrong one gives itself away. That can save a check.
 
-part floating, proofs/wiring
+part floating, proofs/floating, proofs/wiring
 
 import ./codebook { GroupBits, GroupWires, group_wires, is_in_codebook }
 import ./grouping

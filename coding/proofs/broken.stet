@@ -222,12 +222,13 @@ proof fn dead_frames_are_lost(
     if is_dead(wiring, row_at(stream, step, index), broken) { is_listed(before.lost, index) }
   } by {
     frame = row_at(stream, step, index)
-    frames.flat_is_beyond_repair_around(
-      wiring,
-      frame,
-      broken,
-      frames.is_flat(wiring, frame, broken, true),
-    )
+    if dead.is_dead_at(wiring, frame, broken, :floating) {
+      frames.floating_is_beyond_repair_around(wiring, frame, broken)
+    } else {
+      is_high = frames.is_flat(wiring, frame, broken, true)
+      frames.flat_is_beyond_repair_around(wiring, frame, broken, is_high)
+    }
+
     prove not explains_around(
       wiring,
       frame,

@@ -111,6 +111,17 @@ pub proof fn flips_back(row: [u64], bit: Int) {
   same_rows_are_equal(flipped(flipped(row, bit), bit), row)
 }
 
+pub proof fn flips_commute(row: [u64], a: Int, b: Int) {
+  require a < 64 * row.size, b < 64 * row.size
+  claim flipped(flipped(row, a), b) == flipped(flipped(row, b), a)
+
+  flips_that_bit(row, a)
+  flips_that_bit(row, b)
+  flips_that_bit(flipped(row, a), b)
+  flips_that_bit(flipped(row, b), a)
+  same_rows_are_equal(flipped(flipped(row, a), b), flipped(flipped(row, b), a))
+}
+
 // Where a limb's lowest two bits are, if it has them.
 pub proof fn lowest_bits(limb: u64) {
   spec first = limb.trailing_zeros()

@@ -238,7 +238,8 @@ proof fn grounded_low_cable_is_unexplained(
   wire: Int,
   word: [u64],
 ) {
-  require wiring.kind is :strict, wiring.is_grounded, no_wire <= but < wiring.wires
+  require wiring.kind is :strict, wiring.is_grounded, not wiring.floats_high
+  require no_wire <= but < wiring.wires
   require is_row(frame, wiring.wires), is_flat(wiring, frame, but, false)
   claim not explains(wiring, frame, wire, word)
 
@@ -261,6 +262,78 @@ proof fn grounded_low_cable_is_unexplained(
       }
     }
   }
+}
+
+proof fn no_word_is_spelled(wiring: Wiring, marks: [u64], word: [u64]) {
+  require is_no_word(marks, wiring.checks, wiring.groups)
+  claim not (is_clean(wiring, marks) and spells_word(wiring, marks, word))
+
+  if wiring.groups.first_where(group => is_misspelled(marks, group)) is some(group) {
+    limbs.field_fits(word, group.first_bit, group.bits)
+    codebook.spelling_is_read_back(
+      field(marks, group.first_wire, group.wires),
+      field(word, group.first_bit, group.bits),
+    )
+  }
+}
+
+// A frame that's within one wire of marks that are three from every word's is still two from them.
+proof fn near_far_marks_is_unexplained(
+  wiring: Wiring,
+  frame: [u64],
+  far: [u64],
+  but: Int,
+  wire: Int,
+  word: [u64],
+) {
+  spec marks = converted(frame, wiring.resting)
+
+  require is_row(frame, wiring.wires), no_wire <= but < wiring.wires, far.size == frame.size
+  require is_far_from_words(far, wiring.checks, wiring.groups, wiring.wires)
+  require every other: Int { other == but or is_set(marks, other) == is_set(far, other) }
+
+  claim not explains(wiring, frame, wire, word)
+
+  if explains(wiring, frame, wire, word) {
+    explains_marks(wiring, frame, wire, word)
+    clears_symptoms(wiring, marks, wire)
+
+    moved = if is_set(marks, but) != is_set(far, but) { but } else { no_wire }
+    limbs.flips_that_bit(far, moved)
+    limbs.same_rows_are_equal(marks, flipped(far, moved))
+    no_word_is_spelled(wiring, flipped(marks, wire), word)
+  }
+}
+
+// No single wrong wire explains a floating cable, or a frame that's one wire from it.
+proof fn floating_is_beyond_repair(wiring: Wiring, frame: [u64], but: Int) {
+  require wiring.floats_high, is_row(frame, wiring.wires), no_wire <= but < wiring.wires
+  require is_floating(wiring, frame, but)
+  claim is_beyond_repair(wiring, frame)
+
+  levels.inverts_high_wires(frame, wiring.resting, wiring.wires)
+  prove every wire in no_wire..wiring.wires {
+    every word: List<u64> { not explains(wiring, frame, wire, word) }
+  } by {
+    prove every far: List<u64> {
+      if are_floating_marks(far, wiring.resting, wiring.shields, wiring.wires)
+          and is_far_from_words(far, wiring.checks, wiring.groups, wiring.wires) {
+        not explains(wiring, frame, wire, word)
+      }
+    } by {
+      near_far_marks_is_unexplained(wiring, frame, far, but, wire, word)
+    }
+  }
+}
+
+pub proof fn floating_is_beyond_repair_around(wiring: Wiring, frame: [u64], broken: Int) {
+  require wiring.floats_high, is_row(frame, wiring.wires), no_wire <= broken < wiring.wires
+  require is_floating(wiring, frame, broken)
+  claim is_beyond_repair_around(wiring, frame, broken)
+
+  limbs.flips_that_bit(frame, broken)
+  floating_is_beyond_repair(wiring, frame, broken)
+  floating_is_beyond_repair(wiring, flipped(frame, broken), broken)
 }
 
 proof fn high_cable_points_nowhere(wiring: Wiring, marks: [u64], but: Int, wire: Int) {
@@ -300,6 +373,8 @@ pub proof fn flat_is_beyond_repair(wiring: Wiring, frame: [u64], but: Int, is_hi
     explains_marks(wiring, frame, wire, word)
     if is_high {
       high_cable_points_nowhere(wiring, marks, but, wire)
+    } else if wiring.floats_high {
+      near_far_marks_is_unexplained(wiring, frame, wiring.resting, but, wire, word)
     } else if wiring.is_grounded {
       grounded_low_cable_is_unexplained(wiring, frame, but, wire, word)
     } else {
