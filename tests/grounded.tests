@@ -1,6 +1,7 @@
 // What only a grounded bus does. The other files try it too, on the rules that all buses share.
 
 import quietwires { BeyondRepair, Bus, CantGround, Kind, Mended, Repair, Salvaged, Switching }
+import random
 import ./plain { BudgetIndex, Width, bus_for }
 
 const three_words: List<u64> = [0x5555_5555, 0xaaaa_aaaa, 0xcafe_f00d]
@@ -144,4 +145,25 @@ test "grounded strict frames for two bits, worked by hand" {
   // The first three checks rest high. The two bits are under checks 0, 1 and 3, and 0, 2 and 3.
   expect bus.encode([0, 1, 2, 3])
     == [0b001_0101_0000, 0b101_0000_0001, 0b100_0100_0100, 0b000_0001_0101]
+}
+
+// Of 5,000 random words, how many come back as another word when wires 0 to 7 read low.
+fn misread_if_half_out(bus: Bus) -> Int {
+  var rng = random.new(1)
+  words = List.filled_by(5000, _ => rng.next() >> 32)
+  salvaged = bus.mend_lossy(bus.encode(words).map(frame => frame & ~0xff))
+  lost = Set.of(salvaged.lost)
+  var misread = 0
+  for at, word in words {
+    misread += Int(not lost.has(at) and salvaged.words[at] != word)
+  }
+
+  misread
+}
+
+test "grounding lets a plug that's half out give other words, as README.md warns" {
+  bus = quietwires.plan(32, 64, 1024, :strict)
+  expect misread_if_half_out(bus) == 0
+  expect misread_if_half_out(bus.grounded()) == 1738
+  expect misread_if_half_out(bus.grounded_floating_high()) == 1738
 }
