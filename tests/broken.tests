@@ -114,3 +114,9 @@ test "repeated repairs give away a stuck wire, and naming it saves the frame tha
     and first_try.repairs.map(repair => repair.wire) == List.filled(76, 18)
   expect bus.mend_around(frames, 18) == Mended { words, repairs: [Repair { frame: 0, wire: 40 }] }
 }
+
+test "with a broken wire named, a frame one wire from dead can be read as a word" {
+  bus = quietwires.plan(32, 64, 1024, :strict).grounded()
+  expect bus.mend([0x8]) fails BeyondRepair { frame: 0 }
+  expect bus.mend_around([0x8], broken_wire: 1).words == [0xbc5e_2f0d]
+}
