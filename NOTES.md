@@ -26,7 +26,7 @@ None.
 - The table budget is in bytes, and counts the lookup table alone. It doesn't count the wiring: where each group lies, which wires each check covers, and which wire each outcome of the checks blames.
 - The supported groupings are any mix of groups of 1 to 16 bits.
 - On a plain bus, two or more wrong wires can be read as another word, unnoticed. At 8, 32 and 64 bits, that's 14 to 19% of frames with two wrong wires, and 16 to 23% if the two are neighbors. That's an accepted limit, since refusing them would change the frames.
-- So is reading a dead cable as a word, and a plain bus never calls a frame dead. Unless it's grounded, that happens as follows. With every wire low, an 8-bit bus with a table budget of 32 bytes or more gives one. With every wire high, so do most buses with a table budget under 8 bytes, and at 64 bits no repair is reported.
+- So is reading a dead cable as a word, and a plain bus never calls a frame dead. Whether it gives a word for a cable that's all low or all high depends on its layout, and it may report no repair.
 - On a strict bus, three wrong wires can be read as another word, and so can two besides a named broken wire.
 - A frame is dead if all its wires are at one level, leaving out a named broken wire. On a bus that floats high, so is one whose shields are low and whose other wires are high. With none named, a frame one wire from dead is lost too, but isn't called dead.
 - A named broken wire is never listed as a repair, and its level is ignored. It may be a check or a shield.

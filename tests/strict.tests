@@ -79,6 +79,8 @@ test "a plain bus still reads a dead cable as a word" {
   bus = quietwires.plan(8, 64, 256)
   expect bus.wiring.wires == 20 and bus.encode([0]) == [699_050]
   expect bus.mend([0]) == Mended { words: [207], repairs: [Repair { frame: 0, wire: 9 }] }
+  expect quietwires.plan(3, 10, 8).mend([0]).words == [5]
+  expect quietwires.plan(9, 23, 8).mend([(1 << 23) - 1]).words == [487]
 }
 
 test "a plain bus never calls a lost frame dead" {
