@@ -37,6 +37,8 @@ pub proof fn no_fewer_are_enough(checks: Int, code_wires: Int) {
 
 pub fn check_count(code_wires: Size) -> Size {
   claim result == fewest_checks(code_wires)
+  claim never panics
+  claim terminates
 
   var checks = 0
   while (1 << checks) - 1 < code_wires + checks { checks += 1 }

@@ -267,12 +267,15 @@ pub fn lay_out(sizes: [GroupBits], kind: Kind) -> Wiring {
       and data_bits == bits_before(groups, at)
       and span == wires_before(groups, at)
 
+    prove data_bits + bits <= sizes.sum()
     groups.push(Group { first_bit: data_bits, bits, first_wire: span, wires: group_wires(bits) })
     data_bits += bits
     span += group_wires(bits) + 1
   }
 
+  prove span <= 2 * grouping.max_data_bits
   plain_checks = hamming.check_count(span - sizes.size)
+  proof hamming.no_fewer_are_enough(22, span - sizes.size)
   check_count = plain_checks + kind.extra_checks
   wires = span + 2 * check_count - 1
   checks = List.filled_by(check_count, index => {
@@ -386,6 +389,7 @@ fn list_by_column(groups: [Group], checks: [Check], kind: Kind, wires: Size) -> 
 fn shield_mask(groups: [Group], checks: [Check], wires: Size) -> List<u64> {
   proved require are_checks_for(checks, groups, wires)
   claim result.size == limbs.count(wires) and are_the_other_wires(result, groups, checks, wires)
+  claim never panics
 
   var shields = List.filled(limbs.count(wires), u64(0))
   proof groups_are_in_order(groups)
@@ -428,6 +432,8 @@ fn rest_far_from_dead(edit resting: [u64], checks: [Check]) {
       is_check(checks, wire) or is_check(checks, wire + 1)
     }
   }
+
+  claim never panics
 
   // Inverting every wire changes a check's outcome just if it covers an odd number of them.
   second = if limbs.has_odd_parity(checks[1].covers, checks[1].covers) { 2 } else { 1 }
