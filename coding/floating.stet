@@ -101,10 +101,6 @@ fn takes_three_wires(wiring: Wiring, marks: [u64]) -> Bool {
 
   // One of the two wires would have to be in that group.
   for wire in group.first_wire..group.first_wire + group.wires {
-    invariant every tried in group.first_wire..wire {
-      needs_two_wires(wiring, flipped(marks, tried))
-    }
-
     if not takes_two_wires(wiring, limbs.with_flipped(copy marks, wire)) { return false }
   }
 
@@ -128,13 +124,13 @@ fn takes_two_wires(wiring: Wiring, marks: [u64]) -> Bool {
     prove every other in -1..wiring.wires {
       is_no_word(flipped(marks, other), wiring.checks, wiring.groups)
     } by {
-      weighs_column(wiring, other)
       checks_still_disagree(wiring, marks, syndrome, other)
     }
 
     return true
   }
 
+  // No other wire would put the checks right.
   proof only_blamed_wire_mends(wiring, marks, syndrome, wire)
   first_misspelled(wiring, limbs.with_flipped(marks, wire)) is not none
 }
@@ -160,10 +156,6 @@ fn syndrome_of(wiring: Wiring, marks: [u64]) -> u64 {
 
   var syndrome = u64(0)
   for index, check in wiring.checks {
-    invariant every k in 0..64 {
-      has_bit(syndrome, k) == (k < index and is_odd(marks, wiring.checks[k].covers))
-    }
-
     if limbs.has_odd_parity(marks, check.covers) { syndrome |= u64(1) << index }
   }
 

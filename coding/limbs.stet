@@ -99,10 +99,7 @@ pub fn flip_bit(edit row: [u64], bit: Size) {
 }
 
 pub fn with_flipped(take row: List<u64>, bit: Size) -> List<u64> {
-  claim result == flipped(old row, bit) by {
-    flips_that_bit(old row, bit)
-    same_rows_are_equal(result, flipped(old row, bit))
-  }
+  claim result == flipped(old row, bit)
 
   flip_bit(edit row, bit)
   row

@@ -267,6 +267,7 @@ pub fn lay_out(sizes: [GroupBits], kind: Kind) -> Wiring {
       and data_bits == bits_before(groups, at)
       and span == wires_before(groups, at)
 
+    // This keeps the span in range, and makes the proof that nothing overflows a short one.
     prove data_bits + bits <= sizes.sum()
     groups.push(Group { first_bit: data_bits, bits, first_wire: span, wires: group_wires(bits) })
     data_bits += bits
@@ -372,7 +373,6 @@ fn list_by_column(groups: [Group], checks: [Check], kind: Kind, wires: Size) -> 
 
     for wire in group.first_wire..group.first_wire + group.wires {
       invariant by_column.size == hamming.column_of(wire - at) + 1
-      invariant are_in_column_order(by_column, groups, checks)
 
       next = u64(by_column.size)
       proof comes_next(groups, checks, wires, at, wire, next)

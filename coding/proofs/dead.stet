@@ -31,13 +31,6 @@ proof fn compares_limb(
   spec wrong = (frame[limb] ^ expected) & watched[limb]
   claim agrees(wiring, frame, watched, level, limb + 1)
     == (agrees(wiring, frame, watched, level, limb) and wrong == 0)
-
-  prove every wire in 64 * limb..64 * limb + 64 {
-    has_bit(wrong, wire - 64 * limb)
-      == (is_set(watched, wire) and is_set(frame, wire) != is_high_at(wiring, wire, level))
-  }
-
-  if wrong != 0 { prove is_set(watched, 64 * limb + wrong.trailing_zeros()) }
 }
 
 // Some check and its shield are both unbroken, and no two dead cables agree on the pair.
@@ -51,6 +44,5 @@ proof fn has_one_level(wiring: Wiring, frame: [u64], broken: Int) {
   prove any group in wiring.groups { group.has_data_bit(0) }
 
   wire = wiring.checks[if broken <= wiring.checks[0].wire { 1 } else { 0 }].wire
-  prove 1 <= wire < wiring.wires and wire != broken and wire - 1 != broken
   prove is_set(wiring.shields, wire - 1) and not is_set(wiring.shields, wire)
 }

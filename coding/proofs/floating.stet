@@ -7,7 +7,6 @@ proof fn keeps_pattern(marks: [u64], group: Group, wire: Int) {
   require wire < 64 * marks.size, not group.has_wire(wire)
   claim is_misspelled(flipped(marks, wire), group) == is_misspelled(marks, group)
 
-  limbs.flips_that_bit(marks, wire)
   limbs.same_field(flipped(marks, wire), marks, group.first_wire, group.wires)
 }
 
@@ -16,7 +15,6 @@ proof fn flips_checks(wiring: Wiring, marks: [u64], syndrome: u64, wire: Int) {
   require has_syndrome(marks, wiring.checks, syndrome)
   claim has_syndrome(flipped(marks, wire), wiring.checks, syndrome ^ column_of(wiring.checks, wire))
 
-  limbs.flips_that_bit(marks, wire)
   prove every check in wiring.checks {
     is_odd(flipped(marks, wire), check.covers)
       == (is_odd(marks, check.covers) != is_set(check.covers, wire))
@@ -30,10 +28,6 @@ proof fn reads_syndrome(wiring: Wiring, marks: [u64], syndrome: u64) {
   require has_syndrome(marks, wiring.checks, syndrome)
   claim is_no_word(marks, wiring.checks, wiring.groups)
     == (syndrome != 0 or any group in wiring.groups { is_misspelled(marks, group) })
-
-  if syndrome != 0 {
-    prove is_odd(marks, wiring.checks[syndrome.trailing_zeros()].covers)
-  }
 }
 
 // A wire that's under no check is in no group either, so inverting it mends nothing.
@@ -68,9 +62,9 @@ proof fn only_blamed_wire_mends(wiring: Wiring, marks: [u64], syndrome: u64, bla
       is_no_word(flipped(marks, wire), wiring.checks, wiring.groups)
     } by {
       if column_of(wiring.checks, wire) != syndrome {
+        // Any other column leaves some check disagreeing.
         checks_still_disagree(wiring, marks, syndrome, wire)
       } else if syndrome == 0 {
-        prove flipped(marks, blamed) == marks
         unguarded_wire_mends_nothing(wiring, marks, syndrome, wire)
       } else if wire != blamed {
         weighs_column(wiring, wire)
@@ -88,7 +82,6 @@ proof fn checks_still_disagree(wiring: Wiring, marks: [u64], syndrome: u64, wire
   claim is_no_word(flipped(marks, wire), wiring.checks, wiring.groups)
 
   flips_checks(wiring, marks, syndrome, wire)
-  reads_syndrome(wiring, flipped(marks, wire), syndrome ^ column_of(wiring.checks, wire))
 }
 
 // Two wires with odd columns leave an odd syndrome odd, so one of the pair has to mend nothing.
@@ -100,17 +93,16 @@ proof fn odd_syndrome_resists_pair(wiring: Wiring, marks: [u64], syndrome: u64, 
 
   first = column_of(wiring.checks, a)
   second = column_of(wiring.checks, b)
-  flips_checks(wiring, marks, syndrome, a)
   if second == 0 {
     unguarded_wire_mends_nothing(wiring, flipped(marks, a), syndrome ^ first, b)
   } else if first == 0 {
+    // This is the same case, with the two swapped.
     flips_checks(wiring, marks, syndrome, b)
     unguarded_wire_mends_nothing(wiring, flipped(marks, b), syndrome ^ second, a)
     limbs.flips_commute(marks, a, b)
   } else {
     weighs_column(wiring, a)
     weighs_column(wiring, b)
-    limbs.parity_adds_up(syndrome, first)
     checks_still_disagree(wiring, flipped(marks, a), syndrome ^ first, b)
   }
 }
@@ -146,12 +138,10 @@ proof fn misspelled_group_is_far(wiring: Wiring, marks: [u64], group: Group) {
       is_no_word(flipped(flipped(marks, a), b), wiring.checks, wiring.groups)
     }
   } by {
-    if group.has_wire(a) {
-      prove needs_two_wires(wiring, flipped(marks, a))
-    } else if group.has_wire(b) {
-      prove needs_two_wires(wiring, flipped(marks, b))
+    if group.has_wire(b) {
       limbs.flips_commute(marks, a, b)
-    } else {
+    } else if not group.has_wire(a) {
+      // Neither wire is in the group, so it stays misspelled.
       keeps_pattern(marks, group, a)
       keeps_pattern(flipped(marks, a), group, b)
     }

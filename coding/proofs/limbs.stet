@@ -115,10 +115,6 @@ pub proof fn flips_commute(row: [u64], a: Int, b: Int) {
   require a < 64 * row.size, b < 64 * row.size
   claim flipped(flipped(row, a), b) == flipped(flipped(row, b), a)
 
-  flips_that_bit(row, a)
-  flips_that_bit(row, b)
-  flips_that_bit(flipped(row, a), b)
-  flips_that_bit(flipped(row, b), a)
   same_rows_are_equal(flipped(flipped(row, a), b), flipped(flipped(row, b), a))
 }
 

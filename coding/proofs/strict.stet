@@ -296,10 +296,8 @@ proof fn near_far_marks_is_unexplained(
 
   if explains(wiring, frame, wire, word) {
     explains_marks(wiring, frame, wire, word)
-    clears_symptoms(wiring, marks, wire)
 
     moved = if is_set(marks, but) != is_set(far, but) { but } else { no_wire }
-    limbs.flips_that_bit(far, moved)
     limbs.same_rows_are_equal(marks, flipped(far, moved))
     no_word_is_spelled(wiring, flipped(marks, wire), word)
   }
@@ -331,7 +329,7 @@ pub proof fn floating_is_beyond_repair_around(wiring: Wiring, frame: [u64], brok
   require is_floating(wiring, frame, broken)
   claim is_beyond_repair_around(wiring, frame, broken)
 
-  limbs.flips_that_bit(frame, broken)
+  // At either level of the broken wire, the frame is at most one wire from floating.
   floating_is_beyond_repair(wiring, frame, broken)
   floating_is_beyond_repair(wiring, flipped(frame, broken), broken)
 }

@@ -251,11 +251,6 @@ proof fn comes_next(groups: [Group], checks: [Check], wires: Int, at: Int, wire:
   groups_are_in_order(groups)
   code_column_fits(groups, checks, wires, at, wire)
   hamming.column_steps(wire - at, next - 1)
-  if next.is_power_of_two() {
-    prove next == u64(1) << next.trailing_zeros()
-    prove next.trailing_zeros() < checks.size
-    checks_spell_column(groups, checks, wires, checks[next.trailing_zeros()].wire)
-  }
 }
 
 // Leaving out the strict check, no wire's column is beyond the last code wire's.
@@ -270,12 +265,10 @@ proof fn hamming_column(groups: [Group], checks: [Check], wires: Int, wire: Int)
   claim if column(groups, checks, wire) != 0 { 0 <= wire < wires and column_of(checks, wire) != 0 }
 
   groups_are_in_order(groups)
-  checks_spell_column(groups, checks, wires, wire)
   own = column(groups, checks, wire)
   limbs.same_bits_are_equal(low, low_bits(own, count))
 
   code_wires = wires_before(groups, groups.size) - groups.size
-  comes_before(groups, 0, groups.size)
   hamming.lies_between_powers(code_wires)
   if groups.find_where(group => group.has_wire(wire)) is some(at) {
     code_column_fits(groups, checks, wires, at, wire)
@@ -309,7 +302,6 @@ proof fn lists_every_wire(
       and column_of(checks, wire) != 0
       and if at > 0 or kind is :strict { low_bits(column_of(checks, wire), count) == at }
   } by {
-    checks_spell_column(groups, checks, wires, wire)
     hamming_column(groups, checks, wires, wire)
   }
 }
@@ -339,12 +331,10 @@ proof fn low_bits_settle_column(wiring: Wiring, wire: Size, syndrome: u64) {
   claim if low_bits(own, count) == low_bits(syndrome, count) { own == syndrome }
 
   if low_bits(own, count) == low_bits(syndrome, count) {
-    prove every k in 0..count { has_bit(own, k) == has_bit(syndrome, k) }
     if has_bit(own, count) == has_bit(syndrome, count) {
       limbs.same_bits_are_equal(own, syndrome)
     } else {
       limbs.same_bits_are_equal(own, syndrome ^ (u64(1) << count))
-      limbs.parity_adds_up(syndrome, u64(1) << count)
       hamming.one_bit_is_odd(count)
     }
   }
