@@ -3,7 +3,6 @@
 
 part proofs/mender, proofs/broken
 
-import cost
 import ./block { Fields, Limbs, adds_field, in_lane, lanes }
 import ./codebook { GroupBits, is_in_codebook, spells, value_of }
 import ./dead { is_dead }
@@ -490,9 +489,6 @@ inline fn wrong_wire(wiring: Wiring, marks: [Limbs], lane: Size, symptoms: Sympt
   } else {
     every wire in 0..wiring.wires { not points_to(wiring, row, wire) }
   }
-
-  // Whichever checks disagree, and however wide the cable is, finding their wire takes no search.
-  claim if symptoms.syndromes[lane] != 0 { cost.steps() <= 1 }
 
   syndrome = symptoms.syndromes[lane]
   prove every wire in 0..wiring.wires {

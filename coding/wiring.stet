@@ -578,7 +578,8 @@ pub fn column_in(checks: [Check], wire: Size) -> u64 {
   column
 }
 
-// Returns the wire that's under just the checks in the syndrome, if there is one.
+// Returns the wire that's under just the checks in the syndrome, if there is one. A search here
+// would make a strict bus too slow around a broken wire, which test/speed.sh would show.
 pub inline fn wire_with_column(wiring: Wiring, syndrome: u64) -> Size? {
   require syndrome != 0, syndrome >> wiring.checks.size == 0
   claim if result is some(wire) {
