@@ -120,3 +120,16 @@ test "with a broken wire named, a frame one wire from dead can be read as a word
   expect bus.mend([0x8]) fails BeyondRepair { frame: 0 }
   expect bus.mend_around([0x8], broken_wire: 1).words == [0xbc5e_2f0d]
 }
+
+test "two wrong wires can be read as another word, if a third is wrong or is named as broken" {
+  bus = quietwires.plan(8, 22, 32, :strict)
+  var frames = bus.encode([163])
+  expect frames == [0xe_efee]
+  for wire in [0, 2] { bus.flip(edit frames, 0, wire) }
+  expect bus.mend_lossy(frames).lost == [0]
+
+  misread = Mended { words: [166], repairs: [Repair { frame: 0, wire: 15 }] }
+  expect bus.mend_around(frames, broken_wire: 3) == misread
+  bus.flip(edit frames, 0, 3)
+  expect bus.mend(frames) == misread
+}

@@ -189,3 +189,22 @@ test "just the strict buses that README.md lists can't float high" {
     expect (bus.codebook.table.size <= 8) == is_refused
   }
 }
+
+test "after 70 good frames, a cable floats, nearly floats and goes low" {
+  bus = eight_bits()
+  words = List.filled_by(70, n => u64(n))
+  frames = bus.encode(words) + [0x2a_afef, 0x2a_afff, 0]
+  expect bus.mend(frames) fails DeadFrame(e)
+    and "{e}" == "frame 70 is dead: every wire but the shields is high"
+  expect bus.mend_lossy(frames)
+    == Salvaged { words: words + [0, 0, 0], repairs: [], lost: [70, 71, 72], dead: [70, 72] }
+  expect bus.mend_lossy_around(frames, broken_wire: 4).dead == [70, 71, 72]
+}
+
+test "with a broken wire named, a frame one wire from floating can be read as a word" {
+  bus = eight_bits()
+  expect bus.mend([0x2a_afeb]) fails BeyondRepair(e)
+    and "{e}" == "frame 0 has more than one wrong wire"
+  expect bus.mend_around([0x2a_afeb], broken_wire: 0)
+    == Mended { words: [160], repairs: [Repair { frame: 0, wire: 15 }] }
+}

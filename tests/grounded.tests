@@ -167,3 +167,19 @@ test "grounding lets a plug that's half out give other words, as README.md warns
   expect misread_if_half_out(bus.grounded()) == 1738
   expect misread_if_half_out(bus.grounded_floating_high()) == 1738
 }
+
+test "grounding just one end of a cable can give another word" {
+  bus = quietwires.plan(8, 20, 32)
+  expect bus.encode([44]) == [0x2_8baf]
+  expect bus.grounded().mend([0x2_8baf])
+    == Mended { words: [148], repairs: [Repair { frame: 0, wire: 10 }] }
+}
+
+test "a refusal may name a table budget whose bus can't be grounded" {
+  expect refusal(11, 31, 1, :strict)
+    == "the smallest table needs a budget of 2 bytes; a table budget of 2 bytes would be enough"
+  bus = quietwires.plan(11, 31, 2, :strict)
+  expect bus.wiring.wires == 31
+  expect bus.grounded() fails CantGround {}
+  expect bus.grounded_floating_high() fails quietwires.CantFloatHigh {}
+}

@@ -2,6 +2,7 @@
 // layout is chosen, down to the order of its groups, must never change. A failure here means that
 // new code couldn't talk to old code.
 
+import quietwires
 import ./plain { bus_for }
 
 fn sizes_for(width: Int, budget: Int) -> List<Int> {
@@ -89,4 +90,10 @@ test "grounded frames that cables already carry" {
   expect bus_for(12, 0, :strict).grounded().encode([0x4d2]) == [0x1_4510_5104]
   expect bus_for(64, 15, :strict).grounded().encode([0x0123_4567_89ab_cdef])
     == [0xafc2_0b86_ba01_800f, 0x1004_2aa3_8080]
+}
+
+test "the wire that each outcome of the checks blames, for two bits" {
+  strict = quietwires.plan(2, 11, 2, :strict).wiring
+  expect strict.diagram() == "d|d|C|C|C|C" and strict.wires_by_column == [10, 4, 6, 0, 8, 2]
+  expect quietwires.plan(2, 9, 2).wiring.wires_by_column[1..] == [4, 6, 0, 8, 2]
 }

@@ -49,3 +49,15 @@ test "a comparison is what watching both cables shows" (
   expect comparison.coded == watch(words.map(word => plain.frame(bus, word)), bus.wiring.wires)
   expect comparison.coded.opposed == 0
 }
+
+// The switches, opposed pairs and aligned pairs of an 8-bit bus, uncoded and then coded.
+fn counts_for(words: [u64]) -> List<(Size, Size, Size)> {
+  comparison = quietwires.plan(8, 20, 32).compare(words)
+  [comparison.uncoded, comparison.coded].map(seen => (seen.switches, seen.opposed, seen.aligned))
+}
+
+test "a stream can be counted in pieces that share a word" {
+  expect counts_for([0, 255, 85, 170, 163]) == [(22, 7, 7), (25, 0, 2)]
+  expect counts_for([0, 255, 85]) == [(12, 0, 7), (11, 0, 0)]
+  expect counts_for([85, 170, 163]) == [(10, 7, 0), (14, 0, 2)]
+}
