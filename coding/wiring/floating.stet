@@ -147,17 +147,3 @@ fn first_misspelled(wiring: Wiring, marks: [u64]) -> Group? {
 
   none
 }
-
-// Returns a bit for each check that disagrees with these marks.
-fn syndrome_of(wiring: Wiring, marks: [u64]) -> u64 {
-  proved require marks.size == wiring.frame_limbs()
-  claim has_syndrome(marks, wiring.checks, result) and result >> wiring.checks.size == 0
-  claim never panics
-
-  var syndrome = u64(0)
-  for index, check in wiring.checks {
-    if limbs.has_odd_parity(marks, check.covers) { syndrome |= u64(1) << index }
-  }
-
-  syndrome
-}

@@ -305,83 +305,3 @@ proof fn lists_every_wire(
     hamming_column(groups, checks, wires, wire)
   }
 }
-
-// A shield is under no check. On a strict bus, any other wire is under an odd number.
-pub proof fn weighs_column(wiring: Wiring, wire: Int) {
-  require wiring.kind is :strict, wire < wiring.wires
-  claim if wire < 0 or is_set(wiring.shields, wire) {
-    column_of(wiring.checks, wire) == 0
-  } else {
-    limb_parity(column_of(wiring.checks, wire)) == 1
-  }
-
-  if wire < 0 or is_set(wiring.shields, wire) {
-    prove every check in wiring.checks { not is_set(check.covers, wire) }
-  }
-}
-
-// Two odd columns can't differ in the strict check's bit alone.
-proof fn low_bits_settle_column(wiring: Wiring, wire: Size, syndrome: u64) {
-  spec count = wiring.checks.size - wiring.kind.extra_checks
-  spec own = column_of(wiring.checks, wire)
-
-  require every k in wiring.checks.size..64 { not has_bit(syndrome, k) }
-  require if wiring.kind is :strict { limb_parity(own) == 1 and limb_parity(syndrome) == 1 }
-
-  claim if low_bits(own, count) == low_bits(syndrome, count) { own == syndrome }
-
-  if low_bits(own, count) == low_bits(syndrome, count) {
-    if has_bit(own, count) == has_bit(syndrome, count) {
-      limbs.same_bits_are_equal(own, syndrome)
-    } else {
-      limbs.same_bits_are_equal(own, syndrome ^ (u64(1) << count))
-      hamming.one_bit_is_odd(count)
-    }
-  }
-}
-
-// Each check's wire is under that check alone, and the shield before it is under none.
-spec fn stand_alone(checks: [Check], limb_count: Int) -> Bool {
-  every j, own in checks {
-    1 <= own.wire < 64 * limb_count and own.covers.size == limb_count and every i, check in checks {
-      is_set(check.covers, own.wire) == (i == j)
-        and not is_set(check.covers, own.wire - 1)
-        and if i < j { check.wire + 1 < own.wire }
-    }
-  }
-}
-
-proof fn checks_stand_alone(groups: [Group], checks: [Check], wires: Size) {
-  require are_checks_for(checks, groups, wires),
-    every check in checks { check.covers.size == limbs.count(wires) }
-  claim stand_alone(checks, limbs.count(wires))
-  claim every check in checks {
-    not is_code(groups, check.wire) and not is_code(groups, check.wire - 1)
-  }
-
-  groups_are_in_order(groups)
-}
-
-proof fn keeps_checks_apart(wiring: Wiring) {
-  claim stand_alone(wiring.checks, wiring.shields.size)
-
-  prove any group in wiring.groups { group.has_data_bit(0) }
-}
-
-// No other wire has this one's column.
-proof fn even_wire_is_hopeless(wiring: Wiring, group: Group, wire: Int) {
-  require wiring.groups.has(group), group.wires > 1, group.has_wire(wire), wire % 2 == 0
-  claim wire < wiring.wires
-  claim if wiring.kind is :strict {
-    is_hopeless(column_of(wiring.checks, wire), wiring.checks, wiring.groups, wiring.wires)
-  }
-
-  prove is_code(wiring.groups, wire) and wire < wiring.wires and not is_set(wiring.shields, wire)
-  prove every other in 0..wiring.wires {
-    if other != wire {
-      column_of(wiring.checks, other) != column_of(wiring.checks, wire)
-    }
-  } by {
-    prove any check in wiring.checks { is_set(check.covers, wire) != is_set(check.covers, other) }
-  }
-}
