@@ -30,6 +30,9 @@ pub table Kind | extra_checks: Size | extra_wires: Size {
   strict       | 1                  | 2
 }
 
+// `wires_by_column` is the lookup that finds a wrong wire. Take the Hamming checks that disagree as
+// the bits of a number, leaving out a strict bus's last check, and the entry at that index is the
+// wire that they blame. Entry 0 is that last check's own wire, and means nothing on a plain bus.
 pub type Wiring {
   pub readonly kind: Kind,
   pub readonly is_grounded: Bool,
@@ -38,9 +41,9 @@ pub type Wiring {
   pub readonly wires: Size,
   pub readonly groups: List<Group>,
   pub readonly checks: List<Check>,
-  pub readonly shields: List<u64>,          // This is a mask of a frame.
-  pub readonly resting: List<u64>,          // This is the frame with no marks.
-  pub readonly wires_by_column: List<u32>,  // A column's bit for the strict check is left out.
+  pub readonly shields: List<u64>,  // This is a mask of a frame.
+  pub readonly resting: List<u64>,  // This is the frame with no marks.
+  pub readonly wires_by_column: List<u32>,
 }
   claim 1 <= @data_bits <= @wires and 1 <= @checks.size < 64
   claim @shields.size == limbs.count(@wires)

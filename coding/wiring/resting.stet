@@ -35,7 +35,7 @@ pub spec fn is_hopeless(syndrome: u64, checks: [Check], groups: [Group], wires: 
 //   wires.
 // - With every wire high, two shields are wrong and check 1 disagrees.
 fn rest_far_from_dead(edit resting: [u64], checks: [Check]) {
-  proved require checks.size >= 3, stand_alone(checks, resting.size)
+  proved require 3 <= checks.size < 64, stand_alone(checks, resting.size)
   claim rests_far_from_dead(resting, checks)
   claim every wire: Int {
     if is_set(resting, wire) != is_set(old resting, wire) {
@@ -45,22 +45,16 @@ fn rest_far_from_dead(edit resting: [u64], checks: [Check]) {
 
   claim never panics
 
-  // Inverting every wire changes a check's outcome just if it covers an odd number of them.
-  second = if limbs.has_odd_parity(checks[1].covers, checks[1].covers) { 2 } else { 1 }
   for index, check in checks {
-    invariant every done in 0..index { is_at_rest(resting, checks, done) }
+    invariant every done in 0..index { is_set(resting, checks[done].wire - 1) == (done % 2 == 1) }
 
     shield = check.wire - 1
     if limbs.get_bit(resting, shield) != (index % 2 == 1) { limbs.flip_bit(edit resting, shield) }
-
-    // With every wire low, the marks are on the wires that rest high.
-    spec between = resting
-    disagrees = limbs.has_odd_parity(resting, check.covers)
-    if disagrees != (index == 0 or index == second) { limbs.flip_bit(edit resting, check.wire) }
-    prove every done in 0..index + 1 { is_at_rest(resting, checks, done) } by {
-      limbs.parity_follows_bit(between, resting, checks[done].covers, check.wire)
-    }
   }
+
+  // Inverting every wire changes a check's outcome just if it covers an odd number of them.
+  is_changed = limbs.has_odd_parity(checks[1].covers, checks[1].covers)
+  rest_checks(edit resting, checks, if is_changed { 0b101 } else { 0b011 })
 }
 
 // Returns the same wiring with every shield resting low. No shield then gives away a cable that's
@@ -89,7 +83,7 @@ pub fn ground(take wiring: Wiring) -> Wiring? {
     // Any marks spell a word here, so the checks have to blame no wire at all. If a wire has even
     // the last column, none is spare, and every frame is within two wires of a word's.
     last = last_column(wiring.checks.size, wiring.kind)
-    if wiring.kind is :strict and is_a_column(wiring.checks, wiring.wires, last) { return none }
+    if wiring.kind is :strict and wire_with_column(wiring, last) is not none { return none }
     last
   }
 
@@ -115,18 +109,6 @@ fn last_column(checks: Size, kind: Kind) -> u64 {
 
   all = (u64(1) << checks) - 1
   if kind is :strict and limb_parity(all) == 0 { all >> 1 } else { all }
-}
-
-fn is_a_column(checks: [Check], wires: Size, column: u64) -> Bool {
-  proved require checks.size < 64, every check in checks { check.covers.size == limbs.count(wires) }
-  claim result == any wire in 0..wires { column_of(checks, wire) == column }
-  claim never panics
-
-  for wire in 0..wires {
-    if column_in(checks, wire) == column { return true }
-  }
-
-  false
 }
 
 // Sets the checks' resting levels so that, with every wire low, just those in the syndrome
