@@ -3,12 +3,12 @@
 
 import ./coding/frames {
   explains, explains_around, has_one_explanation, has_one_explanation_around, has_one_frame,
-  is_beyond_repair, is_beyond_repair_around, no_wire,
+  is_beyond_repair, is_beyond_repair_around,
 }
 import ./coding/limbs { flipped, has_rows, is_set }
 import ./coding/mender { Repair, is_listed, wire_for }
 import ./coding/switching { is_quiet }
-import ./coding/wiring { is_code }
+import ./coding/wiring { is_code, no_wire }
 import ./quietwires { Bus, Kind, plan }
 
 // Planning again succeeds with the table budget that a refusal names, or a larger one, and with no

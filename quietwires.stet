@@ -10,12 +10,12 @@ pub module
 import ./coding/codebook
 import ./coding/dead { is_dead, is_dead_at }
 import ./coding/encoder
-import ./coding/frames { explains, explains_around, is_beyond_repair_around, no_wire }
+import ./coding/frames { explains, explains_around, is_beyond_repair_around }
 import ./coding/grouping { can_plan, fits, max_data_bits, wires_for }
 import ./coding/limbs { flipped, has_rows, row_at }
 import ./coding/mender { rise_below, wire_for }
 import ./coding/switching { is_quiet }
-import ./coding/wiring { are_low }
+import ./coding/wiring { are_low, no_wire }
 
 pub type Codebook = codebook.Codebook
 pub type GroupBits = codebook.GroupBits

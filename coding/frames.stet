@@ -9,7 +9,7 @@ import ./limbs { field, flipped, is_odd, is_row, is_set, limb_parity }
 import ./switching { is_quiet }
 import ./wiring {
   Wiring, are_floating_marks, is_far_from_words, is_misspelled, is_no_word, are_low, column_of,
-  has_syndrome, is_check, is_code, is_hopeless, weighs_column,
+  has_syndrome, is_check, is_code, leaves_low_cable_unmendable, no_wire, weighs_column,
 }
 
 // The levels in the frame are those that send the word.
@@ -43,9 +43,6 @@ pub spec fn spells_word(wiring: Wiring, marks: [u64], word: [u64]) -> Bool {
     spells(field(marks, group.first_wire, group.wires), field(word, group.first_bit, group.bits))
   }
 }
-
-// This stands where a wrong wire would, when none is wrong.
-pub const no_wire = -1
 
 // What was received is the word's frame, with just this wire wrong.
 pub spec fn explains(wiring: Wiring, received: [u64], wire: Int, word: [u64]) -> Bool {

@@ -47,7 +47,7 @@ pub fn check_count(code_wires: Size) -> Size {
 }
 
 // The column of the nth code wire, counting from 1. It skips a power of two for each check so far.
-pub spec fn column_of(n: Int) -> Int {
+pub spec fn nth_column(n: Int) -> Int {
   opaque
 
   if n <= 0 { 1 } else { n + fewest_checks(n) }
@@ -57,7 +57,7 @@ pub spec fn column_of(n: Int) -> Int {
 pub fn next_column(column: u64) -> u64 {
   require column >= 1
   claim every n: Size {
-    if column == column_of(n) { result == column_of(n + 1) }
+    if column == nth_column(n) { result == nth_column(n + 1) }
   } by {
     column_steps(n, column)
   }

@@ -7,12 +7,12 @@ import ./block { Fields, Limbs, adds_field, in_lane, lanes }
 import ./codebook { GroupBits, is_in_codebook, spells, value_of }
 import ./dead { is_dead }
 import ./frames {
-  explains, explains_around, explains_marks, is_beyond_repair, is_beyond_repair_around, no_wire,
-  points_to, points_to_one_wire, spells_word,
+  explains, explains_around, explains_marks, is_beyond_repair, is_beyond_repair_around, points_to,
+  points_to_one_wire, spells_word,
 }
 import ./levels { converted }
 import ./limbs { BadStream, field, flipped, has_rows, is_odd, is_row, is_set, limb_parity, row_at }
-import ./wiring { Wiring, column_in, column_of, weighs_column, wire_with_column }
+import ./wiring { Wiring, column_in, column_of, no_wire, weighs_column, wire_with_column }
 
 pub data Repair { frame: Size, wire: Size }
 

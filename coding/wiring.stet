@@ -17,6 +17,9 @@ import ./hamming
 import ./levels
 import ./limbs { field, flipped, is_odd, is_row, is_set, limb_parity, low_bits }
 
+// This stands where a wrong or broken wire would, when there's none. Inverting it changes nothing.
+pub const no_wire = -1
+
 // The bits of a word that a group carries, and the wires that it carries them on.
 pub data Group { first_bit: Size, bits: GroupBits, first_wire: Size, wires: GroupWires }
 
@@ -68,7 +71,7 @@ pub type Wiring {
       } else if @is_grounded {
         any syndrome: u64 {
           has_syndrome(@resting, @checks, syndrome)
-            and is_hopeless(syndrome, @checks, @groups, @wires)
+            and leaves_low_cable_unmendable(syndrome, @checks, @groups, @wires)
         }
       } else {
         rests_far_from_dead(@resting, @checks)

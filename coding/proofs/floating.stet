@@ -47,18 +47,24 @@ proof fn unguarded_wire_mends_nothing(wiring: Wiring, marks: [u64], syndrome: u6
   }
 }
 
-// Only the wire that the checks blame could put them right, which is -1 if they blame none.
+// Only the wire that the checks blame could put them right, which is no_wire if they blame none.
 proof fn only_blamed_wire_mends(wiring: Wiring, marks: [u64], syndrome: u64, blamed: Int) {
-  require wiring.kind is :strict, marks.size == wiring.frame_limbs(), -1 <= blamed < wiring.wires
+  require wiring.kind is :strict,
+    marks.size == wiring.frame_limbs(),
+    no_wire <= blamed < wiring.wires
   require has_syndrome(marks, wiring.checks, syndrome)
-  require if syndrome == 0 { blamed == -1 } else { column_of(wiring.checks, blamed) == syndrome }
+  require if syndrome == 0 {
+    blamed == no_wire
+  } else {
+    column_of(wiring.checks, blamed) == syndrome
+  }
 
   claim if is_no_word(flipped(marks, blamed), wiring.checks, wiring.groups) {
     needs_two_wires(wiring, marks)
   }
 
   if is_no_word(flipped(marks, blamed), wiring.checks, wiring.groups) {
-    prove every wire in -1..wiring.wires {
+    prove every wire in no_wire..wiring.wires {
       is_no_word(flipped(marks, wire), wiring.checks, wiring.groups)
     } by {
       if column_of(wiring.checks, wire) != syndrome {
@@ -88,7 +94,7 @@ proof fn checks_still_disagree(wiring: Wiring, marks: [u64], syndrome: u64, wire
 proof fn odd_syndrome_resists_pair(wiring: Wiring, marks: [u64], syndrome: u64, a: Int, b: Int) {
   require wiring.kind is :strict, marks.size == wiring.frame_limbs()
   require has_syndrome(marks, wiring.checks, syndrome), limb_parity(syndrome) == 1
-  require needs_two_wires(wiring, marks), -1 <= a < wiring.wires, -1 <= b < wiring.wires
+  require needs_two_wires(wiring, marks), no_wire <= a < wiring.wires, no_wire <= b < wiring.wires
   claim is_no_word(flipped(flipped(marks, a), b), wiring.checks, wiring.groups)
 
   first = column_of(wiring.checks, a)
@@ -115,8 +121,8 @@ proof fn odd_syndrome_is_far(wiring: Wiring, marks: [u64], syndrome: u64) {
   }
 
   if limb_parity(syndrome) == 1 and needs_two_wires(wiring, marks) {
-    prove every a in -1..wiring.wires {
-      every b in -1..wiring.wires {
+    prove every a in no_wire..wiring.wires {
+      every b in no_wire..wiring.wires {
         is_no_word(flipped(flipped(marks, a), b), wiring.checks, wiring.groups)
       }
     } by {
@@ -133,8 +139,8 @@ proof fn misspelled_group_is_far(wiring: Wiring, marks: [u64], group: Group) {
 
   claim is_far_from_words(marks, wiring.checks, wiring.groups, wiring.wires)
 
-  prove every a in -1..wiring.wires {
-    every b in -1..wiring.wires {
+  prove every a in no_wire..wiring.wires {
+    every b in no_wire..wiring.wires {
       is_no_word(flipped(flipped(marks, a), b), wiring.checks, wiring.groups)
     }
   } by {

@@ -5,7 +5,7 @@ part of hamming
 pub proof fn lies_between_powers(n: Int) {
   require n >= 1
   claim fewest_checks(n) >= 2
-  claim 1 << (fewest_checks(n) - 1) < column_of(n) < 1 << fewest_checks(n)
+  claim 1 << (fewest_checks(n) - 1) < nth_column(n) < 1 << fewest_checks(n)
 
   if n > 1 { lies_between_powers(n - 1) }
 }
@@ -13,19 +13,19 @@ pub proof fn lies_between_powers(n: Int) {
 // No code wire has the column of a check's own wire.
 pub proof fn is_no_power(n: Int, check: Int) {
   require n >= 1, check >= 0
-  claim column_of(n) != 1 << check
+  claim nth_column(n) != 1 << check
 }
 
 pub proof fn column_steps(n: Int, column: u64) {
   require n >= 0
-  claim if column == column_of(n) and column < u64.max_value() {
-    column_of(n + 1) == column + if (column + 1).is_power_of_two() { 2 } else { 1 }
+  claim if column == nth_column(n) and column < u64.max_value() {
+    nth_column(n + 1) == column + if (column + 1).is_power_of_two() { 2 } else { 1 }
   }
 
-  if n >= 1 and column == column_of(n) and column < u64.max_value() {
+  if n >= 1 and column == nth_column(n) and column < u64.max_value() {
     lies_between_powers(n)
     if are_enough(fewest_checks(n), n + 1) {
-      prove column_of(n + 1) == column + 1
+      prove nth_column(n + 1) == column + 1
       is_no_power(n + 1, (column + 1).trailing_zeros())
     } else {
       prove column + 1 == 1 << fewest_checks(n)
@@ -37,7 +37,7 @@ pub proof fn column_steps(n: Int, column: u64) {
 
 pub proof fn columns_rise(low: Int, high: Int) {
   require 0 <= low < high
-  claim 1 <= column_of(low) < column_of(high) < 1 << fewest_checks(high)
+  claim 1 <= nth_column(low) < nth_column(high) < 1 << fewest_checks(high)
 
   if low + 1 < high { columns_rise(low, high - 1) }
 }

@@ -24,21 +24,23 @@ spec fn are_in_a_row(groups: [Group]) -> Bool {
   }
 }
 
-// The column of a group's wire, or 0 for any other wire. The group at i has i shields before it.
-spec fn code_column(groups: [Group], wire: Int) -> u64 {
+// The column that laying out gives a group's wire, or 0 for any other wire. The group at i has i
+// shields before it.
+spec fn assigned_code_column(groups: [Group], wire: Int) -> u64 {
   opaque
 
   claim is_code(groups, wire) or result == 0
 
   at = groups.find_where(group => group.has_wire(wire)) else return 0
-  column = hamming.column_of(wire - at + 1)
+  column = hamming.nth_column(wire - at + 1)
   if 0 <= column <= u64.max_value() { u64(column) } else { 0 }
 }
 
 spec fn follows_columns(check: Check, index: Int, is_strict_check: Bool, groups: [Group]) -> Bool {
   every wire: Int {
     is_set(check.covers, wire)
-      == (wire == check.wire or hamming.is_under(code_column(groups, wire), index, is_strict_check))
+      == (wire == check.wire
+        or hamming.is_under(assigned_code_column(groups, wire), index, is_strict_check))
   }
 }
 
@@ -93,28 +95,31 @@ proof fn parts_lie_apart(groups: [Group], checks: [Check], wires: Int) {
 proof fn column_in_group(groups: [Group], at: Int, wire: Int) {
   require are_in_a_row(groups), 0 <= at < groups.size, groups[at].has_wire(wire)
 
-  spec column = hamming.column_of(wire - at + 1)
-  claim if 0 <= column <= u64.max_value() { code_column(groups, wire) == column }
+  spec column = hamming.nth_column(wire - at + 1)
+  claim if 0 <= column <= u64.max_value() { assigned_code_column(groups, wire) == column }
 
   groups_are_in_order(groups)
 }
 
-// The column of any wire, except that a code wire's has no bit for the strict check.
-spec fn column(groups: [Group], checks: [Check], wire: Int) -> u64 {
+// The column that laying out gives any wire, except that a code wire's has no bit for the strict
+// check. The lemmas below tie it to column_of, which reads a column off the checks' masks.
+spec fn assigned_column(groups: [Group], checks: [Check], wire: Int) -> u64 {
   opaque
 
   if checks.find_where(check => check.wire == wire) is some(index) and index < 64 {
     u64(1) << index
   } else {
-    code_column(groups, wire)
+    assigned_code_column(groups, wire)
   }
 }
 
 proof fn code_column_fits(groups: [Group], checks: [Check], wires: Int, at: Int, wire: Int) {
   require are_checks_for(checks, groups, wires), 0 <= at < groups.size, groups[at].has_wire(wire)
-  claim wire - at + 1 >= 1 and column(groups, checks, wire) == hamming.column_of(wire - at + 1)
-  claim 1 <= column(groups, checks, wire) < 1 << plain_checks_for(groups)
-  claim column(groups, checks, wire) == code_column(groups, wire) and not is_check(checks, wire)
+  claim wire - at + 1 >= 1
+    and assigned_column(groups, checks, wire) == hamming.nth_column(wire - at + 1)
+  claim 1 <= assigned_column(groups, checks, wire) < 1 << plain_checks_for(groups)
+  claim assigned_column(groups, checks, wire) == assigned_code_column(groups, wire)
+    and not is_check(checks, wire)
 
   comes_before(groups, at, groups.size)
   code_wires = wires_before(groups, groups.size) - groups.size
@@ -124,19 +129,23 @@ proof fn code_column_fits(groups: [Group], checks: [Check], wires: Int, at: Int,
 
 proof fn checks_spell_column(groups: [Group], checks: [Check], wires: Int, wire: Int) {
   require are_checks_for(checks, groups, wires)
-  claim column(groups, checks, wire) < 1 << checks.size
-  claim (column(groups, checks, wire) != 0) == (is_code(groups, wire) or is_check(checks, wire))
+  claim assigned_column(groups, checks, wire) < 1 << checks.size
+  claim (assigned_column(groups, checks, wire) != 0)
+    == (is_code(groups, wire) or is_check(checks, wire))
   claim every index, check in checks {
     is_set(check.covers, wire) == hamming.is_under(
-      column(groups, checks, wire),
+      assigned_column(groups, checks, wire),
       index,
       index == plain_checks_for(groups) and is_code(groups, wire),
     )
   }
 
-  claim if is_code(groups, wire) { column(groups, checks, wire) < 1 << plain_checks_for(groups) }
+  claim if is_code(groups, wire) {
+    assigned_column(groups, checks, wire) < 1 << plain_checks_for(groups)
+  }
+
   claim every index, check in checks {
-    if check.wire == wire { column(groups, checks, wire) == u64(1) << index }
+    if check.wire == wire { assigned_column(groups, checks, wire) == u64(1) << index }
   }
 
   if groups.find_where(group => group.has_wire(wire)) is some(at) {
@@ -150,7 +159,7 @@ proof fn columns_differ(groups: [Group], checks: [Check], wires: Int, low: Int, 
   require are_checks_for(checks, groups, wires), low < high
   require is_code(groups, low) or is_check(checks, low),
     is_code(groups, high) or is_check(checks, high)
-  claim column(groups, checks, low) != column(groups, checks, high)
+  claim assigned_column(groups, checks, low) != assigned_column(groups, checks, high)
 
   groups_are_in_order(groups)
   if groups.find_where(group => group.has_wire(low)) is some(i) {
@@ -180,10 +189,14 @@ proof fn some_check_tells(groups: [Group], checks: [Check], wires: Int, wire: In
   if last < checks.size and (wire == checks[last].wire or other == checks[last].wire) {
     rival = if wire == checks[last].wire { other } else { wire }
     if is_code(groups, rival) {
-      hamming.some_check_differs(column(groups, checks, rival), 0, last)
+      hamming.some_check_differs(assigned_column(groups, checks, rival), 0, last)
     }
   } else {
-    hamming.some_check_differs(column(groups, checks, wire), column(groups, checks, other), last)
+    hamming.some_check_differs(
+      assigned_column(groups, checks, wire),
+      assigned_column(groups, checks, other),
+      last,
+    )
   }
 }
 
@@ -208,7 +221,7 @@ proof fn column_is_odd(groups: [Group], checks: [Check], wires: Int, wire: Int) 
   claim limb_parity(column_of(checks, wire)) == 1
 
   checks_spell_column(groups, checks, wires, wire)
-  own = column(groups, checks, wire)
+  own = assigned_column(groups, checks, wire)
   if is_code(groups, wire) {
     prove every index in checks.size..64 { not has_bit(own, index) }
     hamming.strict_column_is_odd(own, checks.size - 1, column_of(checks, wire))
@@ -234,18 +247,18 @@ spec fn are_in_column_order(by_column: [u32], groups: [Group], checks: [Check]) 
   by_column.size >= 1
     and checks.size >= 1
     and by_column[0] == checks[checks.size - 1].wire
-    and every at in 1..by_column.size { column(groups, checks, by_column[at]) == at }
+    and every at in 1..by_column.size { assigned_column(groups, checks, by_column[at]) == at }
 }
 
 // The next column is this code wire's, unless it's a check's, and then the one after it is.
 proof fn comes_next(groups: [Group], checks: [Check], wires: Int, at: Int, wire: Int, next: u64) {
   require are_checks_for(checks, groups, wires), 0 <= at < groups.size, groups[at].has_wire(wire)
-  require next == hamming.column_of(wire - at) + 1, next >= 2
-  claim wire < wires and column(groups, checks, wire) == hamming.column_of(wire - at + 1)
-  claim column(groups, checks, wire) == next + Int(next.is_power_of_two())
+  require next == hamming.nth_column(wire - at) + 1, next >= 2
+  claim wire < wires and assigned_column(groups, checks, wire) == hamming.nth_column(wire - at + 1)
+  claim assigned_column(groups, checks, wire) == next + Int(next.is_power_of_two())
   claim if next.is_power_of_two() {
     next.trailing_zeros() < checks.size
-      and column(groups, checks, checks[next.trailing_zeros()].wire) == next
+      and assigned_column(groups, checks, checks[next.trailing_zeros()].wire) == next
   }
 
   groups_are_in_order(groups)
@@ -259,13 +272,20 @@ proof fn hamming_column(groups: [Group], checks: [Check], wires: Int, wire: Int)
 
   spec count = plain_checks_for(groups)
   spec low = low_bits(column_of(checks, wire), count)
-  claim low <= hamming.column_of(wires_before(groups, groups.size) - groups.size) < 1 << count
+  claim low <= hamming.nth_column(wires_before(groups, groups.size) - groups.size) < 1 << count
   claim low
-    == if column(groups, checks, wire) < 1 << count { column(groups, checks, wire) } else { 0 }
-  claim if column(groups, checks, wire) != 0 { 0 <= wire < wires and column_of(checks, wire) != 0 }
+    == if assigned_column(groups, checks, wire) < 1 << count {
+      assigned_column(groups, checks, wire)
+    } else {
+      0
+    }
+
+  claim if assigned_column(groups, checks, wire) != 0 {
+    0 <= wire < wires and column_of(checks, wire) != 0
+  }
 
   groups_are_in_order(groups)
-  own = column(groups, checks, wire)
+  own = assigned_column(groups, checks, wire)
   limbs.same_bits_are_equal(low, low_bits(own, count))
 
   code_wires = wires_before(groups, groups.size) - groups.size
@@ -289,7 +309,7 @@ proof fn lists_every_wire(
 ) {
   require are_checks_for(checks, groups, wires), are_in_column_order(by_column, groups, checks)
   require checks.size == plain_checks_for(groups) + kind.extra_checks
-  require by_column.size == hamming.column_of(wires_before(groups, groups.size) - groups.size) + 1
+  require by_column.size == hamming.nth_column(wires_before(groups, groups.size) - groups.size) + 1
   claim lists_wires(by_column, checks, kind, wires)
 
   count = plain_checks_for(groups)

@@ -31,11 +31,16 @@ proof fn keeps_checks_apart(wiring: Wiring) {
 }
 
 // No other wire has this one's column.
-proof fn even_wire_is_hopeless(wiring: Wiring, group: Group, wire: Int) {
+proof fn even_wire_leaves_it_unmendable(wiring: Wiring, group: Group, wire: Int) {
   require wiring.groups.has(group), group.wires > 1, group.has_wire(wire), wire % 2 == 0
   claim wire < wiring.wires
   claim if wiring.kind is :strict {
-    is_hopeless(column_of(wiring.checks, wire), wiring.checks, wiring.groups, wiring.wires)
+    leaves_low_cable_unmendable(
+      column_of(wiring.checks, wire),
+      wiring.checks,
+      wiring.groups,
+      wiring.wires,
+    )
   }
 
   prove is_code(wiring.groups, wire) and wire < wiring.wires and not is_set(wiring.shields, wire)

@@ -197,7 +197,7 @@ proof fn grounded_low_cable_is_no_word(
 ) {
   require wiring.kind is :strict, no_wire <= a < wiring.wires, no_wire <= b < wiring.wires
   require has_syndrome(wiring.resting, wiring.checks, syndrome)
-  require is_hopeless(syndrome, wiring.checks, wiring.groups, wiring.wires)
+  require leaves_low_cable_unmendable(syndrome, wiring.checks, wiring.groups, wiring.wires)
   require marks == flipped(flipped(wiring.resting, a), b)
   claim not (is_clean(wiring, marks) and spells_word(wiring, marks, word))
 
@@ -254,10 +254,10 @@ proof fn grounded_low_cable_is_unexplained(
     limbs.same_rows_are_equal(marks, flipped(wiring.resting, high))
     prove every syndrome: u64 {
       not (has_syndrome(wiring.resting, wiring.checks, syndrome)
-        and is_hopeless(syndrome, wiring.checks, wiring.groups, wiring.wires))
+        and leaves_low_cable_unmendable(syndrome, wiring.checks, wiring.groups, wiring.wires))
     } by {
       if has_syndrome(wiring.resting, wiring.checks, syndrome)
-          and is_hopeless(syndrome, wiring.checks, wiring.groups, wiring.wires) {
+          and leaves_low_cable_unmendable(syndrome, wiring.checks, wiring.groups, wiring.wires) {
         grounded_low_cable_is_no_word(wiring, flipped(marks, wire), word, high, wire, syndrome)
       }
     }

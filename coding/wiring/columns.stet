@@ -5,7 +5,7 @@
 
 part of wiring
 
-// This has a bit for each check that covers the wire.
+// A wire's column, as the checks' masks have it.
 pub spec fn column_of(checks: [Check], wire: Int) -> u64 {
   opaque
 
@@ -25,7 +25,7 @@ pub spec fn column_of(checks: [Check], wire: Int) -> u64 {
   column
 }
 
-// Returns a bit for each check that covers the wire.
+// This is column_of, for code to call.
 pub fn column_in(checks: [Check], wire: Size) -> u64 {
   claim result == column_of(checks, wire) by {
     limbs.same_bits_are_equal(result, column_of(checks, wire))

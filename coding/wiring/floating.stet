@@ -22,19 +22,19 @@ pub spec fn is_misspelled(marks: [u64], group: Group) -> Bool {
   not is_in_codebook(field(marks, group.first_wire, group.wires), group.bits)
 }
 
-// Inverting up to two wires never makes these marks a word's. There's no wire -1 to invert.
+// Inverting up to two wires never makes these marks a word's.
 pub spec fn is_far_from_words(marks: [u64], checks: [Check], groups: [Group], wires: Int) -> Bool {
   opaque
 
-  every a in -1..wires {
-    every b in -1..wires { is_no_word(flipped(flipped(marks, a), b), checks, groups) }
+  every a in no_wire..wires {
+    every b in no_wire..wires { is_no_word(flipped(flipped(marks, a), b), checks, groups) }
   }
 }
 
 spec fn needs_two_wires(wiring: Wiring, marks: [u64]) -> Bool {
   opaque
 
-  every wire in -1..wiring.wires {
+  every wire in no_wire..wiring.wires {
     is_no_word(flipped(marks, wire), wiring.checks, wiring.groups)
   }
 }
@@ -116,12 +116,12 @@ fn takes_two_wires(wiring: Wiring, marks: [u64]) -> Bool {
 
   syndrome = syndrome_of(wiring, marks)
   if syndrome == 0 {
-    proof only_blamed_wire_mends(wiring, marks, syndrome, -1)
+    proof only_blamed_wire_mends(wiring, marks, syndrome, no_wire)
     return first_misspelled(wiring, marks) is not none
   }
 
   wire = wire_with_column(wiring, syndrome) else {
-    prove every other in -1..wiring.wires {
+    prove every other in no_wire..wiring.wires {
       is_no_word(flipped(marks, other), wiring.checks, wiring.groups)
     } by {
       checks_still_disagree(wiring, marks, syndrome, other)

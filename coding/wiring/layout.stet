@@ -82,21 +82,21 @@ fn new_check(
   proof groups_are_in_order(groups)
   limbs.flip_bit(edit covers, own_wire)
   for at, group in groups {
-    invariant column == hamming.column_of(wires_before(groups, at) - at)
+    invariant column == hamming.nth_column(wires_before(groups, at) - at)
     invariant every other: Int {
       is_set(covers, other)
         == (other == own_wire
           or (other < wires_before(groups, at)
-            and hamming.is_under(code_column(groups, other), index, is_strict_check)))
+            and hamming.is_under(assigned_code_column(groups, other), index, is_strict_check)))
     }
 
     for wire in group.first_wire..group.first_wire + group.wires {
-      invariant column == hamming.column_of(wire - at)
+      invariant column == hamming.nth_column(wire - at)
       invariant every other: Int {
         is_set(covers, other)
           == (other == own_wire
             or (other < wire
-              and hamming.is_under(code_column(groups, other), index, is_strict_check)))
+              and hamming.is_under(assigned_code_column(groups, other), index, is_strict_check)))
       }
 
       column = hamming.next_column(column)
@@ -119,11 +119,11 @@ fn list_by_column(groups: [Group], checks: [Check], kind: Kind, wires: Size) -> 
   var by_column: List<u32> = [u32(checks[checks.size - 1].wire), u32(checks[0].wire)]
   proof checks_spell_column(groups, checks, wires, checks[0].wire)
   for at, group in groups {
-    invariant by_column.size == hamming.column_of(wires_before(groups, at) - at) + 1
+    invariant by_column.size == hamming.nth_column(wires_before(groups, at) - at) + 1
     invariant are_in_column_order(by_column, groups, checks)
 
     for wire in group.first_wire..group.first_wire + group.wires {
-      invariant by_column.size == hamming.column_of(wire - at) + 1
+      invariant by_column.size == hamming.nth_column(wire - at) + 1
 
       next = u64(by_column.size)
       proof comes_next(groups, checks, wires, at, wire, next)

@@ -16,8 +16,15 @@ pub spec fn is_at_rest(resting: [u64], checks: [Check], index: Int) -> Bool {
     and is_odd(resting, checks[index].covers) == (index == 0 or index == second)
 }
 
-// An odd number of checks disagree. If they blame a wire, it's an even one in a group of several.
-pub spec fn is_hopeless(syndrome: u64, checks: [Check], groups: [Group], wires: Int) -> Bool {
+// If this is the syndrome of a cable that's all low, no two wires mend that cable. An odd number of
+// checks disagree, so just one of the two could be under any check. If the checks do blame a wire,
+// it's an even one in a group of several, whose repair would leave two marks side by side.
+pub spec fn leaves_low_cable_unmendable(
+  syndrome: u64,
+  checks: [Check],
+  groups: [Group],
+  wires: Int,
+) -> Bool {
   opaque
 
   limb_parity(syndrome) == 1 and every wire in 0..wires {
@@ -77,7 +84,7 @@ pub fn ground(take wiring: Wiring) -> Wiring? {
   // them, that repair leaves two marks side by side, which no word has.
   syndrome = if wiring.groups.first_where(group => group.wires > 1) is some(group) {
     wire = group.first_wire + group.first_wire % 2
-    proof even_wire_is_hopeless(wiring, group, wire)
+    proof even_wire_leaves_it_unmendable(wiring, group, wire)
     column_in(wiring.checks, wire)
   } else {
     // Any marks spell a word here, so the checks have to blame no wire at all. If a wire has even
