@@ -9,7 +9,8 @@ import ./limbs { field, flipped, is_odd, is_row, is_set, limb_parity }
 import ./switching { is_quiet }
 import ./wiring {
   Wiring, are_floating_marks, is_far_from_words, is_misspelled, is_no_word, are_low, column_of,
-  has_syndrome, is_check, is_code, leaves_low_cable_unmendable, no_wire, weighs_column,
+  flips_checks, has_syndrome, is_check, is_code, leaves_low_cable_unmendable, no_wire,
+  weighs_column,
 }
 
 // The levels in the frame are those that send the word.

@@ -12,7 +12,10 @@ import ./frames {
 }
 import ./levels { converted }
 import ./limbs { BadStream, field, flipped, has_rows, is_odd, is_row, is_set, limb_parity, row_at }
-import ./wiring { Wiring, column_in, column_of, no_wire, weighs_column, wire_with_column }
+import ./wiring {
+  Wiring, column_in, column_of, flips_syndrome, has_syndrome, is_misspelled, no_wire, weighs_column,
+  wire_with_column,
+}
 
 pub data Repair { frame: Size, wire: Size }
 
@@ -322,11 +325,11 @@ inline fn list_lost(lost: u64, first: Size, edit frames: List<Size>) {
 inline fn restore(wiring: Wiring, broken: Size, edit marks: [Limbs], edit syndromes: Limbs) {
   proved require wiring.kind is :strict, broken < wiring.wires, marks.size == wiring.frame_limbs()
   proved require every lane in 0..lanes {
-    is_syndrome(wiring, in_lane(marks, lane), syndromes[lane], wiring.checks.size)
+    has_syndrome(in_lane(marks, lane), wiring.checks, syndromes[lane])
   }
 
   claim every lane in 0..lanes {
-    is_syndrome(wiring, in_lane(marks, lane), syndromes[lane], wiring.checks.size)
+    has_syndrome(in_lane(marks, lane), wiring.checks, syndromes[lane])
       and is_restored(wiring, in_lane(old marks, lane), in_lane(marks, lane), broken)
   } by {
     restores_wire(
@@ -442,14 +445,14 @@ inline fn repair(
 inline fn find_syndromes(wiring: Wiring, marks: [Limbs]) -> Limbs {
   proved require marks.size == wiring.frame_limbs()
   claim every lane in 0..lanes {
-    is_syndrome(wiring, in_lane(marks, lane), result[lane], wiring.checks.size)
+    has_syndrome(in_lane(marks, lane), wiring.checks, result[lane])
   }
 
   var syndromes: Limbs = [0; lanes]
   var parities: Fields = [0; lanes]
   for index, check in wiring.checks {
     invariant every lane in 0..lanes {
-      is_syndrome(wiring, in_lane(marks, lane), syndromes[lane], index)
+      has_syndrome(in_lane(marks, lane), wiring.checks[..index], syndromes[lane])
     }
 
     block.parity(marks, check.covers, edit parities)

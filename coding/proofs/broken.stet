@@ -14,27 +14,14 @@ spec fn is_restored(wiring: Wiring, before: [u64], after: [u64], broken: Int) ->
 }
 
 proof fn syndrome_is_column(wiring: Wiring, marks: [u64], syndrome: u64, wire: Int) {
-  require is_syndrome(wiring, marks, syndrome, wiring.checks.size)
+  require has_syndrome(marks, wiring.checks, syndrome)
   claim if points_to(wiring, marks, wire) { syndrome == column_of(wiring.checks, wire) }
-}
-
-proof fn flips_syndrome(wiring: Wiring, marks: [u64], syndrome: u64, wire: Size) {
-  require marks.size == wiring.frame_limbs(), wire < wiring.wires
-  require is_syndrome(wiring, marks, syndrome, wiring.checks.size)
-  claim is_syndrome(
-    wiring,
-    flipped(marks, wire),
-    syndrome ^ column_of(wiring.checks, wire),
-    wiring.checks.size,
-  )
-
-  frames.flips_symptoms(wiring, marks, wire)
 }
 
 // Once the broken wire is clear of blame, inverting it leaves symptoms that point to no other.
 proof fn clears_of_blame(wiring: Wiring, marks: [u64], broken: Size, syndrome: u64, wire: Int) {
   require wiring.kind is :strict, marks.size == wiring.frame_limbs(), broken < wiring.wires
-  require is_syndrome(wiring, marks, syndrome, wiring.checks.size), wire != broken
+  require has_syndrome(marks, wiring.checks, syndrome), wire != broken
 
   spec column = column_of(wiring.checks, broken)
 
@@ -45,7 +32,7 @@ proof fn clears_of_blame(wiring: Wiring, marks: [u64], broken: Size, syndrome: u
   if points_to(wiring, flipped(marks, broken), wire) {
     weighs_column(wiring, broken)
     weighs_column(wiring, wire)
-    frames.flips_symptoms(wiring, marks, broken)
+    flips_syndrome(marks, wiring.checks, syndrome, broken)
     prove not is_set(wiring.shields, broken)
     syndrome_is_column(wiring, flipped(marks, broken), syndrome ^ column, wire)
     limbs.parity_adds_up(syndrome, column)
@@ -68,7 +55,7 @@ proof fn restores_wire(
   syndrome: u64,
 ) {
   require wiring.kind is :strict, before.size == wiring.frame_limbs(), broken < wiring.wires
-  require is_syndrome(wiring, before, earlier, wiring.checks.size)
+  require has_syndrome(before, wiring.checks, earlier)
 
   spec column = column_of(wiring.checks, broken)
   spec is_wrong = if column == 0 { is_set(before, broken) } else { is_to_blame(column, earlier) }
@@ -79,10 +66,10 @@ proof fn restores_wire(
     after == before and syndrome == earlier
   }
 
-  claim is_syndrome(wiring, after, syndrome, wiring.checks.size)
+  claim has_syndrome(after, wiring.checks, syndrome)
   claim is_restored(wiring, before, after, broken)
 
-  flips_syndrome(wiring, before, earlier, broken)
+  flips_syndrome(before, wiring.checks, earlier, broken)
   weighs_column(wiring, broken)
   if column != 0 and is_wrong { blame_is_spent(column, earlier) }
   prove if column == 0 { not is_set(after, broken) } else { not is_to_blame(column, syndrome) }

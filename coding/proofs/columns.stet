@@ -35,3 +35,22 @@ proof fn low_bits_settle_column(wiring: Wiring, wire: Size, syndrome: u64) {
     }
   }
 }
+
+// Inverting a wire changes the outcome of just the checks that cover it.
+pub proof fn flips_checks(marks: [u64], checks: [Check], wire: Int) {
+  require wire < 64 * marks.size
+  claim every check in checks {
+    is_odd(flipped(marks, wire), check.covers)
+      == (is_odd(marks, check.covers) != is_set(check.covers, wire))
+  } by {
+    limbs.parity_follows_bit(marks, flipped(marks, wire), check.covers, wire)
+  }
+}
+
+// So it adds its column to the syndrome.
+pub proof fn flips_syndrome(marks: [u64], checks: [Check], syndrome: u64, wire: Int) {
+  require wire < 64 * marks.size, has_syndrome(marks, checks, syndrome)
+  claim has_syndrome(flipped(marks, wire), checks, syndrome ^ column_of(checks, wire))
+
+  flips_checks(marks, checks, wire)
+}

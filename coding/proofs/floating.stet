@@ -10,19 +10,6 @@ proof fn keeps_pattern(marks: [u64], group: Group, wire: Int) {
   limbs.same_field(flipped(marks, wire), marks, group.first_wire, group.wires)
 }
 
-proof fn flips_checks(wiring: Wiring, marks: [u64], syndrome: u64, wire: Int) {
-  require marks.size == wiring.frame_limbs(), wire < wiring.wires
-  require has_syndrome(marks, wiring.checks, syndrome)
-  claim has_syndrome(flipped(marks, wire), wiring.checks, syndrome ^ column_of(wiring.checks, wire))
-
-  prove every check in wiring.checks {
-    is_odd(flipped(marks, wire), check.covers)
-      == (is_odd(marks, check.covers) != is_set(check.covers, wire))
-  } by {
-    limbs.parity_follows_bit(marks, flipped(marks, wire), check.covers, wire)
-  }
-}
-
 // Marks are a word's just if their syndrome is 0 and no group is misspelled.
 proof fn reads_syndrome(wiring: Wiring, marks: [u64], syndrome: u64) {
   require has_syndrome(marks, wiring.checks, syndrome)
@@ -39,7 +26,7 @@ proof fn unguarded_wire_mends_nothing(wiring: Wiring, marks: [u64], syndrome: u6
 
   weighs_column(wiring, wire)
   prove not is_code(wiring.groups, wire)
-  flips_checks(wiring, marks, syndrome, wire)
+  flips_syndrome(marks, wiring.checks, syndrome, wire)
   reads_syndrome(wiring, marks, syndrome)
   reads_syndrome(wiring, flipped(marks, wire), syndrome)
   if wiring.groups.first_where(group => is_misspelled(marks, group)) is some(group) {
@@ -87,7 +74,7 @@ proof fn checks_still_disagree(wiring: Wiring, marks: [u64], syndrome: u64, wire
   require has_syndrome(marks, wiring.checks, syndrome), column_of(wiring.checks, wire) != syndrome
   claim is_no_word(flipped(marks, wire), wiring.checks, wiring.groups)
 
-  flips_checks(wiring, marks, syndrome, wire)
+  flips_syndrome(marks, wiring.checks, syndrome, wire)
 }
 
 // Two wires with odd columns leave an odd syndrome odd, so one of the pair has to mend nothing.
@@ -103,7 +90,7 @@ proof fn odd_syndrome_resists_pair(wiring: Wiring, marks: [u64], syndrome: u64, 
     unguarded_wire_mends_nothing(wiring, flipped(marks, a), syndrome ^ first, b)
   } else if first == 0 {
     // This is the same case, with the two swapped.
-    flips_checks(wiring, marks, syndrome, b)
+    flips_syndrome(marks, wiring.checks, syndrome, b)
     unguarded_wire_mends_nothing(wiring, flipped(marks, b), syndrome ^ second, a)
     limbs.flips_commute(marks, a, b)
   } else {

@@ -66,12 +66,7 @@ pub proof fn clears_symptoms(wiring: Wiring, marks: [u64], wire: Int) {
   require marks.size == wiring.frame_limbs(), no_wire <= wire < wiring.wires
   claim is_clean(wiring, flipped(marks, wire)) == points_to(wiring, marks, wire)
 
-  prove every check in wiring.checks {
-    is_odd(flipped(marks, wire), check.covers)
-      == (is_odd(marks, check.covers) != is_set(check.covers, wire))
-  } by {
-    limbs.parity_follows_bit(marks, flipped(marks, wire), check.covers, wire)
-  }
+  flips_checks(marks, wiring.checks, wire)
 }
 
 pub proof fn points_to_one_wire(wiring: Wiring, marks: [u64], a: Int, b: Int) {

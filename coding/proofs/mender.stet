@@ -2,15 +2,6 @@
 
 part of mender
 
-// The syndrome has a bit for each of the first checks that's odd.
-spec fn is_syndrome(wiring: Wiring, marks: [u64], syndrome: u64, count: Int) -> Bool {
-  opaque
-
-  0 <= count <= wiring.checks.size and every index in 0..64 {
-    has_bit(syndrome, index) == (index < count and is_odd(marks, wiring.checks[index].covers))
-  }
-}
-
 spec fn is_marked_shield(wiring: Wiring, marks: [u64], wire: Int) -> Bool {
   is_set(wiring.shields, wire) and is_set(marks, wire)
 }
@@ -31,7 +22,7 @@ spec fn has_clear_shields(wiring: Wiring, marks: [u64], count: Int) -> Bool {
 
 spec fn Symptoms.describe(self, wiring: Wiring, marks: [u64], lane: Int) -> Bool {
   0 <= lane < lanes
-    and is_syndrome(wiring, marks, @syndromes[lane], wiring.checks.size)
+    and has_syndrome(marks, wiring.checks, @syndromes[lane])
     and (@marked_shields[lane] == 0) == has_clear_shields(wiring, marks, marks.size)
 }
 
@@ -94,7 +85,7 @@ proof fn clear_shields_are_unmarked(wiring: Wiring, marks: [u64], count: Size) {
 // A shield is under no check, and every other wire is under some.
 proof fn reads_symptoms(wiring: Wiring, marks: [u64], syndrome: u64, wire: Int) {
   require marks.size == wiring.frame_limbs(), no_wire <= wire < wiring.wires
-  require is_syndrome(wiring, marks, syndrome, wiring.checks.size)
+  require has_syndrome(marks, wiring.checks, syndrome)
 
   spec is_clear = has_clear_shields(wiring, marks, marks.size)
   claim points_to(wiring, marks, wire)

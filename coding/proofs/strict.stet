@@ -2,27 +2,13 @@
 
 part of frames
 
-pub proof fn flips_symptoms(wiring: Wiring, marks: [u64], wire: Int) {
-  require marks.size == wiring.frame_limbs(), no_wire <= wire < wiring.wires
-  claim every other in 0..wiring.wires {
-    is_set(flipped(marks, wire), other) == (is_set(marks, other) != (other == wire))
-  }
-
-  claim every check in wiring.checks {
-    is_odd(flipped(marks, wire), check.covers)
-      == (is_odd(marks, check.covers) != is_set(check.covers, wire))
-  } by {
-    limbs.parity_follows_bit(marks, flipped(marks, wire), check.covers, wire)
-  }
-}
-
 // The symptoms can't point to one wire, and then to a third once a second is inverted.
 pub proof fn two_wires_never_look_like_one(wiring: Wiring, marks: [u64], a: Int, b: Int, c: Int) {
   require wiring.kind is :strict, marks.size == wiring.frame_limbs(), 0 <= b < wiring.wires
   require points_to(wiring, marks, a), points_to(wiring, flipped(marks, b), c)
   claim a == b or c == b
 
-  flips_symptoms(wiring, marks, b)
+  flips_checks(marks, wiring.checks, b)
   if a == no_wire {
     points_to_one_wire(wiring, flipped(marks, b), b, c)
   } else if c == no_wire {
@@ -202,8 +188,8 @@ proof fn grounded_low_cable_is_no_word(
   claim not (is_clean(wiring, marks) and spells_word(wiring, marks, word))
 
   if is_clean(wiring, marks) and spells_word(wiring, marks, word) {
-    flips_symptoms(wiring, wiring.resting, a)
-    flips_symptoms(wiring, flipped(wiring.resting, a), b)
+    flips_checks(wiring.resting, wiring.checks, a)
+    flips_checks(flipped(wiring.resting, a), wiring.checks, b)
     first = column_of(wiring.checks, a)
     second = column_of(wiring.checks, b)
     prove every check in wiring.checks {
