@@ -99,6 +99,20 @@ pub proof fn explains_marks(wiring: Wiring, received: [u64], wire: Int, word: [u
   }
 }
 
+pub proof fn misspelled_marks_spell_nothing(wiring: Wiring, marks: [u64], word: [u64]) {
+  claim if any group in wiring.groups { is_misspelled(marks, group) } {
+    not spells_word(wiring, marks, word)
+  }
+
+  if wiring.groups.first_where(group => is_misspelled(marks, group)) is some(group) {
+    limbs.field_fits(word, group.first_bit, group.bits)
+    codebook.spelling_is_read_back(
+      field(marks, group.first_wire, group.wires),
+      field(word, group.first_bit, group.bits),
+    )
+  }
+}
+
 proof fn spells_one_word(wiring: Wiring, marks: [u64], a: [u64], b: [u64]) {
   require is_row(a, wiring.data_bits), is_row(b, wiring.data_bits)
   require spells_word(wiring, marks, a), spells_word(wiring, marks, b)

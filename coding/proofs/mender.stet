@@ -119,10 +119,7 @@ spec fn is_read(wiring: Wiring, marks: [u64], word: [u64], is_faulty: Bool, coun
 
   if not (0 <= count <= wiring.groups.size) { return false }
   if is_faulty {
-    return any at in 0..count {
-      group = wiring.groups[at]
-      not is_in_codebook(field(marks, group.first_wire, group.wires), group.bits)
-    }
+    return any at in 0..count { is_misspelled(marks, wiring.groups[at]) }
   }
 
   (every bit: Int {
@@ -176,21 +173,6 @@ proof fn reads_group(
   }
 }
 
-proof fn faulty_marks_spell_nothing(wiring: Wiring, marks: [u64], read: [u64], word: [u64]) {
-  require is_read(wiring, marks, read, true, wiring.groups.size)
-  claim not spells_word(wiring, marks, word)
-
-  if wiring.groups.first_where(
-    group => not is_in_codebook(field(marks, group.first_wire, group.wires), group.bits)
-  ) is some(group) {
-    limbs.field_fits(word, group.first_bit, group.bits)
-    codebook.spelling_is_read_back(
-      field(marks, group.first_wire, group.wires),
-      field(word, group.first_bit, group.bits),
-    )
-  }
-}
-
 // Only the wire that the symptoms point to could explain a frame, so if it doesn't, none does.
 proof fn reaches_verdict(
   wiring: Wiring,
@@ -217,7 +199,7 @@ proof fn reaches_verdict(
       explains_marks(wiring, received, other, rival)
       if not is_unexplained {
         points_to_one_wire(wiring, converted(received, wiring.resting), wire, other)
-        faulty_marks_spell_nothing(wiring, marks, word, rival)
+        frames.misspelled_marks_spell_nothing(wiring, marks, rival)
       }
     }
   }

@@ -250,19 +250,6 @@ proof fn grounded_low_cable_is_unexplained(
   }
 }
 
-proof fn no_word_is_spelled(wiring: Wiring, marks: [u64], word: [u64]) {
-  require is_no_word(marks, wiring.checks, wiring.groups)
-  claim not (is_clean(wiring, marks) and spells_word(wiring, marks, word))
-
-  if wiring.groups.first_where(group => is_misspelled(marks, group)) is some(group) {
-    limbs.field_fits(word, group.first_bit, group.bits)
-    codebook.spelling_is_read_back(
-      field(marks, group.first_wire, group.wires),
-      field(word, group.first_bit, group.bits),
-    )
-  }
-}
-
 // A frame that's within one wire of marks that are three from every word's is still two from them.
 proof fn near_far_marks_is_unexplained(
   wiring: Wiring,
@@ -285,7 +272,7 @@ proof fn near_far_marks_is_unexplained(
 
     moved = if is_set(marks, but) != is_set(far, but) { but } else { no_wire }
     limbs.same_rows_are_equal(marks, flipped(far, moved))
-    no_word_is_spelled(wiring, flipped(marks, wire), word)
+    misspelled_marks_spell_nothing(wiring, flipped(marks, wire), word)
   }
 }
 
