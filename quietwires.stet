@@ -12,6 +12,7 @@ import ./coding/dead { is_dead, is_dead_at }
 import ./coding/encoder
 import ./coding/frames { explains, explains_around, is_beyond_repair_around }
 import ./coding/grouping { can_plan, fits, max_data_bits, wires_for }
+import ./coding/levels
 import ./coding/limbs { flipped, has_rows, row_at }
 import ./coding/mender { rise_below, wire_for }
 import ./coding/switching { is_quiet }
@@ -26,7 +27,7 @@ pub type Group = wiring.Group
 pub type Check = wiring.Check
 pub type Role = wiring.Role
 pub type BadStream = limbs.BadStream
-pub type Level = dead.Level
+pub type Level = levels.Level
 pub type Repair = mender.Repair
 pub type Salvaged = mender.Salvaged
 pub type Switching = switching.Switching

@@ -3,11 +3,9 @@
 part proofs/dead
 
 import ./frames { is_flat, is_floating }
+import ./levels { Level, is_high_at }
 import ./limbs { is_set, row_at }
 import ./wiring { Wiring }
-
-// A floating cable is high but for its shields.
-pub type Level = low | high | floating
 
 // A strict bus has every wire but the broken one at this level. A plain bus is never dead, and
 // only one that floats high is ever floating.

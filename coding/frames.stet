@@ -4,13 +4,12 @@
 part proofs/frames, proofs/strict
 
 import ./codebook { spells }
-import ./levels { converted }
+import ./levels { Level, converted, dead_marks, is_high_at }
 import ./limbs { field, flipped, is_odd, is_row, is_set, limb_parity }
 import ./switching { is_quiet }
 import ./wiring {
-  Wiring, are_floating_marks, is_far_from_words, is_misspelled, is_no_word, are_low, column_of,
-  flips_checks, has_syndrome, is_check, is_code, leaves_low_cable_unmendable, no_wire,
-  weighs_column,
+  Wiring, are_low, catches, column_of, flips_checks, is_check, is_code, is_far_from_words,
+  is_misspelled, is_no_word, no_wire, weighs_column,
 }
 
 // The levels in the frame are those that send the word.

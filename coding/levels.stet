@@ -71,3 +71,34 @@ pub inline fn convert(edit frames: [Limbs], resting: [u64]) {
     for lane in 0..lanes { row[lane] ^= high }
   }
 }
+
+// How a dead cable reads. A floating one is high but for its shields.
+pub type Level = low | high | floating
+
+pub spec fn is_high_at(level: Level, shields: [u64], wire: Int) -> Bool {
+  level is :high or (level is :floating and not is_set(shields, wire))
+}
+
+// A dead cable marks each wire that it holds off its resting level.
+pub spec fn dead_marks(level: Level, resting: [u64], shields: [u64], wires: Int) -> [u64] {
+  opaque
+
+  claim result.size == resting.size
+  claim every wire in 0..64 * resting.size {
+    is_set(result, wire)
+      == (is_set(resting, wire) != (wire < wires and is_high_at(level, shields, wire)))
+  }
+
+  var marks = resting
+  for next in 0..64 * resting.size {
+    invariant marks.size == resting.size and every wire in 0..64 * resting.size {
+      is_set(marks, wire)
+        == (is_set(resting, wire)
+          != (wire < next and wire < wires and is_high_at(level, shields, wire)))
+    }
+
+    if next < wires and is_high_at(level, shields, next) { marks = flipped(marks, next) }
+  }
+
+  marks
+}

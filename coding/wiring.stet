@@ -14,7 +14,7 @@ part proofs/layout, proofs/resting, proofs/floating, proofs/columns
 import ./codebook { GroupBits, GroupWires, group_wires, is_in_codebook }
 import ./grouping
 import ./hamming
-import ./levels
+import ./levels { Level, dead_marks }
 import ./limbs { field, flipped, is_odd, is_row, is_set, limb_parity, low_bits }
 
 // This stands where a wrong or broken wire would, when there's none. Inverting it changes nothing.
@@ -61,21 +61,13 @@ pub type Wiring {
   claim if @is_grounded { are_low(@shields, @resting) }
   claim if @floats_high { @is_grounded and @kind is :strict }
   claim if @kind is :strict {
-    @checks.size >= 3
-      and have_odd_columns(@checks, @shields, @wires)
-      and if @floats_high {
-        is_far_from_words(@resting, @checks, @groups, @wires) and any marks: List<u64> {
-          are_floating_marks(marks, @resting, @shields, @wires)
-            and is_far_from_words(marks, @checks, @groups, @wires)
-        }
-      } else if @is_grounded {
-        any syndrome: u64 {
-          has_syndrome(@resting, @checks, syndrome)
-            and leaves_low_cable_unmendable(syndrome, @checks, @groups, @wires)
-        }
-      } else {
-        rests_far_from_dead(@resting, @checks)
-      }
+    @checks.size >= 3 and have_odd_columns(@checks, @shields, @wires)
+  }
+  // A dead cable is at least three wires from every frame. wiring/resting.stet sees to that.
+  claim every level: Level {
+    if catches(level, @kind, @floats_high) {
+      keeps_far(level, @resting, @groups, @checks, @shields, @wires)
+    }
   }
 
 // How many u64s a word takes in a stream.
@@ -218,4 +210,52 @@ pub spec fn have_odd_columns(checks: [Check], shields: [u64], wires: Int) -> Boo
   every wire in 0..wires {
     is_set(shields, wire) or limb_parity(column_of(checks, wire)) == 1
   }
+}
+
+// A plain bus catches no dead cable, and only one that floats high catches a floating one.
+pub spec fn catches(level: Level, kind: Kind, floats_high: Bool) -> Bool {
+  if level is :floating { floats_high } else { kind is :strict }
+}
+
+// With these resting levels, a cable that's dead at this level is three wires from every frame.
+pub spec fn keeps_far(
+  level: Level,
+  resting: [u64],
+  groups: [Group],
+  checks: [Check],
+  shields: [u64],
+  wires: Int,
+) -> Bool {
+  is_far_from_words(dead_marks(level, resting, shields, wires), groups, checks, shields, wires)
+}
+
+// Inverting up to two wires never makes these marks a word's. If it leaves no shield marked, then a
+// check or a group gives them away.
+pub spec fn is_far_from_words(
+  marks: [u64],
+  groups: [Group],
+  checks: [Check],
+  shields: [u64],
+  wires: Int,
+) -> Bool {
+  opaque
+
+  every a in no_wire..wires {
+    every b in no_wire..wires {
+      mended = flipped(flipped(marks, a), b)
+      if are_low(shields, mended) { is_no_word(mended, checks, groups) }
+    }
+  }
+}
+
+// Some check disagrees with these marks, or some group has no value's pattern.
+pub spec fn is_no_word(marks: [u64], checks: [Check], groups: [Group]) -> Bool {
+  opaque
+
+  (any check in checks { is_odd(marks, check.covers) })
+    or any group in groups { is_misspelled(marks, group) }
+}
+
+pub spec fn is_misspelled(marks: [u64], group: Group) -> Bool {
+  not is_in_codebook(field(marks, group.first_wire, group.wires), group.bits)
 }

@@ -2,16 +2,14 @@
 
 part of dead
 
-spec fn is_high_at(wiring: Wiring, wire: Int, level: Level) -> Bool {
-  level is :high or (level is :floating and not is_set(wiring.shields, wire))
-}
-
 // In the first limbs, each watched wire is as it would be on this dead cable.
 spec fn agrees(wiring: Wiring, frame: [u64], watched: [u64], level: Level, count: Int) -> Bool {
   opaque
 
   every wire in 0..64 * count {
-    if is_set(watched, wire) { is_set(frame, wire) == is_high_at(wiring, wire, level) }
+    if is_set(watched, wire) {
+      is_set(frame, wire) == is_high_at(level, wiring.shields, wire)
+    }
   }
 }
 
@@ -25,7 +23,7 @@ proof fn compares_limb(
 ) {
   require limb < frame.size, limb < watched.size
   require every k in 0..64 {
-    has_bit(expected, k) == is_high_at(wiring, 64 * limb + k, level)
+    has_bit(expected, k) == is_high_at(level, wiring.shields, 64 * limb + k)
   }
 
   spec wrong = (frame[limb] ^ expected) & watched[limb]

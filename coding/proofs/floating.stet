@@ -2,6 +2,15 @@
 
 part of wiring
 
+// Inverting one wire, or none, never makes these marks a word's.
+spec fn needs_two_wires(wiring: Wiring, marks: [u64]) -> Bool {
+  opaque
+
+  every wire in no_wire..wiring.wires {
+    is_no_word(flipped(marks, wire), wiring.checks, wiring.groups)
+  }
+}
+
 // A wire that's outside a group leaves its pattern alone.
 proof fn keeps_pattern(marks: [u64], group: Group, wire: Int) {
   require wire < 64 * marks.size, not group.has_wire(wire)
@@ -104,7 +113,7 @@ proof fn odd_syndrome_is_far(wiring: Wiring, marks: [u64], syndrome: u64) {
   require wiring.kind is :strict, marks.size == wiring.frame_limbs()
   require has_syndrome(marks, wiring.checks, syndrome)
   claim if limb_parity(syndrome) == 1 and needs_two_wires(wiring, marks) {
-    is_far_from_words(marks, wiring.checks, wiring.groups, wiring.wires)
+    is_far_from_words(marks, wiring.groups, wiring.checks, wiring.shields, wiring.wires)
   }
 
   if limb_parity(syndrome) == 1 and needs_two_wires(wiring, marks) {
@@ -124,7 +133,7 @@ proof fn misspelled_group_is_far(wiring: Wiring, marks: [u64], group: Group) {
     needs_two_wires(wiring, flipped(marks, wire))
   }
 
-  claim is_far_from_words(marks, wiring.checks, wiring.groups, wiring.wires)
+  claim is_far_from_words(marks, wiring.groups, wiring.checks, wiring.shields, wiring.wires)
 
   prove every a in no_wire..wiring.wires {
     every b in no_wire..wiring.wires {

@@ -10,43 +10,6 @@
 
 part of wiring
 
-// Some check disagrees with these marks, or some group has no value's pattern.
-pub spec fn is_no_word(marks: [u64], checks: [Check], groups: [Group]) -> Bool {
-  opaque
-
-  (any check in checks { is_odd(marks, check.covers) })
-    or any group in groups { is_misspelled(marks, group) }
-}
-
-pub spec fn is_misspelled(marks: [u64], group: Group) -> Bool {
-  not is_in_codebook(field(marks, group.first_wire, group.wires), group.bits)
-}
-
-// Inverting up to two wires never makes these marks a word's.
-pub spec fn is_far_from_words(marks: [u64], checks: [Check], groups: [Group], wires: Int) -> Bool {
-  opaque
-
-  every a in no_wire..wires {
-    every b in no_wire..wires { is_no_word(flipped(flipped(marks, a), b), checks, groups) }
-  }
-}
-
-spec fn needs_two_wires(wiring: Wiring, marks: [u64]) -> Bool {
-  opaque
-
-  every wire in no_wire..wiring.wires {
-    is_no_word(flipped(marks, wire), wiring.checks, wiring.groups)
-  }
-}
-
-// A cable that's high but for its grounded shields marks the other wires that rest low.
-pub spec fn are_floating_marks(marks: [u64], resting: [u64], shields: [u64], wires: Size) -> Bool {
-  marks.size == resting.size and every wire: Int {
-    is_set(marks, wire)
-      == (0 <= wire < wires and not is_set(shields, wire) and not is_set(resting, wire))
-  }
-}
-
 // Returns the same wiring, grounded, with a cable that's all low and one that floats high both
 // three wires from every word's frame. It returns none if it finds no such levels for the checks.
 pub fn float_high(take wiring: Wiring) -> Wiring? {
@@ -65,6 +28,11 @@ pub fn float_high(take wiring: Wiring) -> Wiring? {
     rest_checks(edit resting, wiring.checks, low_syndrome)
     if takes_three_wires(wiring, resting)
         and takes_three_wires(wiring, floating_marks(wiring, resting)) {
+      proof {
+        low_cable_marks_what_rests_high(resting, wiring.shields, wiring.wires)
+        grounded_high_cable_is_far(wiring, resting)
+      }
+
       return Wiring { ..wiring, is_grounded: true, floats_high: true, resting }
     }
   }
@@ -72,9 +40,12 @@ pub fn float_high(take wiring: Wiring) -> Wiring? {
   none
 }
 
+// A cable that's high but for its grounded shields marks the other wires that rest low.
 fn floating_marks(wiring: Wiring, resting: [u64]) -> List<u64> {
-  proved require resting.size == wiring.frame_limbs()
-  claim are_floating_marks(result, resting, wiring.shields, wiring.wires)
+  proved require is_row(resting, wiring.wires), are_low(wiring.shields, resting)
+  claim result == dead_marks(:floating, resting, wiring.shields, wiring.wires) by {
+    limbs.same_rows_are_equal(result, dead_marks(:floating, resting, wiring.shields, wiring.wires))
+  }
 
   List.filled_by(
     resting.size,
@@ -86,7 +57,7 @@ fn floating_marks(wiring: Wiring, resting: [u64]) -> List<u64> {
 fn takes_three_wires(wiring: Wiring, marks: [u64]) -> Bool {
   proved require wiring.kind is :strict, marks.size == wiring.frame_limbs()
   claim if result {
-    is_far_from_words(marks, wiring.checks, wiring.groups, wiring.wires)
+    is_far_from_words(marks, wiring.groups, wiring.checks, wiring.shields, wiring.wires)
   }
 
   claim never panics

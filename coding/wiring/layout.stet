@@ -8,6 +8,7 @@ pub fn lay_out(sizes: [GroupBits], kind: Kind) -> Wiring {
   claim result.groups.map(group => group.bits) == sizes and result.data_bits == sizes.sum()
   claim result.kind == kind and result.wires == grouping.wires_for(sizes) + kind.extra_wires
   claim not result.is_grounded and not result.floats_high
+  claim if kind is :strict { have_ungrounded_levels(result.resting, result.checks) }
   claim never panics
   claim terminates
 
@@ -44,10 +45,14 @@ pub fn lay_out(sizes: [GroupBits], kind: Kind) -> Wiring {
   if kind is :strict {
     proof {
       checks_stand_alone(groups, checks, wires)
-      columns_are_odd(groups, checks, shields, wires)
+      lays_out_strictly(groups, checks, shields, wires)
     }
 
-    rest_far_from_dead(edit resting, checks)
+    rest_ungrounded(edit resting, checks)
+    proof {
+      ungrounded_low_cable_is_far(resting, groups, checks, shields, wires)
+      high_cable_is_far(resting, groups, checks, shields, wires)
+    }
   }
 
   wires_by_column = list_by_column(groups, checks, kind, wires)
