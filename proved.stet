@@ -1,6 +1,7 @@
 // The rules that take more than one call to state. This file has no "pub module" line, so the
 // package's users can't import it.
 
+import ./coding/dead
 import ./coding/frames {
   explains, explains_around, has_one_explanation, has_one_explanation_around, has_one_frame,
   is_beyond_repair, is_beyond_repair_around,
@@ -9,7 +10,7 @@ import ./coding/limbs { flipped, has_rows, is_set }
 import ./coding/mender { Repair, is_listed, wire_for }
 import ./coding/switching { is_quiet }
 import ./coding/wiring { is_code, no_wire }
-import ./quietwires { Bus, Kind, plan }
+import ./quietwires { Bus, Kind, Level, plan }
 
 // Planning again succeeds with the table budget that a refusal names, or a larger one, and with no
 // other. If it names none, no table budget is accepted.
@@ -151,13 +152,19 @@ pub proof fn two_wrong_wires_are_lost(
   }
 }
 
-// A strict bus never reads a dead cable as a word. Nor does it if one wire is at the other level,
-// whether or not that's named as broken.
-pub proof fn a_dead_cable_is_lost(bus: Bus, received: [u64], i: Size, but: Size, is_high: Bool) {
-  require bus.wiring.kind is :strict, but < bus.wiring.wires
-  require i < received.size / bus.wiring.frame_limbs()
+// A strict bus never reads a cable that's all low or all high as a word, and one that floats high
+// never reads a floating one. Nor does it if one wire is at the other level, whether or not that's
+// named as broken. This spells out what dead means, so that it doesn't rely on is_dead.
+pub proof fn a_dead_cable_is_lost(bus: Bus, received: [u64], i: Size, but: Size, level: Level) {
+  require if level is :floating { bus.wiring.floats_high } else { bus.wiring.kind is :strict }
+  require but < bus.wiring.wires, i < received.size / bus.wiring.frame_limbs()
   require every wire in 0..bus.wiring.wires {
-    wire == but or is_set(bus.frame_at(received, i), wire) == is_high
+    wire == but
+      or is_set(bus.frame_at(received, i), wire) == match level {
+        :low => false
+        :high => true
+        :floating => not is_set(bus.wiring.shields, wire)
+      }
   }
 
   claim bus.mend(received) fails and bus.mend_around(received, but) fails
@@ -167,28 +174,8 @@ pub proof fn a_dead_cable_is_lost(bus: Bus, received: [u64], i: Size, but: Size,
   }
 
   if has_rows(received, bus.wiring.wires, received.size / bus.wiring.frame_limbs()) {
-    prove frames.is_flat(bus.wiring, bus.frame_at(received, i), but, is_high)
-    frames.flat_is_beyond_repair_around(bus.wiring, bus.frame_at(received, i), but, is_high)
-  }
-}
-
-// On a bus that floats high, the same goes for a cable that's high but for its shields.
-pub proof fn a_floating_cable_is_lost(bus: Bus, received: [u64], i: Size, but: Size) {
-  require bus.wiring.floats_high, but < bus.wiring.wires
-  require i < received.size / bus.wiring.frame_limbs()
-  require every wire in 0..bus.wiring.wires {
-    wire == but or is_set(bus.frame_at(received, i), wire) != is_set(bus.wiring.shields, wire)
-  }
-
-  claim bus.mend(received) fails and bus.mend_around(received, but) fails
-  claim if bus.mend_lossy(received) returns salvaged { is_listed(salvaged.lost, i) }
-  claim if bus.mend_lossy_around(received, but) returns salvaged {
-    is_listed(salvaged.lost, i) and is_listed(salvaged.dead, i)
-  }
-
-  if has_rows(received, bus.wiring.wires, received.size / bus.wiring.frame_limbs()) {
-    prove frames.is_floating(bus.wiring, bus.frame_at(received, i), but)
-    frames.floating_is_beyond_repair_around(bus.wiring, bus.frame_at(received, i), but)
+    prove dead.is_dead_at(bus.wiring, bus.frame_at(received, i), but, level)
+    dead.dead_is_beyond_repair_around(bus.wiring, bus.frame_at(received, i), but)
   }
 }
 

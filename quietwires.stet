@@ -329,7 +329,8 @@ fn Bus.stop_at_lost(self, take salvaged: Salvaged, frames: [u64], broken: Int) -
   Salvaged { words, repairs, lost, dead: _ } = take salvaged
   if lost.first() is some(frame) {
     watched = dead.watched_wires(@wiring, broken)
-    level = dead.level_of(@wiring, frames, frame, watched, broken) else fail BeyondRepair { frame }
+    level = dead.level_of(@wiring, frames, frame, watched, proof_only(broken))
+      else fail BeyondRepair { frame }
     fail DeadFrame { frame, level }
   }
 

@@ -2,17 +2,18 @@
 
 part proofs/dead
 
-import ./frames { is_flat, is_floating }
-import ./levels { Level, is_high_at }
-import ./limbs { is_set, row_at }
-import ./wiring { Wiring }
+import ./frames { explains, is_beyond_repair, is_beyond_repair_around }
+import ./levels { Level, converted, dead_marks, is_high_at }
+import ./limbs { flipped, is_row, is_set, row_at }
+import ./wiring { Wiring, are_low, catches, is_far_from_words, is_no_word, no_wire }
 
-// A strict bus has every wire but the broken one at this level. A plain bus is never dead, and
-// only one that floats high is ever floating.
+// The bus catches a cable that's dead at this level, and that's how every wire reads, leaving out
+// the broken one, which may be no_wire.
 pub spec fn is_dead_at(wiring: Wiring, frame: [u64], broken: Int, level: Level) -> Bool {
-  match level {
-    :low | :high => wiring.kind is :strict and is_flat(wiring, frame, broken, level is :high)
-    :floating => wiring.floats_high and is_floating(wiring, frame, broken)
+  opaque
+
+  catches(level, wiring.kind, wiring.floats_high) and every wire in 0..wiring.wires {
+    wire == broken or is_set(frame, wire) == is_high_at(level, wiring.shields, wire)
   }
 }
 
@@ -38,28 +39,29 @@ pub fn watched_wires(wiring: Wiring, broken: Int) -> List<u64> {
   watched
 }
 
-// If the frame at this index is dead, returns the level of the watched wires.
+// If the frame at this index is dead, returns its level. The code only reads `watched`, which a
+// caller works out once for a whole stream. The claim also needs the wire that it leaves out.
 pub inline fn level_of(
   wiring: Wiring,
   stream: [u64],
   index: Size,
   watched: [u64],
-  _broken: Int,
+  broken: ProofOnly<Int>,
 ) -> Level? {
-  proved require (index + 1) * wiring.frame_limbs() <= stream.size,
-    watches(watched, wiring, _broken)
+  proved require (index + 1) * wiring.frame_limbs() <= stream.size, watches(watched, wiring, broken)
 
   spec frame = row_at(stream, wiring.frame_limbs(), index)
-  claim (result == some(Level.low)) == is_dead_at(wiring, frame, _broken, :low)
-  claim (result == some(Level.high)) == is_dead_at(wiring, frame, _broken, :high)
-  claim (result == some(Level.floating)) == is_dead_at(wiring, frame, _broken, :floating)
+  claim every level: Level {
+    (result == some(level)) == is_dead_at(wiring, frame, broken, level)
+  }
+
   claim never panics
 
   if wiring.kind is :plain { return none }
 
   row = stream[index * watched.size..(index + 1) * watched.size]
   prove row == frame
-  proof has_one_level(wiring, frame, _broken)
+  proof has_one_level(wiring, frame, broken)
   if reads_as(wiring, row, watched, :low) { return :low }
   if reads_as(wiring, row, watched, :high) { return :high }
   if wiring.floats_high and reads_as(wiring, row, watched, :floating) { :floating } else { none }

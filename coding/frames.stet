@@ -4,12 +4,12 @@
 part proofs/frames, proofs/strict
 
 import ./codebook { spells }
-import ./levels { Level, converted, dead_marks, is_high_at }
+import ./levels { converted }
 import ./limbs { field, flipped, is_odd, is_row, is_set, limb_parity }
 import ./switching { is_quiet }
 import ./wiring {
-  Wiring, are_low, catches, column_of, flips_checks, is_check, is_code, is_far_from_words,
-  is_misspelled, is_no_word, no_wire, weighs_column,
+  Wiring, are_low, column_of, flips_checks, is_check, is_code, is_misspelled, no_wire,
+  weighs_column,
 }
 
 // The levels in the frame are those that send the word.
@@ -79,22 +79,6 @@ pub spec fn explains_around(
 pub spec fn is_beyond_repair_around(wiring: Wiring, received: [u64], broken: Int) -> Bool {
   is_beyond_repair(wiring, received)
     and (broken == no_wire or is_beyond_repair(wiring, flipped(received, broken)))
-}
-
-// Every wire but this one, which may be no_wire, is at the same level.
-pub spec fn is_flat(wiring: Wiring, frame: [u64], but: Int, is_high: Bool) -> Bool {
-  opaque
-
-  every wire in 0..wiring.wires { wire == but or is_set(frame, wire) == is_high }
-}
-
-// Leaving out this wire, which may be no_wire, the shields are low and every other wire is high.
-pub spec fn is_floating(wiring: Wiring, frame: [u64], but: Int) -> Bool {
-  opaque
-
-  every wire in 0..wiring.wires {
-    wire == but or is_set(frame, wire) != is_set(wiring.shields, wire)
-  }
 }
 
 // The checks and shields show just what this wrong wire would cause.

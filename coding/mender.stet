@@ -201,7 +201,9 @@ fn dead_among(wiring: Wiring, frames: [u64], broken: Int, lost: [Size]) -> List<
       if at < lost.size { lost[at] } else { count },
     )
 
-    if dead.level_of(wiring, frames, frame, watched, broken) is not none { found.push(frame) }
+    if dead.level_of(wiring, frames, frame, watched, proof_only(broken)) is not none {
+      found.push(frame)
+    }
   }
 
   found

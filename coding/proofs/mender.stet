@@ -1,4 +1,4 @@
-// Why the mender finds the wrong wire whenever there's just one.
+// Why the mender finds the wrong wire whenever there's just one, and lists every dead frame.
 
 part of mender
 
@@ -290,4 +290,52 @@ proof fn adds_verdicts(
   limbs.rows_of_longer(before.words, after.words, step, first, used)
   prove every frame in after.lost { is_listed(after.lost, frame) and frame < first + used }
   prove every repair in after.repairs { wire_for(after.repairs, repair.frame) != no_wire }
+}
+
+// These are the lost frames before the limit that are dead.
+spec fn are_dead_among(
+  found: [Size],
+  wiring: Wiring,
+  stream: [u64],
+  broken: Int,
+  lost: [Size],
+  limit: Int,
+) -> Bool {
+  rise_below(found, limit) and every index in 0..limit {
+    is_listed(found, index)
+      == (is_listed(lost, index)
+        and is_dead(wiring, row_at(stream, wiring.frame_limbs(), index), broken))
+  }
+}
+
+// No word explains a dead frame, so looking among the lost ones misses none.
+proof fn dead_frames_are_lost(
+  wiring: Wiring,
+  stream: [u64],
+  broken: Int,
+  before: Salvaged,
+  after: Salvaged,
+  count: Size,
+) {
+  require can_ignore(wiring, broken), has_rows(stream, wiring.wires, count)
+  require before.accounts_for(wiring, stream, broken, count)
+  require after.words == before.words, after.repairs == before.repairs, after.lost == before.lost
+  require are_dead_among(after.dead, wiring, stream, broken, before.lost, count)
+  claim after.accounts_for(wiring, stream, broken, count)
+  claim after.names_the_dead(wiring, stream, broken, count)
+
+  step = wiring.frame_limbs()
+  prove every index in 0..count {
+    if is_dead(wiring, row_at(stream, step, index), broken) { is_listed(before.lost, index) }
+  } by {
+    frame = row_at(stream, step, index)
+    dead.dead_is_beyond_repair_around(wiring, frame, broken)
+    prove not explains_around(
+      wiring,
+      frame,
+      broken,
+      wire_for(before.repairs, index),
+      row_at(before.words, wiring.word_limbs(), index),
+    )
+  }
 }

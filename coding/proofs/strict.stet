@@ -1,4 +1,4 @@
-// Why a strict bus's frames are four wires from each other, and three from a dead cable.
+// Why a strict bus's frames are four wires from each other.
 
 part of frames
 
@@ -105,62 +105,4 @@ pub proof fn two_wires_are_beyond_repair(wiring: Wiring, sent: [u64], word: [u64
       has_one_explanation(wiring, once, a, word, no_wire, rival)
     }
   }
-}
-
-// A frame that's within one wire of a dead cable is still two from every word's frame.
-proof fn nearly_dead_is_beyond_repair(wiring: Wiring, frame: [u64], but: Int, level: Level) {
-  require catches(level, wiring.kind, wiring.floats_high)
-  require is_row(frame, wiring.wires), no_wire <= but < wiring.wires
-  require every wire in 0..wiring.wires {
-    wire == but or is_set(frame, wire) == is_high_at(level, wiring.shields, wire)
-  }
-
-  claim is_beyond_repair(wiring, frame)
-
-  marks = converted(frame, wiring.resting)
-  far = dead_marks(level, wiring.resting, wiring.shields, wiring.wires)
-  moved = if is_set(marks, but) != is_set(far, but) { but } else { no_wire }
-  levels.inverts_high_wires(frame, wiring.resting, wiring.wires)
-  limbs.same_rows_are_equal(marks, flipped(far, moved))
-  prove is_far_from_words(far, wiring.groups, wiring.checks, wiring.shields, wiring.wires)
-  prove every wire in no_wire..wiring.wires {
-    every word: List<u64> { not explains(wiring, frame, wire, word) }
-  } by {
-    mended = flipped(marks, wire)
-    explains_marks(wiring, frame, wire, word)
-    clears_symptoms(wiring, marks, wire)
-    prove are_low(wiring.shields, mended)
-    prove is_no_word(mended, wiring.checks, wiring.groups)
-    misspelled_marks_spell_nothing(wiring, mended, word)
-  }
-}
-
-pub proof fn floating_is_beyond_repair_around(wiring: Wiring, frame: [u64], broken: Int) {
-  require wiring.floats_high, is_row(frame, wiring.wires), no_wire <= broken < wiring.wires
-  require is_floating(wiring, frame, broken)
-  claim is_beyond_repair_around(wiring, frame, broken)
-
-  // At either level of the broken wire, the frame is at most one wire from floating.
-  nearly_dead_is_beyond_repair(wiring, frame, broken, :floating)
-  nearly_dead_is_beyond_repair(wiring, flipped(frame, broken), broken, :floating)
-}
-
-pub proof fn flat_is_beyond_repair_around(
-  wiring: Wiring,
-  frame: [u64],
-  broken: Int,
-  is_high: Bool,
-) {
-  require wiring.kind is :strict, is_row(frame, wiring.wires), no_wire <= broken < wiring.wires
-  require is_flat(wiring, frame, broken, is_high)
-  claim is_beyond_repair_around(wiring, frame, broken)
-
-  // At either level of the broken wire, the frame is at most one wire from dead.
-  nearly_dead_is_beyond_repair(wiring, frame, broken, if is_high { :high } else { :low })
-  nearly_dead_is_beyond_repair(
-    wiring,
-    flipped(frame, broken),
-    broken,
-    if is_high { :high } else { :low },
-  )
 }
