@@ -1,7 +1,7 @@
 // These models count wires from first principles, and call none of the planner's arithmetic.
 
 // There are as many spaced patterns on n wires as on n - 1 and n - 2 together.
-fn plain_group_wires(bits: Int) -> Int {
+fn model_group_wires(bits: Int) -> Int {
   var wires = 1, patterns = 2, patterns_before = 1
   while patterns < 2.pow(bits) {
     (wires, patterns, patterns_before) = (wires + 1, patterns + patterns_before, patterns)
@@ -10,7 +10,7 @@ fn plain_group_wires(bits: Int) -> Int {
   wires
 }
 
-fn plain_cable_wires(code_wires: Int, groups: Int) -> Int {
+fn model_cable_wires(code_wires: Int, groups: Int) -> Int {
   var checks = 1
   while 2.pow(checks) < code_wires + checks + 1 { checks += 1 }
   shields = groups + checks - 1
@@ -18,7 +18,7 @@ fn plain_cable_wires(code_wires: Int, groups: Int) -> Int {
 }
 
 fn wires_of(groups: [GroupBits]) -> Int {
-  plain_cable_wires(groups.sum(bits => plain_group_wires(bits)), groups.size)
+  model_cable_wires(groups.sum(bits => model_group_wires(bits)), groups.size)
 }
 
 // Every way to split the bits into groups of at most `largest`, largest first.
@@ -38,8 +38,8 @@ fn every_grouping(bits: Int, largest: Int) -> List<List<GroupBits>> {
 
 // The fewest wires for each width up to a limit. It keeps the fewest code wires for every count of
 // groups, so it doesn't share the planner's belief that two groupings of each width are enough.
-fn plain_fewest_wires(limit: Size, largest: Int) -> List<Int> {
-  costs = List.filled_by(largest + 1, bits => plain_group_wires(bits))
+fn model_fewest_wires(limit: Size, largest: Int) -> List<Int> {
+  costs = List.filled_by(largest + 1, bits => model_group_wires(bits))
   var fewest = List.filled(limit + 1, Int.max_value())
   var code_wires = Map.of_pairs([(0, 0)])
   for groups in 1..=limit {
@@ -52,7 +52,7 @@ fn plain_fewest_wires(limit: Size, largest: Int) -> List<Int> {
     }
 
     for bits, wires in next {
-      fewest[bits] = min(fewest[bits], plain_cable_wires(wires, groups))
+      fewest[bits] = min(fewest[bits], model_cable_wires(wires, groups))
     }
 
     code_wires = next
@@ -87,7 +87,7 @@ test "no other grouping has fewer wires, or as few and a smaller table" {
 
 test "wide words get the fewest wires too" {
   largest = each(1..=max_group_bits)
-  fewest = plain_fewest_wires(180, largest)
+  fewest = model_fewest_wires(180, largest)
   for data_bits in 1..fewest.size {
     groups = fewest_wires(data_bits, largest)
     expect groups.sum() == data_bits and groups.all(bits => bits <= largest)

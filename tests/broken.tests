@@ -2,13 +2,14 @@
 
 import quietwires { BeyondRepair, Bus, DeadFrame, Mended, Repair, Salvaged }
 import random
-import ./plain { BudgetIndex, Width, bus_for, each_bus }
+import ./helpers { BudgetIndex, Width, bus_for, each_bus, pack, random_words, unpack }
+import ./model
 
 // Sends one word once for each wire, with that wire wrong, and then holds the broken wire at one
 // level. So the frame with the broken wire's own number has nothing else wrong.
 fn expect_mended_around(bus: Bus, word: [Bool], broken: Size, is_high: Bool) {
   wires = bus.wiring.wires
-  words = plain.pack(List.filled(wires, copy word))
+  words = pack(List.filled(wires, copy word))
   var frames = bus.encode(words)
   for wire in 0..wires {
     bus.flip(edit frames, wire, wire)
@@ -27,7 +28,7 @@ test "every 8-bit word comes back with any wire stuck, and any other wrong" {
   planned = quietwires.plan(8, 22, 256, :strict)
   bus = each(planned, planned.grounded(), planned.grounded_floating_high())
   broken = each(0..22)
-  for word in plain.unpack(List.filled_by(256, n => u64(n)), 8) {
+  for word in unpack(List.filled_by(256, n => u64(n)), 8) {
     for is_high in [false, true] { expect_mended_around(bus, word, broken, is_high) }
   }
 }
@@ -39,7 +40,7 @@ test "on any bus, a word comes back with one wire stuck and another wrong" (
 ) {
   bus = each_bus(width, budget, :strict)
   var rng = random.new(seed)
-  word = plain.random_words(width, 1, seed)[0]
+  word = random_words(width, 1, seed)[0]
   expect_mended_around(bus, word, rng.below(bus.wiring.wires), each(false, true))
 }
 
@@ -48,8 +49,8 @@ test "on a narrow bus, a frame is lost just when two of the other wires must be 
   (width, budget) = each((1, 0), (2, 0), (3, 0), (3, 2), (4, 0))
   bus = each_bus(width, budget, :strict)
   wires = bus.wiring.wires
-  sent = plain.unpack(List.filled_by(1 << width, n => u64(n)), width)
-    .map(word => plain.pack([plain.frame(bus, word)])[0])
+  sent = unpack(List.filled_by(1 << width, n => u64(n)), width)
+    .map(word => pack([model.frame(bus, word)])[0])
 
   broken = each(0..wires)
   others = ((u64(1) << wires) - 1) ^ (u64(1) << broken)

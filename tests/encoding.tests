@@ -1,5 +1,6 @@
 import quietwires { Bus, Kind }
-import ./plain { BudgetIndex, Width, bus_for, each_bus }
+import ./helpers { BudgetIndex, Width, bus_for, each_bus, pack, random_words, unpack }
+import ./model
 
 test "frames for two bits, worked by hand" {
   bus = bus_for(2, 0)
@@ -17,10 +18,10 @@ test "strict frames for one bit, worked by hand" {
   expect bus.encode([0, 1]) == [0b001_1100, 0b100_1001]
 }
 
-test "frames match the plain model" (width: Width, budget: BudgetIndex, count: u8, seed: u32) {
+test "frames match the model" (width: Width, budget: BudgetIndex, count: u8, seed: u32) {
   bus = each_bus(width, budget, each(Kind.all))
-  words = plain.random_words(width, count, seed)
-  expect bus.encode(plain.pack(words)) == plain.pack(words.map(word => plain.frame(bus, word)))
+  words = random_words(width, count, seed)
+  expect bus.encode(pack(words)) == pack(words.map(word => model.frame(bus, word)))
 }
 
 // This follows README.md, and uses only what a bus publishes.
@@ -29,7 +30,7 @@ fn frame_built_elsewhere(bus: Bus, word: [Bool]) -> List<Bool> {
   size = bus.codebook.entry_bytes
   var marks = List.filled(wires, false)
   for group in bus.wiring.groups {
-    value = Int(plain.pack([copy word[group.first_bit..group.first_bit + group.bits]])[0])
+    value = Int(pack([copy word[group.first_bit..group.first_bit + group.bits]])[0])
     for at in 0..group.wires {
       marks[group.first_wire + at] =
         (bus.codebook.table[value * size + at / 8] >> (at % 8)) & 1 == 1
@@ -37,14 +38,14 @@ fn frame_built_elsewhere(bus: Bus, word: [Bool]) -> List<Bool> {
   }
 
   for check in bus.wiring.checks {
-    for wire, is_covered in plain.unpack(check.covers, wires)[0] {
+    for wire, is_covered in unpack(check.covers, wires)[0] {
       if is_covered and wire != check.wire and marks[wire] {
         marks[check.wire] = not marks[check.wire]
       }
     }
   }
 
-  resting = plain.unpack(bus.wiring.resting, wires)[0]
+  resting = unpack(bus.wiring.resting, wires)[0]
   List.filled_by(wires, wire => resting[wire] != marks[wire])
 }
 
@@ -54,18 +55,18 @@ test "the published wiring and table are enough to build the frames" (
   seed: u32,
 ) {
   bus = each_bus(width, budget, each(Kind.all))
-  for word in plain.random_words(width, 5, seed) {
-    expect bus.encode(plain.pack([word])) == plain.pack([frame_built_elsewhere(bus, word)])
+  for word in random_words(width, 5, seed) {
+    expect bus.encode(pack([word])) == pack([frame_built_elsewhere(bus, word)])
   }
 }
 
 test "on a narrow bus, no word can follow another with neighbors opposed" {
   width = each(1..=6)
   bus = each_bus(width, each(0..6), each(Kind.all))
-  frames = plain.unpack(bus.encode(List.filled_by(1 << width, n => u64(n))), bus.wiring.wires)
+  frames = unpack(bus.encode(List.filled_by(1 << width, n => u64(n))), bus.wiring.wires)
   for before in frames {
     for after in frames {
-      for wire in 0..before.size - 1 { expect not plain.opposes(before, after, wire) }
+      for wire in 0..before.size - 1 { expect not model.opposes(before, after, wire) }
     }
   }
 }
@@ -78,8 +79,8 @@ test "on any bus, no pair of neighbors is seen both ways round" (
   seed: u32,
 ) {
   bus = each_bus(width, budget, each(Kind.all))
-  words = plain.pack(plain.random_words(width, 100, seed))
-  frames = plain.unpack(bus.encode(words), bus.wiring.wires)
+  words = pack(random_words(width, 100, seed))
+  frames = unpack(bus.encode(words), bus.wiring.wires)
   for wire in 0..bus.wiring.wires - 1 {
     steps_up = frames.any(frame => not frame[wire] and frame[wire + 1])
     steps_down = frames.any(frame => frame[wire] and not frame[wire + 1])
@@ -122,5 +123,5 @@ fn too_wide_from(first: Size, width: Size, spare: Size) -> List<u64>? {
   if room == 0 { return none }
   good = List.filled(width, true)
   bad = good + List.filled(spare % room, false) + [true]
-  plain.pack(List.filled(first, good) + [bad, bad])
+  pack(List.filled(first, good) + [bad, bad])
 }

@@ -4,7 +4,8 @@
 import quietwires {
   BeyondRepair, Bus, CantFloatHigh, DeadFrame, Kind, Level, Mended, Repair, Salvaged,
 }
-import ./plain { BudgetIndex, Width, bus_for }
+import ./helpers { BudgetIndex, Width, bus_for, is_full, pack, table_budgets, unpack }
+import ./model
 
 fn eight_bits() -> Bus { quietwires.plan(8, 22, 32, :strict).grounded_floating_high() }
 
@@ -13,7 +14,7 @@ test "a bus of 8 bits that floats high" {
   expect bus.wiring.floats_high and bus.wiring.is_grounded
   expect bus.wiring.wires == 22 and bus.wiring.diagram() == "dddd|ddddddd|C|C|C|C|C"
   expect bus.encode([163])[0] % (1 << 12) == 0xfee
-  for frame in plain.unpack(bus.encode(List.filled_by(256, n => u64(n))), 22) {
+  for frame in unpack(bus.encode(List.filled_by(256, n => u64(n))), 22) {
     expect not [4, 12, 14, 16, 18, 20].any(wire => frame[wire])
   }
 }
@@ -93,8 +94,8 @@ test "on any bus that floats high, each way to be unplugged is told from the oth
   planned = bus_for(width, budget, :strict)
   if planned.codebook.table.size <= 8 { return }
   bus = planned.grounded_floating_high()
-  for at, levels in plain.unplugged(bus) {
-    expect_dead_around_any_wire(bus, plain.pack([levels]), [Level.low, :high, :floating][at])
+  for at, levels in model.unplugged(bus) {
+    expect_dead_around_any_wire(bus, pack([levels]), [Level.low, :high, :floating][at])
   }
 }
 
@@ -102,14 +103,14 @@ test "a bus that doesn't float high never calls a floating cable dead" (
   width: Width,
   budget: BudgetIndex,
 ) {
-  if plain.is_full(width, budget) { return }
+  if is_full(width, budget) { return }
   bus = bus_for(width, budget, :strict).grounded()
-  expect bus.mend_lossy(plain.pack([plain.unplugged(bus)[2]])).dead.is_empty()
+  expect bus.mend_lossy(pack([model.unplugged(bus)[2]])).dead.is_empty()
 }
 
 // The frame, and then the same with each wire in turn inverted.
 fn with_neighbors(bus: Bus, levels: List<Bool>) -> List<u64> {
-  frame = plain.pack([levels])
+  frame = pack([levels])
   var frames = copy frame
   for wire in 0..bus.wiring.wires {
     frames.extend(frame)
@@ -121,12 +122,12 @@ fn with_neighbors(bus: Bus, levels: List<Bool>) -> List<u64> {
 
 test "at any width, no unplugged cable is read as a word, and nor is a frame one wire from it" {
   set_time_limit(120s)
-  budget = each(0..plain.table_budgets.size)
+  budget = each(0..table_budgets.size)
   for width in 1..=130 {
     planned = bus_for(width, budget, :strict)
     if planned.codebook.table.size <= 8 { continue }
     bus = planned.grounded_floating_high()
-    for levels in plain.unplugged(bus) {
+    for levels in model.unplugged(bus) {
       salvaged = bus.mend_lossy(with_neighbors(bus, levels))
       expect salvaged.lost.size == bus.wiring.wires + 1 and salvaged.dead == [0]
     }
@@ -149,14 +150,14 @@ fn low_syndrome(bus: Bus) -> Int {
 // at the other level is the same as inverting it in what arrives, so this bus can judge its rivals.
 test "the checks rest at the first levels that would do" {
   set_time_limit(120s)
-  budget = each(0..plain.table_budgets.size)
+  budget = each(0..table_budgets.size)
   for width in 1..=130 {
     planned = bus_for(width, budget, :strict)
     if planned.codebook.table.size <= 8 { continue }
     bus = planned.grounded_floating_high()
     chosen = low_syndrome(bus)
     for rival in 0..chosen {
-      var cables = plain.unplugged(bus)
+      var cables = model.unplugged(bus)
       for index, check in bus.wiring.checks {
         if ((rival ^ chosen) >> index) % 2 == 0 { continue }
         for edit levels in cables { levels[check.wire] = not levels[check.wire] }
@@ -177,8 +178,8 @@ test "some frames, worked out apart from the package" {
 
 test "just the strict buses that README.md lists can't float high" {
   set_time_limit(120s)
-  budget = each(0..plain.table_budgets.size)
-  bytes = plain.table_budgets[budget]
+  budget = each(0..table_budgets.size)
+  bytes = table_budgets[budget]
   for width in 1..=300 {
     is_refused = bytes < 32
       or width is 1 | 2 | 3 | 4 | 6 | 9

@@ -2,13 +2,14 @@
 
 import quietwires { BeyondRepair, Bus, CantGround, Kind, Mended, Repair, Salvaged, Switching }
 import random
-import ./plain { BudgetIndex, Width, bus_for }
+import ./helpers { BudgetIndex, Width, bus_for, is_full, pack, random_words, table_budgets, unpack }
+import ./model
 
 const three_words: List<u64> = [0x5555_5555, 0xaaaa_aaaa, 0xcafe_f00d]
 
 fn expect_shields_low(bus: Bus, shields: [Size], words: [u64]) {
-  expect plain.shields(bus) == shields
-  for frame in plain.unpack(bus.encode(words) + bus.wiring.resting, bus.wiring.wires) {
+  expect model.shields(bus) == shields
+  for frame in unpack(bus.encode(words) + bus.wiring.resting, bus.wiring.wires) {
     expect not shields.any(wire => frame[wire])
   }
 }
@@ -88,7 +89,7 @@ test "grounding makes the shields low, and keeps the layout and the groups' leve
   seed: u32,
 ) {
   before = bus_for(width, budget, each(Kind.all))
-  if before.wiring.kind is :strict and plain.is_full(width, budget) {
+  if before.wiring.kind is :strict and is_full(width, budget) {
     expect before.grounded() fails CantGround {}
     return
   }
@@ -98,11 +99,11 @@ test "grounding makes the shields low, and keeps the layout and the groups' leve
   expect bus.wiring.groups == before.wiring.groups and bus.codebook == before.codebook
   expect bus.wiring.kind == before.wiring.kind and bus.wiring.diagram() == before.wiring.diagram()
 
-  words = plain.random_words(width, 10, seed)
-  expect_shields_low(bus, plain.shields(before), plain.pack(words))
-  for at, frame in plain.unpack(bus.encode(plain.pack(words)), bus.wiring.wires) {
-    expect frame == plain.frame(bus, words[at])
-    for wire, level in plain.frame(before, words[at]) {
+  words = random_words(width, 10, seed)
+  expect_shields_low(bus, model.shields(before), pack(words))
+  for at, frame in unpack(bus.encode(pack(words)), bus.wiring.wires) {
+    expect frame == model.frame(bus, words[at])
+    for wire, level in model.frame(before, words[at]) {
       if bus.wiring.role(wire) is :code { expect frame[wire] == level }
     }
   }
@@ -110,13 +111,14 @@ test "grounding makes the shields low, and keeps the layout and the groups' leve
 
 test "just the full layouts can't be grounded if strict, and read a low cable as a word if plain" {
   set_time_limit(120s)
-  budget = each(0..plain.table_budgets.size)
+  budget = each(0..table_budgets.size)
   for width in List.filled_by(130, at => at + 1) + [246, 247, 248] {
-    is_full = plain.is_full(width, budget)
-    expect (bus_for(width, budget, :strict).grounded() fails CantGround {}) == is_full
+    is_full_layout = is_full(width, budget)
+    expect (bus_for(width, budget, :strict).grounded() fails CantGround {}) == is_full_layout
 
     bus = bus_for(width, budget).grounded()
-    expect bus.mend_lossy(List.filled(bus.wiring.frame_limbs(), u64(0))).lost.is_empty() == is_full
+    expect bus.mend_lossy(List.filled(bus.wiring.frame_limbs(), u64(0))).lost.is_empty()
+      == is_full_layout
   }
 }
 

@@ -3,7 +3,8 @@
 // new code couldn't talk to old code.
 
 import quietwires
-import ./plain { bus_for }
+import ./helpers { bus_for, table_budgets }
+import ./model
 
 fn sizes_for(width: Int, budget: Int) -> List<Int> {
   bus_for(width, budget).wiring.groups.map(group => Int(group.bits))
@@ -23,14 +24,14 @@ fn Split.rank(self) -> (Int, Int, Int, Int, List<Int>) {
 
 // The layout of each width, for each size of the largest group in turn. It keeps the best split for
 // every count of groups, and so shares none of the planner's search.
-fn plain_layouts(limit: Size) -> List<List<Split>> {
+fn model_layouts(limit: Size) -> List<List<Split>> {
   // splits[bits][count] has that many groups, which add up to that many bits.
   var splits = List.filled_by(limit + 1, bits => List<Split?>.filled(bits + 1, none))
   splits[0][0] = Split { code_wires: 0, sizes: [] }
 
   var layouts = List<List<Split>>()
-  for largest in 1..=plain.table_budgets.size {
-    wires = plain.weights(largest).size
+  for largest in 1..=table_budgets.size {
+    wires = model.weights(largest).size
     for bits in largest..=limit {
       for count in 0..=bits - largest {
         rest = splits[bits - largest][count] else continue
@@ -56,7 +57,7 @@ fn plain_layouts(limit: Size) -> List<List<Split>> {
 
 test "every layout of up to 300 bits is the one that the rule for ties picks" {
   set_time_limit(120s)
-  for budget, layouts in plain_layouts(300) {
+  for budget, layouts in model_layouts(300) {
     for width in 1..layouts.size { expect sizes_for(width, budget) == layouts[width].sizes }
   }
 }

@@ -1,11 +1,14 @@
 import quietwires { BeyondRepair, Bus, Kind, Repair, Salvaged }
 import random
-import ./plain { BudgetIndex, Width, bus_for, each_bus }
+import ./helpers {
+  BudgetIndex, Width, bus_for, each_bus, pack, random_words, table_budgets, unpack,
+}
+import ./model
 
 // Sends one word once for each wire, with that wire wrong.
 fn expect_every_wire_is_mended(bus: Bus, word: [Bool]) {
   wires = bus.wiring.wires
-  words = plain.pack(List.filled(wires, copy word))
+  words = pack(List.filled(wires, copy word))
   var frames = bus.encode(words)
   for wire in 0..wires { bus.flip(edit frames, wire, wire) }
 
@@ -16,7 +19,7 @@ fn expect_every_wire_is_mended(bus: Bus, word: [Bool]) {
 
 test "a clean stream needs no repairs" (width: Width, budget: BudgetIndex, count: u8, seed: u32) {
   bus = each_bus(width, budget, each(Kind.all))
-  words = plain.pack(plain.random_words(width, count, seed))
+  words = pack(random_words(width, count, seed))
   mended = bus.mend(bus.encode(words))
   expect mended.words == words and mended.repairs.is_empty()
 }
@@ -24,17 +27,17 @@ test "a clean stream needs no repairs" (width: Width, budget: BudgetIndex, count
 test "any one wrong wire is corrected and named" (width: Width, budget: BudgetIndex, seed: u32) {
   expect_every_wire_is_mended(
     each_bus(width, budget, each(Kind.all)),
-    plain.random_words(width, 1, seed)[0],
+    random_words(width, 1, seed)[0],
   )
 }
 
 test "every wire of every layout of up to 70 bits can be mended" {
   set_time_limit(120s)
-  budget = each(0..plain.table_budgets.size)
+  budget = each(0..table_budgets.size)
   kind = each(Kind.all)
   for width in 1..=70 {
     bus = bus_for(width, budget, kind)
-    for word in plain.random_words(width, 2, u32(width)) { expect_every_wire_is_mended(bus, word) }
+    for word in random_words(width, 2, u32(width)) { expect_every_wire_is_mended(bus, word) }
   }
 }
 
@@ -42,10 +45,10 @@ test "on a narrow bus, just the frames within one wire of a word's frame are acc
   (width, budget) = each((1, 0), (2, 0), (3, 0), (3, 2), (4, 0), (5, 1), (5, 2), (5, 4))
   bus = each_bus(width, budget, each(Kind.all))
   wires = bus.wiring.wires
-  sent = plain.unpack(List.filled_by(1 << width, n => u64(n)), width)
-    .map(word => plain.pack([plain.frame(bus, word)])[0])
+  sent = unpack(List.filled_by(1 << width, n => u64(n)), width)
+    .map(word => pack([model.frame(bus, word)])[0])
 
-  floating = plain.pack([plain.unplugged(bus)[2]])[0]
+  floating = pack([model.unplugged(bus)[2]])[0]
   var expected = Salvaged { words: [], repairs: [], lost: [] }
   received = List.filled_by(1 << wires, n => u64(n))
   for frame, levels in received {
@@ -74,24 +77,24 @@ test "under heavy noise, a word is only given if its frame is within one wire of
 ) {
   bus = each_bus(width, budget, each(Kind.all))
   wires = bus.wiring.wires
-  words = plain.random_words(width, 100, seed)
-  var rng = random.new(seed), frames = bus.encode(plain.pack(words))
+  words = random_words(width, 100, seed)
+  var rng = random.new(seed), frames = bus.encode(pack(words))
   flips = List.filled_by(words.size, _ => rng.below(5))
   for frame, count in flips {
     for _ in 0..count { bus.flip(edit frames, frame, rng.below(wires)) }
   }
 
   salvaged = bus.mend_lossy(frames)
-  given = plain.unpack(salvaged.words, width)
-  expect plain.pack(given) == salvaged.words
-  for frame, received in plain.unpack(frames, wires) {
+  given = unpack(salvaged.words, width)
+  expect pack(given) == salvaged.words
+  for frame, received in unpack(frames, wires) {
     named = salvaged.repairs.filter(repair => repair.frame == frame).map(repair => repair.wire)
     if salvaged.lost.has(frame) {
       expect flips[frame] > 1 and named.is_empty() and not given[frame].has(true)
     } else {
       var repaired = copy received
       for wire in named { repaired[wire] = not repaired[wire] }
-      expect named.size <= 1 and repaired == plain.frame(bus, given[frame])
+      expect named.size <= 1 and repaired == model.frame(bus, given[frame])
       if flips[frame] <= 1 { expect given[frame] == words[frame] }
     }
   }

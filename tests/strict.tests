@@ -1,7 +1,9 @@
 // What only a strict bus does. The other files try both kinds on the rules that they share.
 
 import quietwires { BeyondRepair, Bus, DeadFrame, Level, Mended, Repair, Salvaged }
-import ./plain { BudgetIndex, Width, bus_for, each_bus }
+import ./helpers {
+  BudgetIndex, Width, bus_for, each_bus, is_full, pack, random_words, table_budgets,
+}
 
 test "a strict bus has the plain one's groups and table, and one more check and shield" (
   width: Width,
@@ -45,13 +47,13 @@ test "for every 8-bit word, one wrong wire is corrected and named, and two are l
 
 test "two wrong wires are lost, wherever they are" (bits: u8, budget: BudgetIndex, seed: u32) {
   width = Int(bits) % 130 + 1
-  word = plain.pack(plain.random_words(width, 1, seed))
+  word = pack(random_words(width, 1, seed))
   expect_every_pair_is_lost(each_bus(width, budget, :strict), word)
 }
 
 fn expect_dead_cable_is_lost(bus: Bus) {
   for level in [Level.low, Level.high] {
-    dead = plain.pack([List.filled(bus.wiring.wires, level is :high)])
+    dead = pack([List.filled(bus.wiring.wires, level is :high)])
     expect bus.mend(dead) fails DeadFrame { frame: 0, level: seen } and seen == level
     for wire in 0..bus.wiring.wires {
       var frame = copy dead
@@ -67,11 +69,11 @@ fn expect_dead_cable_is_lost(bus: Bus) {
 
 test "at any width, a dead cable is called dead, and a frame one wire from dead is lost" {
   set_time_limit(120s)
-  budget = each(0..plain.table_budgets.size)
+  budget = each(0..table_budgets.size)
   for width in 1..=130 {
     bus = bus_for(width, budget, :strict)
     expect_dead_cable_is_lost(bus)
-    if not plain.is_full(width, budget) { expect_dead_cable_is_lost(bus.grounded()) }
+    if not is_full(width, budget) { expect_dead_cable_is_lost(bus.grounded()) }
   }
 }
 
@@ -85,7 +87,7 @@ test "a plain bus still reads a dead cable as a word" {
 
 test "a plain bus never calls a lost frame dead" {
   bus = bus_for(64, 11)
-  frames = plain.pack([List.filled(bus.wiring.wires, each(false, true))])
+  frames = pack([List.filled(bus.wiring.wires, each(false, true))])
   expect bus.mend(frames) fails BeyondRepair { frame: 0 }
   expect bus.mend_lossy(frames) == Salvaged { words: [0], repairs: [], lost: [0], dead: [] }
 }
@@ -126,7 +128,7 @@ test "a cable that dies partway through a long stream" {
   bus = bus_for(64, 11, :strict)
   first = each(1, 63, 64, 199)
   frames = bus.encode(List.filled(first, u64(7)))
-    + plain.pack(List.filled_by(200 - first, at => List.filled(112, at % 2 == 0)))
+    + pack(List.filled_by(200 - first, at => List.filled(112, at % 2 == 0)))
 
   expect bus.mend(frames) fails DeadFrame { frame, level: :high } and frame == first
   salvaged = bus.mend_lossy(frames)

@@ -1,5 +1,6 @@
 import quietwires { Kind, Switching, count_switching }
-import ./plain { BudgetIndex, Width, each_bus }
+import ./helpers { BudgetIndex, Width, each_bus, pack, random_words }
+import ./model
 
 // Watches each wire, and each pair of neighbors, at each step.
 fn watch(rows: [List<Bool>], wires: Size) -> Switching {
@@ -43,10 +44,10 @@ test "a comparison is what watching both cables shows" (
   seed: u32,
 ) {
   bus = each_bus(width, budget, each(Kind.all))
-  words = plain.random_words(width, count, seed)
-  comparison = bus.compare(plain.pack(words))
+  words = random_words(width, count, seed)
+  comparison = bus.compare(pack(words))
   expect comparison.uncoded == watch(words, width)
-  expect comparison.coded == watch(words.map(word => plain.frame(bus, word)), bus.wiring.wires)
+  expect comparison.coded == watch(words.map(word => model.frame(bus, word)), bus.wiring.wires)
   expect comparison.coded.opposed == 0
 }
 
