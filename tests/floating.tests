@@ -94,8 +94,8 @@ test "on any bus that floats high, each way to be unplugged is told from the oth
   planned = bus_for(width, budget, :strict)
   if planned.codebook.table.size <= 8 { return }
   bus = planned.grounded_floating_high()
-  for at, levels in model.unplugged(bus) {
-    expect_dead_around_any_wire(bus, pack([levels]), [Level.low, :high, :floating][at])
+  for level in Level.all {
+    expect_dead_around_any_wire(bus, pack([model.unplugged(bus, level)]), level)
   }
 }
 
@@ -105,7 +105,7 @@ test "a bus that doesn't float high never calls a floating cable dead" (
 ) {
   if is_full(width, budget) { return }
   bus = bus_for(width, budget, :strict).grounded()
-  expect bus.mend_lossy(pack([model.unplugged(bus)[2]])).dead.is_empty()
+  expect bus.mend_lossy(pack([model.unplugged(bus, :floating)])).dead.is_empty()
 }
 
 // The frame, and then the same with each wire in turn inverted.
@@ -127,8 +127,8 @@ test "at any width, no unplugged cable is read as a word, and nor is a frame one
     planned = bus_for(width, budget, :strict)
     if planned.codebook.table.size <= 8 { continue }
     bus = planned.grounded_floating_high()
-    for levels in model.unplugged(bus) {
-      salvaged = bus.mend_lossy(with_neighbors(bus, levels))
+    for level in Level.all {
+      salvaged = bus.mend_lossy(with_neighbors(bus, model.unplugged(bus, level)))
       expect salvaged.lost.size == bus.wiring.wires + 1 and salvaged.dead == [0]
     }
   }
@@ -157,7 +157,7 @@ test "the checks rest at the first levels that would do" {
     bus = planned.grounded_floating_high()
     chosen = low_syndrome(bus)
     for rival in 0..chosen {
-      var cables = model.unplugged(bus)
+      var cables = Level.all.map(level => model.unplugged(bus, level))
       for index, check in bus.wiring.checks {
         if ((rival ^ chosen) >> index) % 2 == 0 { continue }
         for edit levels in cables { levels[check.wire] = not levels[check.wire] }

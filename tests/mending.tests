@@ -48,7 +48,7 @@ test "on a narrow bus, just the frames within one wire of a word's frame are acc
   sent = unpack(List.filled_by(1 << width, n => u64(n)), width)
     .map(word => pack([model.frame(bus, word)])[0])
 
-  floating = pack([model.unplugged(bus)[2]])[0]
+  floating = pack([model.unplugged(bus, :floating)])[0]
   var expected = Salvaged { words: [], repairs: [], lost: [] }
   received = List.filled_by(1 << wires, n => u64(n))
   for frame, levels in received {
