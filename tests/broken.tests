@@ -48,31 +48,20 @@ test "on a narrow bus, a frame is lost just when two of the other wires must be 
   set_time_limit(120s)
   (width, budget) = each((1, 0), (2, 0), (3, 0), (3, 2), (4, 0))
   bus = each_bus(width, budget, :strict)
-  wires = bus.wiring.wires
-  sent = unpack(List.filled_by(1 << width, n => u64(n)), width)
-    .map(word => pack([model.frame(bus, word)])[0])
-
-  broken = each(0..wires)
-  others = ((u64(1) << wires) - 1) ^ (u64(1) << broken)
-  var expected = Salvaged { words: [], repairs: [], lost: [] }
-  received = List.filled_by(1 << wires, n => u64(n))
-  for frame, levels in received {
-    nearest = sent.find_where(good => ((good ^ levels) & others).count_ones() <= 1)
-    expected.words.push(u64(nearest else 0))
-    if nearest is some(word) {
-      wrong = (sent[word] ^ levels) & others
-      if wrong != 0 {
-        expected.repairs.push(Repair { frame, wire: wrong.trailing_zeros() })
-      }
-    } else {
-      expected.lost.push(frame)
-    }
-
-    if levels & others == 0 or levels & others == others { expected.dead.push(frame) }
-  }
-
+  broken = each(0..bus.wiring.wires)
+  received = List.filled_by(1 << bus.wiring.wires, n => u64(n))
+  expected = model.salvage(bus, received, broken)
   expect bus.mend_lossy_around(received, broken) == expected
   expect expected.dead.all(frame => expected.lost.has(frame))
+}
+
+test "the same holds on the narrowest bus that floats high, around each role of wire" {
+  set_time_limit(120s)
+  bus = bus_for(5, 4, :strict).grounded_floating_high()
+  expect bus.wiring.diagram() == "ddddddd|C|C|C|C|C"
+  broken = each(0, 7, 8)
+  received = List.filled_by(1 << bus.wiring.wires, n => u64(n))
+  expect bus.mend_lossy_around(received, broken) == model.salvage(bus, received, broken)
 }
 
 test "mending around a wire stops at the first lost frame, even if a later one is dead" {

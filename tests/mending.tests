@@ -44,30 +44,8 @@ test "every wire of every layout of up to 70 bits can be mended" {
 test "on a narrow bus, just the frames within one wire of a word's frame are accepted" {
   (width, budget) = each((1, 0), (2, 0), (3, 0), (3, 2), (4, 0), (5, 1), (5, 2), (5, 4))
   bus = each_bus(width, budget, each(Kind.all))
-  wires = bus.wiring.wires
-  sent = unpack(List.filled_by(1 << width, n => u64(n)), width)
-    .map(word => pack([model.frame(bus, word)])[0])
-
-  floating = pack([model.unplugged(bus, :floating)])[0]
-  var expected = Salvaged { words: [], repairs: [], lost: [] }
-  received = List.filled_by(1 << wires, n => u64(n))
-  for frame, levels in received {
-    nearest = sent.find_where(good => (good ^ levels).count_ones() <= 1)
-    expected.words.push(u64(nearest else 0))
-    if nearest is some(word) {
-      wrong = sent[word] ^ levels
-      if wrong != 0 {
-        expected.repairs.push(Repair { frame, wire: wrong.trailing_zeros() })
-      }
-    } else {
-      expected.lost.push(frame)
-    }
-
-    is_flat = bus.wiring.kind is :strict and levels.count_ones() % wires == 0
-    if is_flat or (bus.wiring.floats_high and levels == floating) { expected.dead.push(frame) }
-  }
-
-  expect bus.mend_lossy(received) == expected
+  received = List.filled_by(1 << bus.wiring.wires, n => u64(n))
+  expect bus.mend_lossy(received) == model.salvage(bus, received)
 }
 
 test "under heavy noise, a word is only given if its frame is within one wire of what came" (

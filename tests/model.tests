@@ -3,8 +3,8 @@
 // itself. If the bus floats high, it takes the checks' resting levels too, and floating.tests
 // judges those.
 
-import quietwires { Bus, Level }
-import ./helpers { unpack }
+import quietwires { Bus, Level, Repair, Salvaged }
+import ./helpers { pack, unpack }
 
 // What a wire is for. The groups' wires are numbered from 0 along the cable, and so are the checks.
 type Wire = code(Size) | check(Size) | shield
@@ -168,6 +168,12 @@ fn places_where(cable: [Wire], is_wanted: fn(Wire) -> Bool) -> List<Size> {
 
 pub fn shields(bus: Bus) -> List<Size> { places_where(cable_for(bus), wire => wire is :shield) }
 
+// The levels at which this bus should call a cable dead.
+pub fn dead_levels(bus: Bus) -> List<Level> {
+  if bus.wiring.kind is :plain { return [] }
+  if bus.wiring.floats_high { [:low, :high, :floating] } else { [:low, :high] }
+}
+
 // What an unplugged cable reads, if it's dead at this level.
 pub fn unplugged(bus: Bus, level: Level) -> List<Bool> {
   cable_for(bus).map(wire => match level {
@@ -175,6 +181,33 @@ pub fn unplugged(bus: Bus, level: Level) -> List<Bool> {
     :high => true
     :floating => wire is not :shield
   })
+}
+
+// What mending should make of these frames, on a bus so narrow that every word can be tried. A
+// frame is a word's if at most one wire differs, leaving out a broken one.
+pub fn salvage(bus: Bus, received: [u64], broken: Size? = none) -> Salvaged {
+  width = bus.wiring.data_bits
+  sent = pack(unpack(List.filled_by(1 << width, n => u64(n)), width).map(word => frame(bus, word)))
+  watched = pack([List.filled_by(bus.wiring.wires, wire => broken != some(wire))])[0]
+  dead = pack(dead_levels(bus).map(level => unplugged(bus, level)))
+
+  var expected = Salvaged { words: [], repairs: [], lost: [] }
+  for index, levels in received {
+    nearest = sent.find_where(good => ((good ^ levels) & watched).count_ones() <= 1)
+    expected.words.push(u64(nearest else 0))
+    if nearest is some(word) {
+      wrong = (sent[word] ^ levels) & watched
+      if wrong != 0 {
+        expected.repairs.push(Repair { frame: index, wire: wrong.trailing_zeros() })
+      }
+    } else {
+      expected.lost.push(index)
+    }
+
+    if dead.any(cable => (cable ^ levels) & watched == 0) { expected.dead.push(index) }
+  }
+
+  expected
 }
 
 // Whether a wire and the next one switch in opposite directions.
