@@ -4,7 +4,10 @@
 import quietwires {
   BeyondRepair, Bus, CantFloatHigh, DeadFrame, Kind, Level, Mended, Repair, Salvaged,
 }
-import ./helpers { BudgetIndex, Width, bus_for, is_full, pack, table_budgets, unpack }
+import ./helpers {
+  BudgetIndex, Width, bus_for, can_float, expect_dead, floating_bus_for, is_full, pack,
+  table_budgets, unpack,
+}
 import ./model
 
 fn eight_bits() -> Bus { quietwires.plan(8, 22, 32, :strict).grounded_floating_high() }
@@ -32,7 +35,7 @@ test "floating high keeps the layout, whether it's asked for before grounding or
   budget: BudgetIndex,
 ) {
   planned = bus_for(width, budget, :strict)
-  if planned.codebook.table.size <= 8 {
+  if not can_float(planned) {
     expect planned.grounded_floating_high() fails CantFloatHigh {}
     return
   }
@@ -68,35 +71,20 @@ test "an unplugged cable of 8 bits isn't read as a word" {
     == Salvaged { words: [0, 0, 0, 0], repairs: [], lost: [0, 1, 2, 3], dead: [0, 1, 2] }
 }
 
-fn expect_dead_around_any_wire(bus: Bus, dead: List<u64>, level: Level) {
-  expect bus.mend(dead) fails DeadFrame { frame: 0, level: seen } and seen == level
-  for wire in 0..bus.wiring.wires {
-    var frames = dead + dead
-    bus.flip(edit frames, 1, wire)
-    expect bus.mend_lossy_around(frames, wire).dead == [0, 1]
-    expect bus.mend_around(frames[dead.size..], wire) fails DeadFrame { frame: 0, level: seen }
-      and seen == level
-  }
-}
-
 test "unplugged cables of 32 and 64 bits are dead, whichever wire is named as broken" {
   narrow = quietwires.plan(32, 64, 12_288, :strict).grounded_floating_high()
-  expect_dead_around_any_wire(narrow, [0x2aaa_ffff_bfff_effd], :floating)
+  expect_dead(narrow, [0x2aaa_ffff_bfff_effd], :floating)
 
   wide = quietwires.plan(64, 112, 12_288, :strict).grounded_floating_high()
-  expect_dead_around_any_wire(wide, [0xefff_fbff_feff_ffbd, 0xaaaa_ffff_bfff], :floating)
+  expect_dead(wide, [0xefff_fbff_feff_ffbd, 0xaaaa_ffff_bfff], :floating)
 }
 
 test "on any bus that floats high, each way to be unplugged is told from the others" (
   width: Width,
   budget: BudgetIndex,
 ) {
-  planned = bus_for(width, budget, :strict)
-  if planned.codebook.table.size <= 8 { return }
-  bus = planned.grounded_floating_high()
-  for level in Level.all {
-    expect_dead_around_any_wire(bus, pack([model.unplugged(bus, level)]), level)
-  }
+  bus = floating_bus_for(width, budget) else return
+  for level in Level.all { expect_dead(bus, pack([model.unplugged(bus, level)]), level) }
 }
 
 test "a bus that doesn't float high never calls a floating cable dead" (
@@ -124,9 +112,7 @@ test "at any width, no unplugged cable is read as a word, and nor is a frame one
   set_time_limit(120s)
   budget = each(0..table_budgets.size)
   for width in 1..=130 {
-    planned = bus_for(width, budget, :strict)
-    if planned.codebook.table.size <= 8 { continue }
-    bus = planned.grounded_floating_high()
+    bus = floating_bus_for(width, budget) else continue
     for level in Level.all {
       salvaged = bus.mend_lossy(with_neighbors(bus, model.unplugged(bus, level)))
       expect salvaged.lost.size == bus.wiring.wires + 1 and salvaged.dead == [0]
@@ -152,9 +138,7 @@ test "the checks rest at the first levels that would do" {
   set_time_limit(120s)
   budget = each(0..table_budgets.size)
   for width in 1..=130 {
-    planned = bus_for(width, budget, :strict)
-    if planned.codebook.table.size <= 8 { continue }
-    bus = planned.grounded_floating_high()
+    bus = floating_bus_for(width, budget) else continue
     chosen = low_syndrome(bus)
     for rival in 0..chosen {
       var cables = Level.all.map(level => model.unplugged(bus, level))

@@ -1,6 +1,7 @@
-// The buses and words that the tests try, and ways to turn rows of bits into a stream and back.
+// What the tests share, apart from the model: the buses and words that they try, ways to turn rows
+// of bits into a stream and back, and what they expect of a dead cable.
 
-import quietwires { Bus, Kind }
+import quietwires { BeyondRepair, Bus, DeadFrame, Kind, Level }
 import random
 
 // Between them, these budgets allow each size of group as the largest.
@@ -20,8 +21,15 @@ pub fn each_bus(data_bits: Int, budget: BudgetIndex, kind: Kind) -> Bus {
   bus = bus_for(data_bits, budget, kind)
   if kind is :strict and is_full(data_bits, budget) { return bus }
   if each(true, false) { return bus }
-  can_float = kind is :strict and bus.codebook.table.size > 8
-  if can_float and each(false, true) { bus.grounded_floating_high() } else { bus.grounded() }
+  if can_float(bus) and each(false, true) { bus.grounded_floating_high() } else { bus.grounded() }
+}
+
+pub fn can_float(bus: Bus) -> Bool { bus.wiring.kind is :strict and bus.codebook.table.size > 8 }
+
+// Returns none if this bus can't float high.
+pub fn floating_bus_for(data_bits: Int, budget: BudgetIndex) -> Bus? {
+  bus = bus_for(data_bits, budget, :strict)
+  if can_float(bus) { bus.grounded_floating_high() } else { none }
 }
 
 // Whether the layout has only groups of one bit, and as many as its checks can guard. README.md
@@ -55,4 +63,20 @@ pub fn random_words(width: Size, count: Size, seed: u32) -> List<List<Bool>> {
     density = rng.below(9)
     List.filled_by(width, _ => rng.below(8) < density)
   })
+}
+
+// The frame is called dead, and with any one wire inverted it's lost. If that wire is named as
+// broken, both are called dead.
+pub fn expect_dead(bus: Bus, dead: List<u64>, level: Level) {
+  expect bus.mend(dead) fails DeadFrame { frame: 0, level: seen } and seen == level
+  for wire in 0..bus.wiring.wires {
+    var nearly_dead = copy dead
+    bus.flip(edit nearly_dead, 0, wire)
+    expect bus.mend(nearly_dead) fails BeyondRepair { frame: 0 }
+    expect bus.mend_lossy_around(dead + nearly_dead, wire).dead == [0, 1]
+    for frame in [dead, nearly_dead] {
+      expect bus.mend_around(frame, wire) fails DeadFrame { frame: 0, level: seen }
+        and seen == level
+    }
+  }
 }

@@ -169,7 +169,7 @@ fn places_where(cable: [Wire], is_wanted: fn(Wire) -> Bool) -> List<Size> {
 pub fn shields(bus: Bus) -> List<Size> { places_where(cable_for(bus), wire => wire is :shield) }
 
 // The levels at which this bus should call a cable dead.
-pub fn dead_levels(bus: Bus) -> List<Level> {
+fn dead_levels(bus: Bus) -> List<Level> {
   if bus.wiring.kind is :plain { return [] }
   if bus.wiring.floats_high { [:low, :high, :floating] } else { [:low, :high] }
 }

@@ -2,7 +2,7 @@
 
 import quietwires { BeyondRepair, Bus, DeadFrame, Level, Mended, Repair, Salvaged }
 import ./helpers {
-  BudgetIndex, Width, bus_for, each_bus, is_full, pack, random_words, table_budgets,
+  BudgetIndex, Width, bus_for, each_bus, expect_dead, is_full, pack, random_words, table_budgets,
 }
 
 test "a strict bus has the plain one's groups and table, and one more check and shield" (
@@ -51,29 +51,19 @@ test "two wrong wires are lost, wherever they are" (bits: u8, budget: BudgetInde
   expect_every_pair_is_lost(each_bus(width, budget, :strict), word)
 }
 
-fn expect_dead_cable_is_lost(bus: Bus) {
-  for level in [Level.low, Level.high] {
-    dead = pack([List.filled(bus.wiring.wires, level is :high)])
-    expect bus.mend(dead) fails DeadFrame { frame: 0, level: seen } and seen == level
-    for wire in 0..bus.wiring.wires {
-      var frame = copy dead
-      bus.flip(edit frame, 0, wire)
-      expect bus.mend(frame) fails BeyondRepair { frame: 0 }
-      for stream in [dead, frame] {
-        expect bus.mend_around(stream, wire) fails DeadFrame { frame: 0, level: seen }
-          and seen == level
-      }
-    }
-  }
-}
-
 test "at any width, a dead cable is called dead, and a frame one wire from dead is lost" {
   set_time_limit(120s)
   budget = each(0..table_budgets.size)
   for width in 1..=130 {
     bus = bus_for(width, budget, :strict)
-    expect_dead_cable_is_lost(bus)
-    if not is_full(width, budget) { expect_dead_cable_is_lost(bus.grounded()) }
+
+    // A larger budget often gives the same bus, which has then been tried already.
+    if budget > 0 and bus == bus_for(width, budget - 1, :strict) { continue }
+    for level in [Level.low, Level.high] {
+      dead = pack([List.filled(bus.wiring.wires, level is :high)])
+      expect_dead(bus, dead, level)
+      if not is_full(width, budget) { expect_dead(bus.grounded(), dead, level) }
+    }
   }
 }
 
