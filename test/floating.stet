@@ -1,6 +1,7 @@
 // Lets the widest bus float high, and wide ones with each size of table.
 
-import quietwires { Bus, Repair }
+import quietwires { Bus }
+import ./last_wire { expect_last_wire_is_mended }
 
 fn main() {
   widest = quietwires.plan(1_048_576, 1_572_907, 49_152, :strict).grounded_floating_high()
@@ -23,17 +24,4 @@ fn expect_unplugged_is_dead(bus: Bus) {
   }
 
   if bus.mend_lossy(frame).dead != [0] { panic("a floating cable wasn't called dead") }
-}
-
-fn expect_last_wire_is_mended(bus: Bus) {
-  wire = bus.wiring.wires - 1
-  for limb in [0, u64.max_value()] {
-    word = List.filled(bus.wiring.word_limbs(), limb)
-    var frame = bus.encode(word)
-    bus.flip(edit frame, 0, wire)
-    mended = bus.mend(frame)
-    if mended.words != word or mended.repairs != [Repair { frame: 0, wire }] {
-      panic("the last wire wasn't mended")
-    }
-  }
 }

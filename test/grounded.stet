@@ -1,6 +1,7 @@
 // Grounds the widest bus, and the strict ones that are at the edge of what can be grounded.
 
 import quietwires { CantGround }
+import ./last_wire { expect_last_wire_is_mended, extreme_words }
 
 fn main() {
   ground_widest()
@@ -13,17 +14,12 @@ fn ground_widest() {
   shields = List.filled_by(wires, wire => wire).filter(wire => bus.wiring.role(wire) is :shield)
   if wires != 1_572_905 or shields.size != 87_401 { panic("the widest layout has changed") }
 
-  for limb in [0, u64.max_value()] {
-    word = List.filled(bus.wiring.word_limbs(), limb)
-    var frame = bus.encode(word)
+  for word in extreme_words(bus) {
+    frame = bus.encode(word)
     if shields.any(wire => (frame[wire / 64] >> (wire % 64)) & 1 == 1) { panic("a shield is high") }
-
-    bus.flip(edit frame, 0, wires - 1)
-    mended = bus.mend(frame)
-    if mended.words != word or mended.repairs.map(repair => repair.wire) != [wires - 1] {
-      panic("the last wire wasn't mended")
-    }
   }
+
+  expect_last_wire_is_mended(bus)
 }
 
 // Tries every width that README.md says a strict bus can't be grounded at, and its neighbors.
