@@ -31,7 +31,7 @@ pub fn best_time<E>(count: Size, work: fn() -> Bool fails E) -> F64 fails E {
 pub data Faults { name: Text, wrong: List<Size> = [], broken: Size? = none }
 
 // These try both ends of the groups, a shield and a check.
-pub fn faults_for(bus: Bus) -> List<Faults> {
+fn faults_for(bus: Bus) -> List<Faults> {
   last = bus.wiring.checks[0].wire - 2
   shield = last + 1
   [
@@ -66,9 +66,31 @@ pub fn time_mending(bus: Bus, words: [u64], faults: Faults) -> F64 {
   }
 }
 
-pub fn time_dead(bus: Bus, count: Size) -> F64 {
+fn time_dead(bus: Bus, count: Size) -> F64 {
   frames = List.filled(count * bus.wiring.frame_limbs(), u64(0))
   best_time(count, () => bus.mend_lossy(frames).words.size > 0)
+}
+
+// Shows what each call takes on two buses of one width, given the same words and faults.
+pub fn time_both(first: Bus, second: Bus) {
+  words = random_words(first)
+  count = words.size / first.wiring.word_limbs()
+
+  show(
+    "encode",
+    best_time(count, () => first.encode(words).size > 0),
+    best_time(count, () => second.encode(words).size > 0),
+  )
+  show(
+    "count",
+    best_time(count, () => first.compare(words).coded.opposed == 0),
+    best_time(count, () => second.compare(words).coded.opposed == 0),
+  )
+  for faults in faults_for(first) {
+    show(faults.name, time_mending(first, words, faults), time_mending(second, words, faults))
+  }
+
+  show("dead", time_dead(first, count), time_dead(second, count))
 }
 
 pub fn show(name: Str, first: F64, second: F64) {
