@@ -13,7 +13,6 @@ proof fn nearly_dead_is_beyond_repair(wiring: Wiring, frame: [u64], but: Int, le
   moved = if is_set(marks, but) != is_set(far, but) { but } else { no_wire }
   levels.inverts_high_wires(frame, wiring.resting, wiring.wires)
   limbs.same_rows_are_equal(marks, flipped(far, moved))
-  prove is_far_from_words(far, wiring.groups, wiring.checks, wiring.shields, wiring.wires)
   prove every wire in no_wire..wiring.wires {
     every word: List<u64> { not explains(wiring, frame, wire, word) }
   } by {
@@ -35,6 +34,7 @@ pub proof fn dead_is_beyond_repair_around(wiring: Wiring, frame: [u64], broken: 
   prove every level: Level {
     if is_dead_at(wiring, frame, broken, level) { is_beyond_repair_around(wiring, frame, broken) }
   } by {
+    // One call is for the frame as it came, and one has that wire inverted.
     nearly_dead_is_beyond_repair(wiring, frame, broken, level)
     nearly_dead_is_beyond_repair(wiring, flipped(frame, broken), broken, level)
   }

@@ -58,8 +58,6 @@ proof fn lays_out_strictly(groups: [Group], checks: [Check], shields: [u64], wir
 
 proof fn low_cable_marks_what_rests_high(resting: [u64], shields: [u64], wires: Int) {
   claim dead_marks(:low, resting, shields, wires) == resting
-
-  limbs.same_rows_are_equal(dead_marks(:low, resting, shields, wires), resting)
 }
 
 // With every wire low, just two checks disagree, and no wire is under just two.
@@ -131,16 +129,9 @@ proof fn high_cable_resists_pair(
 
   claim checks.size >= 3 and is_odd(mended, checks[1].covers)
 
-  prove checks.size >= 3
-
-  (first, second, third) = (checks[0].wire - 1, checks[1].wire - 1, checks[2].wire - 1)
-  prove 0 <= first < second < third < wires
-  prove is_set(shields, first) and is_set(shields, second) and is_set(shields, third)
-  prove not is_set(resting, first) and not is_set(resting, third)
-
-  // Both wires are spent on two shields that rest low, and a grounded bus has a third.
+  // Both wires are spent on two shields that rest low, and a grounded bus has one more.
+  (first, third) = (checks[0].wire - 1, checks[2].wire - 1)
   prove (a == first and b == third) or (a == third and b == first)
-  prove is_set(resting, second) and have_ungrounded_levels(resting, checks)
   limbs.parity_of_inverse(mended, resting, checks[1].covers)
 }
 
@@ -211,9 +202,8 @@ proof fn even_wire_misspells(wiring: Wiring, resting: [u64], group: Group, wire:
   prove low + 1 < wiring.wires
   prove is_set(marks, low) and is_set(marks, low + 1)
 
-  pattern = field(marks, group.first_wire, group.wires)
-  prove has_bit(pattern, low - group.first_wire) and has_bit(pattern, low - group.first_wire + 1)
-  prove not codebook.is_spaced(pattern)
+  // No value's pattern has two marks side by side.
+  prove not codebook.is_spaced(field(marks, group.first_wire, group.wires))
 }
 
 proof fn grounded_low_cable_is_far(wiring: Wiring, resting: [u64], syndrome: u64) {
@@ -233,8 +223,6 @@ proof fn grounded_low_cable_is_far(wiring: Wiring, resting: [u64], syndrome: u64
     } else {
       // The checks blame this wire, but repairing it leaves two marks side by side.
       weighs_column(wiring, wire)
-      prove wire % 2 == 0
-        and any group in wiring.groups { group.has_wire(wire) and group.wires > 1 }
       if wiring.groups.first_where(group => group.has_wire(wire) and group.wires > 1)
           is some(group) {
         even_wire_misspells(wiring, resting, group, wire)
